@@ -1,0 +1,140 @@
+// Works out where a line would end if the mix of grades had stayed the same, and whether that
+// changes the story.
+import ./attendance { Grade, days_attended, days_enrolled }
+import ./fraction { Fraction }
+
+pub type Flag =
+  | fell_while_grades_rose
+  | rose_while_grades_fell
+  | reversed   // with the same mix, the total would have gone the other way
+  | explained  // it would have moved at most half as far
+  | masked     // it would have moved at least twice as far
+
+// A rate is none in a year with nobody enrolled, and `same_mix` is none if no grade was taught in
+// both years.
+pub data Outcome { before: Fraction?, after: Fraction?, same_mix: Fraction?, flag: Flag? }
+
+// Positive if the rate rose, and negative if it fell.
+pub spec fn movement(
+  attended: Int,
+  enrolled: Int,
+  later_attended: Int,
+  later_enrolled: Int,
+) -> Int {
+  later_attended * enrolled - attended * later_enrolled
+}
+
+pub spec fn total_movement(grades: [Grade]) -> Int {
+  movement(
+    days_attended(grades, :before),
+    days_enrolled(grades, :before),
+    days_attended(grades, :after),
+    days_enrolled(grades, :after),
+  )
+}
+
+pub spec fn grade_movement(grade: Grade) -> Int {
+  movement(grade.before.attended, grade.before.enrolled, grade.after.attended, grade.after.enrolled)
+}
+
+pub spec fn is_comparable(grade: Grade) -> Bool {
+  grade.before.enrolled > 0 and grade.after.enrolled > 0
+}
+
+pub spec fn every_grade_rose(grades: [Grade]) -> Bool {
+  (any grade in grades { is_comparable(grade) }) and every grade in grades {
+    if is_comparable(grade) { grade_movement(grade) > 0 }
+  }
+}
+
+pub spec fn every_grade_fell(grades: [Grade]) -> Bool {
+  (any grade in grades { is_comparable(grade) }) and every grade in grades {
+    if is_comparable(grade) { grade_movement(grade) < 0 }
+  }
+}
+
+// `min_gap` is how far apart the two endings have to be for a flag, unless the total went against
+// every grade.
+pub fn outcome(grades: [Grade], min_gap: Fraction) -> Outcome {
+  claim (result.flag == :fell_while_grades_rose)
+    == (total_movement(grades) < 0 and every_grade_rose(grades))
+  claim (result.flag == :rose_while_grades_fell)
+    == (total_movement(grades) > 0 and every_grade_fell(grades))
+
+  // A flag always has a second ending to show, and that never contradicts the grades.
+  claim if result.flag is not none { result.same_mix is not none }
+  claim if every_grade_rose(grades) {
+    result.before is some(start) and result.same_mix is some(end) and start.is_below(end)
+  }
+
+  claim if every_grade_fell(grades) {
+    result.before is some(start) and result.same_mix is some(end) and end.is_below(start)
+  }
+
+  before = attendance.overall_rate(grades, :before)
+  after = attendance.overall_rate(grades, :after)
+  if not grades.any(grade => grade.is_in_both_years()) {
+    return Outcome { before, after, same_mix: none, flag: none }
+  }
+
+  start = before else panic("a grade was taught in the earlier year")
+  end = after else panic("a grade was taught in the later year")
+  change = end.minus(start)
+  same_mix_change = days_gained(grades).divided_by(attendance.total(grades, :before).enrolled)
+  flag: Flag? = if change.sign() < 0 and all_moved(grades, 1) {
+    :fell_while_grades_rose
+  } else if change.sign() > 0 and all_moved(grades, -1) {
+    :rose_while_grades_fell
+  } else {
+    flag_for_gap(change, same_mix_change, min_gap)
+  }
+
+  Outcome { before, after, same_mix: start.plus(same_mix_change), flag }
+}
+
+fn grade_change(grade: Grade) -> Fraction {
+  require grade.is_in_both_years()
+  claim result.numerator() == grade_movement(grade)
+
+  Fraction(grade.after.attended, grade.after.enrolled)
+    .minus(Fraction(grade.before.attended, grade.before.enrolled))
+}
+
+fn all_moved(grades: [Grade], sign: Int) -> Bool {
+  grades.all(grade => not grade.is_in_both_years() or grade_change(grade).sign() == sign)
+}
+
+// How many more days the earlier year's pupils would have attended at their grades' later rates. A
+// grade with no later rate keeps its earlier one, and so adds nothing.
+fn days_gained(grades: [Grade]) -> Fraction {
+  claim if every_grade_rose(grades) { result.numerator() > 0 }
+  claim if every_grade_fell(grades) { result.numerator() < 0 }
+
+  var gained = Fraction(0, 1)
+  for at, grade in grades {
+    invariant if every_grade_rose(grades) { gained.numerator() >= 0 }
+    invariant if every_grade_fell(grades) { gained.numerator() <= 0 }
+    invariant if every_grade_rose(grades) or every_grade_fell(grades) {
+      every i in 0..at {
+        if is_comparable(grades[i]) { gained.numerator() != 0 }
+      }
+    }
+
+    if grade.is_in_both_years() {
+      gained = gained.plus(grade_change(grade).times(grade.before.enrolled))
+    }
+  }
+
+  gained
+}
+
+fn flag_for_gap(change: Fraction, same_mix_change: Fraction, min_gap: Fraction) -> Flag? {
+  claim result != :fell_while_grades_rose and result != :rose_while_grades_fell
+
+  gap = change.minus(same_mix_change).abs()
+  if gap.sign() == 0 or gap.compare(min_gap) < 0 { return none }
+  if change.sign() * same_mix_change.sign() < 0 { return :reversed }
+  if same_mix_change.abs().times(2).compare(change.abs()) <= 0 { return :explained }
+  if change.abs().times(2).compare(same_mix_change.abs()) <= 0 { return :masked }
+  none
+}
