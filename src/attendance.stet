@@ -23,6 +23,10 @@ pub fn Grade.days(self, year: Year) -> Days {
   }
 }
 
+pub fn Grade.plus(self, other: Grade) -> Grade {
+  Grade { name: @name, before: @before.plus(other.before), after: @after.plus(other.after) }
+}
+
 pub fn Grade.is_in_both_years(self) -> Bool { @before.enrolled > 0 and @after.enrolled > 0 }
 
 pub spec fn days_attended(grades: [Grade], year: Year) -> Int {

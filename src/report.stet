@@ -116,7 +116,7 @@ fn two_years(rows: [Row]) -> (Text, Text) {
 }
 
 // A spreadsheet may turn one year's 09 into 9.
-fn grade_key(name: Str) -> Text {
+pub fn grade_key(name: Str) -> Text {
   if name.parse_digits(10) is some(number) { "{number}" } else { unicode.name_key(name) }
 }
 

@@ -1,6 +1,4 @@
-import ./samples { grade }
-
-const header = "school,year,grade,attended,enrolled\n"
+import ./samples { grade, header }
 
 test "rows are gathered by school and grade, in whatever order they come" {
   parsed = parse(header + "Oak,2025,9,3,4\nElm,2024,K,5,6\nOak,2024,9,1,2\nOak,2025,10,7,8\n")

@@ -1,6 +1,8 @@
 // Helpers for the other tests.
 import ./attendance { Days, Grade }
+import ./district { District }
 import ./fraction { Fraction }
+import ./report
 
 // Each year is (days attended, days enrolled).
 pub fn grade(name: Str, before: (Int, Int), after: (Int, Int)) -> Grade {
@@ -13,4 +15,20 @@ pub fn grade(name: Str, before: (Int, Int), after: (Int, Int)) -> Grade {
 
 pub fn is_exactly(rate: Fraction?, numerator: Int, denominator: Int) -> Bool {
   rate is some(value) and value.compare(Fraction(numerator, denominator)) == 0
+}
+
+pub const header = "school,year,grade,attended,enrolled\n"
+
+// Every grade at Oak improves while its total falls. Elm just improves.
+pub const oak_and_elm = """
+  Oak,2024,6,760,800
+  Oak,2024,9,160,200
+  Oak,2025,6,192,200
+  Oak,2025,9,656,800
+  Elm,2024,6,2700,3000
+  Elm,2025,6,2850,3000
+  """
+
+pub fn district_of(rows: Str) -> District {
+  District(report.parse(header + rows), Fraction(5, 1000))
 }
