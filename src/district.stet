@@ -2,19 +2,43 @@
 import ./attendance { Grade, days_attended, days_enrolled }
 import ./fraction { Fraction }
 import ./mix { Outcome }
-import ./report { Report }
+import ./report { Report, School }
 
-pub data Slope { name: Text, grades: List<Grade>, outcome: Outcome }
+// A school as it was before a merger, with its own rate in the earlier year.
+pub data Predecessor { name: Text, rate: Fraction }
+
+// A merged school's `grades` include its predecessors' days. Any other school has no predecessors.
+pub data Slope {
+  name: Text,
+  grades: List<Grade>,
+  outcome: Outcome,
+  predecessors: List<Predecessor> = [],
+}
 
 // `overall` is none if it would only repeat the one school's slope.
 pub data District { before: Text, after: Text, schools: List<Slope>, overall: Slope? }
 
 pub fn District.new(source: Report, min_gap: Fraction) -> District {
-  schools = source.schools.map(school => slope(school.name, school.grades, min_gap))
+  var taken_in = List.filled(source.schools.size, List<School>())
+  for school in source.schools {
+    if school.successor is some(at) { taken_in[at].push(school) }
+  }
+
+  var schools = List<Slope>()
+  for at, school in source.schools {
+    if school.successor is not none { continue }
+    schools.push(
+      if taken_in[at].is_empty() {
+        slope(school.name, school.grades, min_gap)
+      } else {
+        merged_slope(school, taken_in[at], min_gap)
+      }
+    )
+  }
+
   var overall: Slope? = none
   if schools.size > 1 {
-    overall =
-      slope("All schools", pooled(source.schools.flat_map(school => school.grades)), min_gap)
+    overall = pooled_slope("All schools", source.schools, min_gap)
   }
 
   District { before: source.before, after: source.after, schools, overall }
@@ -25,6 +49,21 @@ pub fn Slope.change(self) -> Fraction? { (try @outcome.after).minus(try @outcome
 
 fn slope(name: Str, grades: [Grade], min_gap: Fraction) -> Slope {
   Slope { name, grades, outcome: mix.outcome(grades, min_gap) }
+}
+
+fn pooled_slope(name: Str, schools: [School], min_gap: Fraction) -> Slope {
+  slope(name, pooled(schools.flat_map(school => school.grades)), min_gap)
+}
+
+// A successor that was already open in the earlier year is one of its own predecessors.
+fn merged_slope(successor: School, taken_in: [School], min_gap: Fraction) -> Slope {
+  var members: List<School> = [successor]
+  members.extend(taken_in)
+  predecessors = members.filter_map(school => {
+    Predecessor { name: school.name, rate: try attendance.overall_rate(school.grades, :before) }
+  })
+
+  Slope { ..pooled_slope(successor.name, members, min_gap), predecessors }
 }
 
 // Adds together the entries that are for the same grade.

@@ -3,14 +3,16 @@ import csv
 import unicode
 import ./attendance { Days, Grade }
 
-pub data School { name: Text, grades: List<Grade> }
+// `successor` is the position in the report of the school that this one merged into. That school
+// has days in the later year, and this one has none.
+pub data School { name: Text, grades: List<Grade>, successor: Int? = none }
 
 // The schools are in the order that the file first names them.
 pub data Report { before: Text, after: Text, schools: List<School> }
 
 pub data InvalidReport { message: Text }
 
-data Row { line: Int, school: Text, year: Text, grade: Text, days: Days }
+data Row { line: Int, school: Text, year: Text, grade: Text, days: Days, merged_into: Text }
 
 const columns: List<Text> = ["school", "year", "grade", "attended", "enrolled"]
 
@@ -19,9 +21,14 @@ pub fn parse(contents: [u8]) -> Report {
   rows = read_rows(text) catch csv.ParseError(e) { fail InvalidReport { message: "{e}" } }
   check_total_fits(rows)
   (before, after) = two_years(rows)
-  var schools = List<School>()
-  for _, school_rows in rows.group_by(row => unicode.name_key(row.school)) {
+  var schools = List<School>(), positions = Map<Text, Int>()
+  for key, school_rows in rows.group_by(row => unicode.name_key(row.school)) {
+    positions[key] = schools.size
     schools.push(gather_school(school_rows, before))
+  }
+
+  for row in rows {
+    if not row.merged_into.is_empty() { record_merger(edit schools, positions, row, after) }
   }
 
   Report { before, after, schools }
@@ -33,7 +40,7 @@ fn at_line(line: Int, message: Str) -> InvalidReport {
 
 fn read_rows(text: Str) -> List<Row> {
   var reader = csv.named_reader(text, csv.guess_separator(text))
-  reader.rename_columns(name => unicode.name_key(name))
+  reader.rename_columns(name => unicode.name_key(name).replace(" ", "_"))
   for column in columns {
     if not reader.names.has(column) {
       fail InvalidReport { message: "the first row has no column called {column}" }
@@ -55,6 +62,7 @@ fn read_rows(text: Str) -> List<Row> {
       year: required_cell(reader, "year"),
       grade: required_cell(reader, "grade"),
       days: Days { attended, enrolled },
+      merged_into: tidy_cell(reader, "merged_into"),
     })
   }
 
@@ -145,4 +153,30 @@ fn gather_school(rows: [Row], earlier_year: Str) -> School {
   }
 
   School { name, grades: grades.values() }
+}
+
+fn School.has_later_days(self) -> Bool { @grades.any(grade => grade.after.enrolled > 0) }
+
+fn record_merger(edit schools: [School], positions: Map<Text, Int>, row: Row, later_year: Str) {
+  from = positions.get(unicode.name_key(row.school)) else panic("every row's school is listed")
+  into = positions.get(unicode.name_key(row.merged_into))
+    else fail at_line(row.line, "{row.school} merged into {row.merged_into}, which has no rows")
+  if not schools[into].has_later_days() {
+    fail at_line(
+      row.line,
+      "{row.merged_into} has no days in {later_year}, so can't take in a school",
+    )
+  }
+
+  // A school that takes others in and keeps its name may be marked along with them.
+  if from == into { return }
+  if schools[from].has_later_days() {
+    fail at_line(row.line, "{row.school} merged, but still has days of its own in {later_year}")
+  }
+
+  if schools[from].successor is some(other) and other != into {
+    fail at_line(row.line, "{row.school} has already merged into {schools[other].name}")
+  }
+
+  schools[from].successor = into
 }

@@ -18,6 +18,7 @@ pub fn is_exactly(rate: Fraction?, numerator: Int, denominator: Int) -> Bool {
 }
 
 pub const header = "school,year,grade,attended,enrolled\n"
+pub const header_with_mergers = "school,year,grade,attended,enrolled,merged into\n"
 
 // Every grade at Oak improves while its total falls. Elm just improves.
 pub const oak_and_elm = """
@@ -31,4 +32,21 @@ pub const oak_and_elm = """
 
 pub fn district_of(rows: Str) -> District {
   District(report.parse(header + rows), Fraction(5, 1000))
+}
+
+// Ash and Birch become Grove, Pine takes in Fir, Yew closes and Larch opens.
+pub const mergers = """
+  Ash,2024,1,90,100,Grove
+  Birch,2024,1,240,300,Grove
+  Grove,2025,1,340,400,
+  Pine,2024,1,95,100,
+  Fir,2024,2,85,100,Pine
+  Pine,2025,1,96,100,
+  Pine,2025,2,86,100,
+  Yew,2024,1,70,100,
+  Larch,2025,1,99,100,
+  """
+
+pub fn district_with_mergers(rows: Str) -> District {
+  District(report.parse(header_with_mergers + rows), Fraction(5, 1000))
 }

@@ -8,7 +8,13 @@ pub fn as_table(source: District) -> Text {
   var rows: List<List<Text>> = [
     ["School", source.before, source.after, "Change", "Same mix", "Note"],
   ]
-  for slope in source.schools { rows.push(row(slope)) }
+  for slope in source.schools {
+    rows.push(row(slope))
+    for school in slope.predecessors {
+      rows.push(["  from {school.name}", wording.percent(school.rate)])
+    }
+  }
+
   if source.overall is some(overall) { rows.push(row(overall)) }
   unicode.format_table(rows, [:left, :right, :right, :right, :right, :left])
 }
@@ -23,6 +29,12 @@ fn row(slope: Slope) -> List<Text> {
     rate_cell(outcome.same_mix),
   ]
   if outcome.flag is some(flag) { cells.push(wording.headline(flag)) }
+  if outcome.before is none { cells.push("opened") }
+  if outcome.after is none { cells.push("closed") }
+  if slope.change() is not none and outcome.same_mix is none {
+    cells.push("no grade in both years")
+  }
+
   cells
 }
 

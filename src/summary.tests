@@ -1,0 +1,21 @@
+import ./samples { district_of, district_with_mergers, mergers }
+
+test "mergers, openings and closures are all listed" {
+  expect as_table(district_with_mergers(mergers)) == """
+    School         2024   2025  Change  Same mix  Note
+    Grove         82.5%  85.0%    +2.5     85.0%
+      from Ash    90.0%
+      from Birch  80.0%
+    Pine          90.0%  91.0%    +1.0     91.0%
+      from Pine   95.0%
+      from Fir    85.0%
+    Yew           70.0%      -       -         -  closed
+    Larch             -  99.0%       -         -  opened
+    All schools   82.9%  88.7%    +5.9     88.7%
+
+    """
+}
+
+test "a school with all new grades says why it has no second ending" {
+  expect as_table(district_of("A,2024,1,1,2\nA,2025,2,1,2")).contains("-  no grade in both years")
+}
