@@ -71,6 +71,10 @@ pub fn Fraction.compare(self, other: Fraction) -> Int {
 
 // The result has to fit in an Int.
 pub fn Fraction.rounded(self, rounding: Round) -> Int {
+  claim if rounding is :half_up {
+    -@denominator() <= 2 * (result * @denominator() - @numerator()) <= @denominator()
+  }
+
   whole = @top.div_rounded(@bottom, rounding) else panic("a denominator is never zero")
   whole.to_int() else panic("only small fractions are rounded")
 }

@@ -1,0 +1,51 @@
+// The vertical scale, which both years share.
+import ./fraction { Fraction }
+
+pub type Pixels = Decimal(1)
+
+// `low`, `high` and `step` are in tenths of a percentage point. `high` is at y = 0, and y grows
+// downward.
+pub data Scale { low: Int, high: Int, step: Int, height: Pixels } where low < high, step > 0
+
+// Each divides 100%, so a scale that ends on a tick never goes past it.
+const steps = [1, 2, 5, 10, 20, 50, 100]
+const max_intervals = 10
+
+// Returns the tightest scale with round ends that holds all of `rates`, which are from 0 to 1.
+pub fn Scale.covering(rates: [Fraction], height: Pixels) -> Scale {
+  require rates.size > 0
+
+  var lowest = 1000, highest = 0
+  for rate in rates {
+    lowest = min(lowest, rate.times(1000).rounded(:floor))
+    highest = max(highest, rate.times(1000).rounded(:ceiling))
+  }
+
+  // A scale of less than a point would make a trivial change look steep.
+  if highest - lowest < 10 {
+    lowest = ((lowest + highest) / 2 - 5).clamp(0, 990)
+    highest = lowest + 10
+  }
+
+  step = steps.first_where(each => highest.ceil_div(each) - lowest / each <= max_intervals)
+    else panic("the last step covers every rate")
+  Scale { low: lowest / step * step, high: highest.round_up(step), step, height }
+}
+
+// Whether `y` is the nearest tenth of a pixel to where `rate` is on the scale.
+pub spec fn Scale.is_position_of(self, rate: Fraction, y: Pixels) -> Bool {
+  span = (@high - @low) * rate.denominator()
+  from_top = (@high * rate.denominator() - 1000 * rate.numerator()) * @height.units
+  -span <= 2 * (y.units * span - from_top) <= span
+}
+
+pub fn Scale.y(self, rate: Fraction) -> Pixels {
+  claim @is_position_of(rate, result)
+
+  from_top = Fraction(@high, 1).minus(rate.times(1000))
+  Pixels.units(from_top.times(@height.units).divided_by(@high - @low).rounded(:half_up))
+}
+
+pub fn Scale.ticks(self) -> List<Fraction> {
+  List.filled_by((@high - @low) / @step + 1, i => Fraction(@low + i * @step, 1000))
+}
