@@ -1,0 +1,93 @@
+// Decides what's on the chart, and where. y is 0 at the top of the scale.
+import ./column { Place }
+import ./district { District, Slope }
+import ./font
+import ./fraction { Fraction }
+import ./scale { Pixels, Scale }
+import ./wording
+
+pub const margin: Pixels = 32
+pub const label_size = 13
+pub const plot_width: Pixels = 380
+pub const leader_width: Pixels = 40  // between a scale and its labels
+pub const rate_width: Pixels = 50
+pub const change_width: Pixels = 48
+const min_scale_height: Pixels = 480
+
+// Room for each label and half as much again, so that a crowd can stay near its lines.
+const height_per_label: Pixels = 26
+
+pub table Ink | color: Literal | is_bold: Bool {
+  school      | "#56718c"      | false
+  district    | "#15191e"      | true
+}
+
+pub data Line { slope: Slope, ink: Ink }
+
+// A point on one of the scales, with the words of its label.
+pub data End { rate: Fraction, name: Text, change: Text = "", ink: Ink }
+
+pub data Label { end: End, place: Place }
+
+// `top` and `bottom` take in the labels, which may be pushed past the ends of the scale.
+pub data Chart {
+  scale: Scale,
+  lines: List<Line>,
+  left: List<Label>,
+  right: List<Label>,
+  left_x: Pixels,
+  right_x: Pixels,
+  width: Pixels,
+  top: Pixels,
+  bottom: Pixels,
+}
+
+pub fn Chart.new(source: District) -> Chart {
+  lines = lines_of(source)
+  starts = lines.flat_map(line => left_ends(line))
+  finishes = lines.flat_map(line => right_ends(line))
+  height = max(min_scale_height, height_per_label * max(starts.size, finishes.size))
+  scale = Scale.covering((starts + finishes).map(end => end.rate), height)
+  left = labels(starts, scale)
+  right = labels(finishes, scale)
+
+  var top: Pixels = 0, bottom = height
+  for label in left + right {
+    top = min(top, label.place.text_y)
+    bottom = max(bottom, label.place.text_y)
+  }
+
+  left_x = margin + widest_name(starts) + rate_width + leader_width
+  right_x = left_x + plot_width
+  width = right_x + leader_width + rate_width + change_width + widest_name(finishes) + margin
+  Chart { scale, lines, left, right, left_x, right_x, width, top, bottom }
+}
+
+fn lines_of(source: District) -> List<Line> {
+  var lines = source.schools.map(slope => Line { slope, ink: :school })
+  if source.overall is some(slope) { lines.push(Line { slope, ink: :district }) }
+  lines
+}
+
+fn left_ends(line: Line) -> List<End> {
+  slope = line.slope
+  rate = slope.outcome.before else return []
+  name = if slope.outcome.after is none { "{slope.name} (closed)" } else { slope.name }
+  [End { rate, name, ink: line.ink }]
+}
+
+fn right_ends(line: Line) -> List<End> {
+  slope = line.slope
+  rate = slope.outcome.after else return []
+  change = slope.change().map(amount => wording.signed_points(amount)) else "new"
+  [End { rate, name: slope.name, change, ink: line.ink }]
+}
+
+fn labels(ends: [End], scale: Scale) -> List<Label> {
+  places = column.arrange(ends.map(end => end.rate), scale)
+  places.map(place => Label { end: ends[place.source], place })
+}
+
+fn widest_name(ends: [End]) -> Pixels {
+  ends.map(end => font.width(end.name, label_size)).max() else 0
+}

@@ -1,0 +1,30 @@
+import ./samples { district_of, oak_and_elm }
+
+fn names(side: [Label]) -> List<Text> { side.map(label => label.end.name) }
+
+test "each side lists its schools from the highest rate down" {
+  chart = Chart(district_of("A,2024,1,9,10\nA,2025,1,7,10\nB,2024,1,7,10\nB,2025,1,9,10"))
+  expect names(chart.left) == ["A", "All schools", "B"]
+  expect names(chart.right) == ["B", "All schools", "A"]
+  expect chart.right.map(label => label.end.change) == ["+20.0", "0.0", "−20.0"]
+}
+
+test "a school that closed or opened is on one side only" {
+  chart = Chart(district_of("A,2024,1,9,10\nB,2025,1,7,10"))
+  expect names(chart.left) == ["A (closed)", "All schools"]
+  expect names(chart.right) == ["B", "All schools"]
+  expect chart.right[0].end.change == "new"
+}
+
+test "the chart grows to hold a crowd at the end of the scale" {
+  var rows = ""
+  for school in 0..40 { rows.add("S{school},2024,1,10,10\nS{school},2025,1,0,10\n") }
+  chart = Chart(district_of(rows))
+  expect chart.left.all(label => label.place.end_y == 0)
+  expect chart.top == -340 and chart.bottom == chart.scale.height + 340
+}
+
+test "the chart grows to hold a long name" {
+  long = Chart(district_of(oak_and_elm.replace("Elm", "m".repeat(100))))
+  expect long.left_x > 1300 and long.width - long.right_x > 1300
+}
