@@ -4,16 +4,20 @@ import io
 import system
 import ./district { District }
 import ./fraction { Fraction }
+import ./picture
 import ./report
 import ./summary
 
 type Hundredths = Decimal(2)
 type Points = Hundredths where 0 <= it <= 100, "should be from 0 to 100"
 
-// Compares schools' attendance between two years. FILE is a CSV with the columns school, year,
-// grade, attended and enrolled. Without it, this reads standard input.
+// Draws a slope chart of schools' attendance in two years, as SVG. FILE is a CSV with the columns
+// school, year, grade, attended and enrolled, and merged_into if any school merged. Without it,
+// this reads standard input.
 data Options {
   file: cli.FileOrDash?,
+  title: Text?,           // the chart's heading
+  table: Bool,            // write the figures as text instead of a chart
   out: cli.File?,         // save to this file instead of printing
   min_gap: Points = 0.5,  // how far apart a school's two endings have to be for a flag
 }
@@ -31,7 +35,8 @@ fn run(options: Options) {
 
   contents = io.reader_or_stdin(input).read_all()
   source = District(report.parse(contents), Fraction(options.min_gap.units, 10_000))
-  text = summary.as_table(source)
+  title = options.title else "Attendance by school, {source.before} to {source.after}"
+  text = if options.table { summary.as_table(source) } else { picture.as_svg(source, title) }
   io.save_or_print(output, add => add(text))
 }
 

@@ -16,11 +16,21 @@ const sample_table = """
 
   """
 
+test "the chart is the default, and its title can be chosen" with scenarios {
+  with_tool(() => {
+    printed = run_command("in.csv").stdout
+    expect printed.starts_with("<svg ") and printed.ends_with("</svg>\n")
+    expect printed.contains("<title>Attendance by school, 2024 to 2025</title>")
+    expect run_command("in.csv --title Northside -o out.svg") == CommandResult {}
+    expect read_file("out.svg") is some(saved) and saved.contains("<title>Northside</title>")
+  })
+}
+
 test "the table is printed or saved, from a file or standard input" with scenarios {
   with_tool(() => {
-    expect run_command("in.csv") == CommandResult { stdout: sample_table }
-    expect run_command("", input: sample) == CommandResult { stdout: sample_table }
-    expect run_command("- -o out", input: sample) == CommandResult {}
+    expect run_command("in.csv --table") == CommandResult { stdout: sample_table }
+    expect run_command("--table", input: sample) == CommandResult { stdout: sample_table }
+    expect run_command("- --table -o out", input: sample) == CommandResult {}
     expect read_file("out") == sample_table
   })
 }
@@ -28,13 +38,13 @@ test "the table is printed or saved, from a file or standard input" with scenari
 test "a wider gap drops the lesser flags, but not a fall while every grade improved"
     with scenarios {
   with_tool(() => {
-    printed = run_command("in.csv --min-gap 100").stdout
+    printed = run_command("in.csv --table --min-gap 100").stdout
     expect printed.contains("fell while every grade improved")
     expect not printed.contains("the mix hid")
 
     // The district's endings are 1.959 points apart.
-    expect run_command("in.csv --min-gap 1.95").stdout.contains("the mix hid")
-    expect not run_command("in.csv --min-gap 1.96").stdout.contains("the mix hid")
+    expect run_command("in.csv --table --min-gap 1.95").stdout.contains("the mix hid")
+    expect not run_command("in.csv --table --min-gap 1.96").stdout.contains("the mix hid")
   })
 }
 
@@ -48,7 +58,7 @@ test "a run that's refused says why, and leaves the files alone" with scenarios 
     expect run_command("x -o old")
       == CommandResult { exit_code: 2, stderr: "slopes: \"x\": no such file or folder\n" }
     expect run_command("in.csv -o ./in.csv").exit_code == 2
-    expect run_command("in.csv --min-gap 101").exit_code == 2
+    expect run_command("in.csv --table --min-gap 101").exit_code == 2
     expect read_file("old") == "old" and read_file("in.csv") == sample
   })
 }

@@ -25,7 +25,7 @@ Oak,2024,9,160,200
 Oak,2025,6,192,200
 Oak,2025,9,656,800
 END
-expect_exit 0 "$PROGRAM" in.csv
+expect_exit 0 "$PROGRAM" in.csv --table
 expect_text out 'fell while every grade improved'
 
 expect_exit 2 "$PROGRAM" missing

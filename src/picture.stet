@@ -1,0 +1,140 @@
+// Draws a chart as SVG.
+import markup
+import ./district { District }
+import ./font
+import ./layout { Chart, End, Ink, Label, Line, margin }
+import ./scale { Pixels }
+import ./wording
+
+const quiet_color = "#66707b"
+const min_width: Pixels = 760
+
+type Side = left | right
+
+// Parts of the picture, which are added from the top down. `y` is the top of the free space.
+type Sheet { width: Pixels, y: Pixels = margin, parts: List<Html> = [] }
+
+pub fn as_svg(source: District, title: Str) -> Text {
+  chart = Chart(source)
+  var sheet = Sheet { width: max(chart.width, min_width) }
+  sheet.add_paragraph(title, size: 22, color: Ink.district.color, is_bold: true)
+  sheet.add_paragraph(
+    "Days attended as a share of days enrolled. Changes are in percentage points."
+  )
+  sheet.add_chart(chart, source)
+
+  width = sheet.width
+  height = sheet.y + margin
+  svg: Html = """
+    <svg xmlns="http://www.w3.org/2000/svg" width="{width}" height="{height}" viewBox="0 0 {width} {height}" role="img" font-family="Helvetica, Arial, 'Liberation Sans', sans-serif" font-size="{layout.label_size}">
+    <title>{title}</title>
+    <rect width="100%" height="100%" fill="#fff"/>
+    {sheet.parts}</svg>
+
+    """
+  svg.xml()
+}
+
+fn weight(is_bold: Bool) -> Int {
+  if is_bold { 700 } else { 400 }
+}
+
+fn Sheet.add_paragraph(
+  edit self,
+  text: Str,
+  size: Int = layout.label_size,
+  color: Literal = quiet_color,
+  is_bold: Bool = false,
+) {
+  for row in font.wrapped(text, size, @width - margin * 2) {
+    baseline = @y + Pixels.units(size * 10)
+    @parts.push("""
+      <text x="{margin}" y="{baseline}" font-size="{size}" font-weight="{weight(is_bold)}" fill="{color}">{row}</text>
+
+      """)
+    @y += Pixels.units(size * 15)
+  }
+}
+
+fn Sheet.add_chart(edit self, chart: Chart, source: District) {
+  var parts = grid(chart)
+  parts.push(axis(chart, chart.left_x, source.before))
+  parts.push(axis(chart, chart.right_x, source.after))
+  parts.extend(chart.lines.flat_map(line => strokes(chart, line)))
+  parts.extend(chart.left.map(label => labeled_end(label, chart.left_x, :left)))
+  parts.extend(chart.right.map(label => labeled_end(label, chart.right_x, :right)))
+
+  indent = (@width - chart.width).div(2, :down)
+  scale_top = @y + 64 - chart.top
+  @parts.push("<g transform=\"translate({indent} {scale_top})\">\n{parts}</g>\n")
+  @y = scale_top + chart.bottom + 8
+}
+
+fn grid(chart: Chart) -> List<Html> {
+  chart.scale.ticks().map(tick => grid_line(chart, chart.scale.y(tick), wording.percent(tick)))
+}
+
+fn grid_line(chart: Chart, y: Pixels, rate: Str) -> Html {
+  middle = (chart.left_x + chart.right_x).div(2, :down)
+  """
+    <path class="grid" d="M{chart.left_x} {y}H{middle - 22}M{middle + 22} {y}H{chart.right_x}" stroke="#e6e9ed"/>
+    <text x="{middle}" y="{y + 3.5}" text-anchor="middle" font-size="10" fill="#858e98">{rate.replace(".0", "")}</text>
+
+    """
+}
+
+fn axis(chart: Chart, x: Pixels, year: Str) -> Html {
+  """
+    <path d="M{x} 0V{chart.scale.height}" stroke="#aab2bb"/>
+    <text x="{x}" y="{chart.top - 22}" text-anchor="middle" font-size="15" font-weight="700" fill="{Ink.district.color}">{year}</text>
+
+    """
+}
+
+fn strokes(chart: Chart, line: Line) -> List<Html> {
+  outcome = line.slope.outcome
+  (some(before), some(after)) = (outcome.before, outcome.after) else return []
+  thickness: Pixels = if line.ink.is_bold { 2.6 } else { 1.4 }
+  stroke: Html = """
+    <line class="slope" x1="{chart.left_x}" y1="{chart.scale.y(before)}" x2="{chart.right_x}" y2="{chart.scale.y(after)}" stroke="{line.ink.color}" stroke-width="{thickness}"/>
+
+    """
+  [stroke]
+}
+
+// The dot stays on the scale, and a leader runs from it to wherever the words had to go.
+fn labeled_end(label: Label, x: Pixels, side: Side) -> Html {
+  Label { end, place } = label
+  outward = if side is :left { -1 } else { 1 }
+  words_x = x + layout.leader_width * outward
+  leader_start = x + Pixels.units(70 * outward)
+  leader_end = words_x - Pixels.units(40 * outward)
+  """
+    <g class="{side}" fill="{end.ink.color}" font-weight="{weight(end.ink.is_bold)}">
+    <path d="M{leader_start} {place.end_y}L{leader_end} {place.text_y}" stroke="{end.ink.color}" stroke-width="0.7" opacity="0.55"/>
+    <circle cx="{x}" cy="{place.end_y}" r="3.2"/>
+    {words(end, words_x, place.text_y + 4.5, side)}</g>
+
+    """
+}
+
+// `x` is the edge of the words that faces the scale.
+fn words(end: End, x: Pixels, baseline: Pixels, side: Side) -> Html {
+  rate = wording.percent(end.rate)
+  match side {
+    :left => """
+      <text x="{x}" y="{baseline}" text-anchor="end">{rate}</text>
+      <text x="{x - layout.rate_width}" y="{baseline}" text-anchor="end">{end.name}</text>
+
+      """
+    :right => {
+      name_x = x + layout.rate_width + layout.change_width
+      """
+        <text x="{x}" y="{baseline}">{rate}</text>
+        <text x="{name_x - 14}" y="{baseline}" text-anchor="end">{end.change}</text>
+        <text x="{name_x}" y="{baseline}">{end.name}</text>
+
+        """
+    }
+  }
+}

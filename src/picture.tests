@@ -1,0 +1,79 @@
+import html
+import ./samples { district_of, oak_and_elm }
+
+// A label as a reader sees it: where its dot is, where its words are, and what they say.
+data Seen { dot_y: F64 = 0.0, text_y: F64 = 0.0, words: List<Text> = [] }
+
+fn number(tag: html.Tag, name: Str) -> F64 {
+  tag.get(name)?.to_float() else panic("the attribute is a number")
+}
+
+fn tags(svg: Str, class: Str) -> List<html.Tag> {
+  var found = List<html.Tag>()
+  for token in html.tokens(svg) {
+    if token is :start(tag) and tag.get("class") == class { found.push(tag) }
+  }
+
+  found
+}
+
+fn seen_labels(svg: Str, side: Str) -> List<Seen> {
+  var labels = List<Seen>()
+  for part in svg.split_text("<g class=\"{side}\"").list()[1..] {
+    var seen = Seen {}
+    for token in html.tokens("<svg><g {part.cut_text("</g>").0}") {
+      if token is :start(tag) and tag.name == "circle" { seen.dot_y = number(tag, "cy") }
+      if token is :start(tag) and tag.name == "text" { seen.text_y = number(tag, "y") }
+      if token is :text(text) and not text.is_blank() { seen.words.push(text) }
+    }
+
+    labels.push(seen)
+  }
+
+  labels
+}
+
+test "a line runs between its school's two rates" {
+  // The scale runs from 80% to 90%, and is 480 pixels high.
+  svg = as_svg(district_of("Elm,2024,1,80,100\nElm,2025,1,90,100"), "Title")
+  expect tags(svg, "slope").map(tag => (number(tag, "y1"), number(tag, "y2"))) == [(480.0, 0.0)]
+  expect seen_labels(svg, "left") == [Seen { dot_y: 480.0, text_y: 484.5, words: ["80.0%", "Elm"] }]
+  expect seen_labels(svg, "right")
+    == [Seen { dot_y: 0.0, text_y: 4.5, words: ["90.0%", "+10.0", "Elm"] }]
+}
+
+type Attended = Int where 880 <= it <= 920
+type Crowd = List<(Attended, Attended)> where it.size <= 12
+
+test "in any crowd, the lines stay put and the labels are apart and in order" (crowd: Crowd) {
+  // These two fix the scale at 80% to 100%, so that a day is 2.4 pixels.
+  var rows =
+    "Top,2024,1,1000,1000\nTop,2025,1,1000,1000\nLow,2024,1,800,1000\nLow,2025,1,800,1000\n"
+  for at, (before, after) in crowd {
+    rows.add("S{at},2024,1,{before},1000\nS{at},2025,1,{after},1000\n")
+  }
+
+  svg = as_svg(district_of(rows), "Title")
+  lines = tags(svg, "slope")
+  expect lines.size == crowd.size + 3
+  for (side, attribute) in [("left", "y1"), ("right", "y2")] {
+    labels = seen_labels(svg, side)
+    expect labels.size == lines.size
+    for i in 1..labels.size {
+      expect labels[i].text_y - labels[i - 1].text_y > 16.99
+      expect labels[i].dot_y >= labels[i - 1].dot_y
+    }
+
+    for at, (before, after) in crowd {
+      y = F64((1000 - if side == "left" { before } else { after }) * 24) / 10.0
+      expect number(lines[at + 2], attribute) == y
+      expect labels.filter(seen => seen.words.has("S{at}")).map(seen => seen.dot_y) == [y]
+    }
+  }
+}
+
+test "names and titles can't break the picture" {
+  svg = as_svg(district_of(oak_and_elm.replace("Elm", "<b>&\u{1}")), "</title>")
+  expect svg.contains("&lt;b&gt;&amp;\u{fffd}") and not svg.contains("<b>")
+  expect svg.count("</title>") == 1
+}
