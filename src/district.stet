@@ -47,6 +47,18 @@ pub fn District.new(source: Report, min_gap: Fraction) -> District {
 // Returns none for a school that opened or closed.
 pub fn Slope.change(self) -> Fraction? { (try @outcome.after).minus(try @outcome.before) }
 
+pub data SecondEnding { flag: mix.Flag, rate: Fraction, change: Fraction }
+
+// Where the line would end with the same mix, if that changes the story.
+pub fn Slope.second_ending(self) -> SecondEnding? {
+  claim (result is none) == (@outcome.flag is none)
+
+  flag = try @outcome.flag
+  (some(before), some(rate)) = (@outcome.before, @outcome.same_mix)
+    else panic("only a school with a grade in both years is flagged")
+  SecondEnding { flag, rate, change: rate.minus(before) }
+}
+
 fn slope(name: Str, grades: [Grade], min_gap: Fraction) -> Slope {
   Slope { name, grades, outcome: mix.outcome(grades, min_gap) }
 }

@@ -20,12 +20,21 @@ const height_per_label: Pixels = 26
 pub table Ink | color: Literal | is_bold: Bool {
   school      | "#56718c"      | false
   district    | "#15191e"      | true
+  orange      | "#c8500a"      | true
+  purple      | "#8a3fb5"      | true
+  green       | "#0b7f62"      | true
+  pink        | "#c2256e"      | true
+  gold        | "#8c6d00"      | true
 }
+
+// Flagged schools take these in turn, which ties each to its second ending and its note.
+const flag_inks: List<Ink> = [:orange, :purple, :green, :pink, :gold]
 
 pub data Line { slope: Slope, ink: Ink }
 
-// A point on one of the scales, with the words of its label.
-pub data End { rate: Fraction, name: Text, change: Text = "", ink: Ink }
+// A point on one of the scales, with the words of its label. A supposed rate is one that no school
+// really had.
+pub data End { rate: Fraction, name: Text, change: Text = "", ink: Ink, is_supposed: Bool = false }
 
 pub data Label { end: End, place: Place }
 
@@ -63,10 +72,19 @@ pub fn Chart.new(source: District) -> Chart {
   Chart { scale, lines, left, right, left_x, right_x, width, top, bottom }
 }
 
+// The lines are in drawing order, so the flagged ones come last.
 fn lines_of(source: District) -> List<Line> {
-  var lines = source.schools.map(slope => Line { slope, ink: :school })
+  var lines = List<Line>(), flagged = List<Line>()
+  for slope in source.schools {
+    if slope.outcome.flag is none {
+      lines.push(Line { slope, ink: :school })
+    } else {
+      flagged.push(Line { slope, ink: flag_inks[flagged.size % flag_inks.size] })
+    }
+  }
+
   if source.overall is some(slope) { lines.push(Line { slope, ink: :district }) }
-  lines
+  lines + flagged
 }
 
 fn left_ends(line: Line) -> List<End> {
@@ -80,7 +98,18 @@ fn right_ends(line: Line) -> List<End> {
   slope = line.slope
   rate = slope.outcome.after else return []
   change = slope.change().map(amount => wording.signed_points(amount)) else "new"
-  [End { rate, name: slope.name, change, ink: line.ink }]
+  var ends: List<End> = [End { rate, name: slope.name, change, ink: line.ink }]
+  if slope.second_ending() is some(second) {
+    ends.push(End {
+      rate: second.rate,
+      name: "{slope.name}, same mix",
+      change: wording.signed_points(second.change),
+      ink: line.ink,
+      is_supposed: true,
+    })
+  }
+
+  ends
 }
 
 fn labels(ends: [End], scale: Scale) -> List<Label> {

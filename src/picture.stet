@@ -3,6 +3,7 @@ import markup
 import ./district { District }
 import ./font
 import ./layout { Chart, End, Ink, Label, Line, margin }
+import ./note
 import ./scale { Pixels }
 import ./wording
 
@@ -21,7 +22,14 @@ pub fn as_svg(source: District, title: Str) -> Text {
   sheet.add_paragraph(
     "Days attended as a share of days enrolled. Changes are in percentage points."
   )
+  if chart.lines.any(line => line.slope.outcome.flag is not none) {
+    sheet.add_paragraph(
+      "A dashed line shows where attendance would have ended with the same mix of grades."
+    )
+  }
+
   sheet.add_chart(chart, source)
+  for line in chart.lines { sheet.add_note(line, source.before) }
 
   width = sheet.width
   height = sheet.y + margin
@@ -70,6 +78,14 @@ fn Sheet.add_chart(edit self, chart: Chart, source: District) {
   @y = scale_top + chart.bottom + 8
 }
 
+fn Sheet.add_note(edit self, line: Line, earlier_year: Str) {
+  second = line.slope.second_ending() else return
+  @y += 16
+  heading = "{line.slope.name}: {wording.headline(second.flag)}"
+  @add_paragraph(heading, size: 14, color: line.ink.color, is_bold: true)
+  @add_paragraph(note.explain(line.slope, second, earlier_year), color: "#333a42")
+}
+
 fn grid(chart: Chart) -> List<Html> {
   chart.scale.ticks().map(tick => grid_line(chart, chart.scale.y(tick), wording.percent(tick)))
 }
@@ -99,7 +115,12 @@ fn strokes(chart: Chart, line: Line) -> List<Html> {
     <line class="slope" x1="{chart.left_x}" y1="{chart.scale.y(before)}" x2="{chart.right_x}" y2="{chart.scale.y(after)}" stroke="{line.ink.color}" stroke-width="{thickness}"/>
 
     """
-  [stroke]
+  second = line.slope.second_ending() else return [stroke]
+  dashes: Html = """
+    <line class="same-mix" x1="{chart.left_x}" y1="{chart.scale.y(before)}" x2="{chart.right_x}" y2="{chart.scale.y(second.rate)}" stroke="{line.ink.color}" stroke-width="1.8" stroke-dasharray="6 4"/>
+
+    """
+  [stroke, dashes]
 }
 
 // The dot stays on the scale, and a leader runs from it to wherever the words had to go.
@@ -109,10 +130,12 @@ fn labeled_end(label: Label, x: Pixels, side: Side) -> Html {
   words_x = x + layout.leader_width * outward
   leader_start = x + Pixels.units(70 * outward)
   leader_end = words_x - Pixels.units(40 * outward)
+  style: Literal = if end.is_supposed { "italic" } else { "normal" }
+  dot_color: Literal = if end.is_supposed { "#fff" } else { end.ink.color }
   """
-    <g class="{side}" fill="{end.ink.color}" font-weight="{weight(end.ink.is_bold)}">
+    <g class="{side}" fill="{end.ink.color}" font-weight="{weight(end.ink.is_bold and not end.is_supposed)}" font-style="{style}">
     <path d="M{leader_start} {place.end_y}L{leader_end} {place.text_y}" stroke="{end.ink.color}" stroke-width="0.7" opacity="0.55"/>
-    <circle cx="{x}" cy="{place.end_y}" r="3.2"/>
+    <circle cx="{x}" cy="{place.end_y}" r="2.8" fill="{dot_color}" stroke="{end.ink.color}" stroke-width="1.4"/>
     {words(end, words_x, place.text_y + 4.5, side)}</g>
 
     """

@@ -77,3 +77,27 @@ test "names and titles can't break the picture" {
   expect svg.contains("&lt;b&gt;&amp;\u{fffd}") and not svg.contains("<b>")
   expect svg.count("</title>") == 1
 }
+
+test "a flagged school has a second ending and a note" {
+  // The scale runs from 84% to 94%.
+  svg = as_svg(district_of(oak_and_elm.cut_text("\nElm").0), "Title")
+  expect tags(svg, "slope").map(tag => (number(tag, "y1"), number(tag, "y2"))) == [(96.0, 441.6)]
+  expect tags(svg, "same-mix").map(tag => (number(tag, "y1"), number(tag, "y2"))) == [(96.0, 38.4)]
+  expect seen_labels(svg, "right").map(seen => seen.words.join(" "))
+    == ["93.2% +1.2 Oak, same mix", "84.8% −7.2 Oak"]
+  expect svg.contains("Oak: fell while every grade improved")
+}
+
+test "a school whose story is the same either way has neither" {
+  svg = as_svg(district_of("Elm,2024,1,80,100\nElm,2025,1,90,100"), "Title")
+  expect tags(svg, "same-mix").is_empty() and not svg.contains("mix")
+}
+
+test "every flagged school is shown, even when there are more of them than colors" {
+  oak = oak_and_elm.cut_text("Elm").0
+  svg = as_svg(district_of(List.filled_by(7, i => oak.replace("Oak", "S{i}")).join("")), "Title")
+
+  // The district as a whole is the eighth.
+  expect tags(svg, "same-mix").size == 8
+  expect svg.count("fell while every grade improved") == 8
+}

@@ -1,0 +1,47 @@
+// The few sentences under the chart that explain a flag.
+import ./attendance { Grade }
+import ./district { SecondEnding, Slope }
+import ./fraction { Fraction }
+import ./wording { percent, points }
+
+pub fn explain(slope: Slope, second: SecondEnding, earlier_year: Str) -> Text {
+  (some(after), some(change)) =
+    (slope.outcome.after, slope.change()) else panic("a flagged school was open in both years")
+  var sentences: List<Text> = [
+    "Attendance {movement(change, after, fell: "fell", rose: "rose")}.",
+    "With the mix of grades from {earlier_year}, it would have "
+      + "{movement(second.change, second.rate, fell: "fallen", rose: "risen")}.",
+    largest_shift(slope.grades),
+  ]
+  if slope.grades.any(grade => (grade.before.enrolled == 0) != (grade.after.enrolled == 0)) {
+    sentences.push("Only the grades that were taught in both years are compared.")
+  }
+
+  sentences.join(" ")
+}
+
+fn movement(change: Fraction, rate: Fraction, fell: Str, rose: Str) -> Text {
+  if change.sign() == 0 { return "stayed at {percent(rate)}" }
+  "{if change.sign() < 0 { fell } else { rose }} {points(change)} points, to {percent(rate)}"
+}
+
+// Names the grade whose share of the school changed most. Of two that tie, it's the one that grew.
+fn largest_shift(grades: [Grade]) -> Text {
+  before = attendance.total(grades, :before).enrolled
+  after = attendance.total(grades, :after).enrolled
+
+  // Every shift in share has the denominator `before * after`, so only numerators are compared.
+  grade = grades.max_by(each => {
+    shift = i128(each.after.enrolled) * before - i128(each.before.enrolled) * after
+    (shift.abs(), shift)
+  }) else panic("a flagged school has grades")
+
+  from = percent(Fraction(grade.before.enrolled, before))
+  to = percent(Fraction(grade.after.enrolled, after))
+  "{grade_title(grade.name)} went from {from} to {to} of the days enrolled."
+}
+
+// A name such as "Year 7" or "Kindergarten" already reads as a grade.
+fn grade_title(name: Str) -> Text {
+  if name.char_count() <= 2 { "Grade {name}" } else { name }
+}
