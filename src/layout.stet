@@ -90,8 +90,21 @@ fn lines_of(source: District) -> List<Line> {
 fn left_ends(line: Line) -> List<End> {
   slope = line.slope
   rate = slope.outcome.before else return []
-  name = if slope.outcome.after is none { "{slope.name} (closed)" } else { slope.name }
-  [End { rate, name, ink: line.ink }]
+  if slope.predecessors.is_empty() {
+    name = if slope.outcome.after is none { "{slope.name} (closed)" } else { slope.name }
+    return [End { rate, name, ink: line.ink }]
+  }
+
+  var ends = slope.predecessors.map(school => {
+    End { rate: school.rate, name: school.name, ink: line.ink }
+  })
+
+  // With one predecessor, the school only changed its name, and its line starts at that one's dot.
+  if ends.size > 1 {
+    ends.push(End { rate, name: "{slope.name}, combined", ink: line.ink, is_supposed: true })
+  }
+
+  ends
 }
 
 fn right_ends(line: Line) -> List<End> {

@@ -23,8 +23,12 @@ pub fn as_svg(source: District, title: Str) -> Text {
     "Days attended as a share of days enrolled. Changes are in percentage points."
   )
   if chart.lines.any(line => line.slope.outcome.flag is not none) {
+    sheet.add_paragraph("A dashed line ends where attendance would be with the same mix of grades.")
+  }
+
+  if chart.lines.any(line => line.slope.predecessors.size > 1) {
     sheet.add_paragraph(
-      "A dashed line shows where attendance would have ended with the same mix of grades."
+      "Dotted curves join schools that merged. Their line starts from their combined days."
     )
   }
 
@@ -68,6 +72,7 @@ fn Sheet.add_chart(edit self, chart: Chart, source: District) {
   var parts = grid(chart)
   parts.push(axis(chart, chart.left_x, source.before))
   parts.push(axis(chart, chart.right_x, source.after))
+  parts.extend(chart.lines.flat_map(line => merger_curves(chart, line)))
   parts.extend(chart.lines.flat_map(line => strokes(chart, line)))
   parts.extend(chart.left.map(label => labeled_end(label, chart.left_x, :left)))
   parts.extend(chart.right.map(label => labeled_end(label, chart.right_x, :right)))
@@ -91,7 +96,7 @@ fn grid(chart: Chart) -> List<Html> {
 }
 
 fn grid_line(chart: Chart, y: Pixels, rate: Str) -> Html {
-  middle = (chart.left_x + chart.right_x).div(2, :down)
+  middle = part_way(chart.left_x, chart.right_x, 2)
   """
     <path class="grid" d="M{chart.left_x} {y}H{middle - 22}M{middle + 22} {y}H{chart.right_x}" stroke="#e6e9ed"/>
     <text x="{middle}" y="{y + 3.5}" text-anchor="middle" font-size="10" fill="#858e98">{rate.replace(".0", "")}</text>
@@ -121,6 +126,39 @@ fn strokes(chart: Chart, line: Line) -> List<Html> {
 
     """
   [stroke, dashes]
+}
+
+// Each predecessor's curve runs from its own dot into the merged school's line, a third of the way
+// along, and arrives heading the same way as that line.
+fn merger_curves(chart: Chart, line: Line) -> List<Html> {
+  slope = line.slope
+  if slope.predecessors.size < 2 { return [] }
+  (some(before), some(after)) =
+    (slope.outcome.before, slope.outcome.after) else panic("a merged school has days in both years")
+  from_y = chart.scale.y(before)
+  to_y = chart.scale.y(after)
+  bend_x = part_way(chart.left_x, chart.right_x, 6)
+  join_x = part_way(chart.left_x, chart.right_x, 3)
+  join_y = part_way(from_y, to_y, 3)
+  var curves = List<Html>()
+  for school in slope.predecessors {
+    y = chart.scale.y(school.rate)
+    curves.push("""
+      <path class="merger" d="M{chart.left_x} {y} C{bend_x} {y} {bend_x} {part_way(from_y, to_y, 6)} {join_x} {join_y}" fill="none" stroke="{line.ink.color}" stroke-width="1.7" stroke-dasharray="0.1 3.6" stroke-linecap="round"/>
+
+      """)
+  }
+
+  curves.push("""
+    <path d="M{join_x} {join_y - 4.5}l4.5 4.5l-4.5 4.5l-4.5 -4.5z" fill="{line.ink.color}"/>
+
+    """)
+  curves
+}
+
+// Returns the point that's one of `parts` equal parts of the way from `from` to `to`.
+fn part_way(from: Pixels, to: Pixels, parts: Int) -> Pixels {
+  from + (to - from).div(parts, :half_up)
 }
 
 // The dot stays on the scale, and a leader runs from it to wherever the words had to go.

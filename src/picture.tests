@@ -1,5 +1,5 @@
 import html
-import ./samples { district_of, oak_and_elm }
+import ./samples { district_of, district_with_mergers, mergers, oak_and_elm }
 
 // A label as a reader sees it: where its dot is, where its words are, and what they say.
 data Seen { dot_y: F64 = 0.0, text_y: F64 = 0.0, words: List<Text> = [] }
@@ -100,4 +100,32 @@ test "every flagged school is shown, even when there are more of them than color
   // The district as a whole is the eighth.
   expect tags(svg, "same-mix").size == 8
   expect svg.count("fell while every grade improved") == 8
+}
+
+test "each predecessor's dot is joined to the merged school's line" {
+  svg = as_svg(district_with_mergers(mergers), "Title")
+  left = seen_labels(svg, "left")
+  lines = tags(svg, "slope")
+  curves = tags(svg, "merger")
+  expect curves.size == 4
+  for at, (name, line) in [("Ash", 0), ("Birch", 0), ("Pine", 1), ("Fir", 1)] {
+    path = curves[at].get("d") else panic("a curve has a path")
+    points = path.words()
+      .map(word => word.trim_prefix("M").trim_prefix("C").to_float() else panic("a number"))
+    expect left.filter(seen => seen.words.has(name)).map(seen => seen.dot_y) == [points[1]]
+
+    (x1, y1) = (number(lines[line], "x1"), number(lines[line], "y1"))
+    (x2, y2) = (number(lines[line], "x2"), number(lines[line], "y2"))
+    expect points[0] == x1 and x1 < points[6] < x2
+    expect (y1 + (y2 - y1) * (points[6] - x1) / (x2 - x1) - points[7]).abs() < 0.1
+  }
+
+  expect left.any(seen => seen.words == ["82.5%", "Grove, combined"])
+}
+
+test "a school that was only renamed is one line, with its old name on the left" {
+  svg = as_svg(district_with_mergers("Old,2024,1,8,10,New\nNew,2025,1,9,10,"), "Title")
+  expect tags(svg, "slope").size == 1 and tags(svg, "merger").is_empty()
+  expect seen_labels(svg, "left").map(seen => seen.words.join(" ")) == ["80.0% Old"]
+  expect seen_labels(svg, "right").map(seen => seen.words.join(" ")) == ["90.0% +10.0 New"]
 }
