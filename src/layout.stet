@@ -8,11 +8,11 @@ import ./wording
 
 pub const margin: Pixels = 32
 pub const label_size = 13
-pub const plot_width: Pixels = 380
-pub const leader_width: Pixels = 40  // between a scale and its labels
 pub const rate_width: Pixels = 50
-pub const change_width: Pixels = 48
+pub const change_width: Pixels = 54
 const min_scale_height: Pixels = 480
+const min_plot_width: Pixels = 380
+const min_leader_width: Pixels = 40
 
 // Room for each label and half as much again, so that a crowd can stay near its lines.
 const height_per_label: Pixels = 26
@@ -46,6 +46,7 @@ pub data Chart {
   right: List<Label>,
   left_x: Pixels,
   right_x: Pixels,
+  leader_width: Pixels,  // between a scale and its labels
   width: Pixels,
   top: Pixels,
   bottom: Pixels,
@@ -60,16 +61,20 @@ pub fn Chart.new(source: District) -> Chart {
   left = labels(starts, scale)
   right = labels(finishes, scale)
 
-  var top: Pixels = 0, bottom = height
+  var top: Pixels = 0, bottom = height, leader_width = min_leader_width
   for label in left + right {
     top = min(top, label.place.text_y)
     bottom = max(bottom, label.place.text_y)
+
+    // Steep leaders run together, so a label that moved far gets a longer one.
+    moved = (label.place.text_y - label.place.end_y).abs()
+    leader_width = max(leader_width, moved.div(2, :up))
   }
 
   left_x = margin + widest_name(starts) + rate_width + leader_width
-  right_x = left_x + plot_width
+  right_x = left_x + max(min_plot_width, height.div(2, :up))
   width = right_x + leader_width + rate_width + change_width + widest_name(finishes) + margin
-  Chart { scale, lines, left, right, left_x, right_x, width, top, bottom }
+  Chart { scale, lines, left, right, left_x, right_x, leader_width, width, top, bottom }
 }
 
 // The lines are in drawing order, so the flagged ones come last.

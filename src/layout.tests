@@ -22,6 +22,7 @@ test "the chart grows to hold a crowd at the end of the scale" {
   chart = Chart(district_of(rows))
   expect chart.left.all(label => label.place.end_y == 0)
   expect chart.top == -340 and chart.bottom == chart.scale.height + 340
+  expect chart.leader_width == 170 and chart.right_x - chart.left_x == 533
 }
 
 test "the chart grows to hold a long name" {

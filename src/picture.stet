@@ -20,7 +20,7 @@ pub fn as_svg(source: District, title: Str) -> Text {
   var sheet = Sheet { width: max(chart.width, min_width) }
   sheet.add_paragraph(title, size: 22, color: Ink.district.color, is_bold: true)
   sheet.add_paragraph(
-    "Days attended as a share of days enrolled. Changes are in percentage points."
+    "Days attended as a share of days enrolled. Changes are in percentage points, worked out before rounding."
   )
   if chart.lines.any(line => line.slope.outcome.flag is not none) {
     sheet.add_paragraph("A dashed line ends where attendance would be with the same mix of grades.")
@@ -74,13 +74,13 @@ fn Sheet.add_chart(edit self, chart: Chart, source: District) {
   parts.push(axis(chart, chart.right_x, source.after))
   parts.extend(chart.lines.flat_map(line => merger_curves(chart, line)))
   parts.extend(chart.lines.flat_map(line => strokes(chart, line)))
-  parts.extend(chart.left.map(label => labeled_end(label, chart.left_x, :left)))
-  parts.extend(chart.right.map(label => labeled_end(label, chart.right_x, :right)))
+  parts.extend(chart.left.map(label => labeled_end(chart, label, :left)))
+  parts.extend(chart.right.map(label => labeled_end(chart, label, :right)))
 
   indent = (@width - chart.width).div(2, :down)
   scale_top = @y + 64 - chart.top
   @parts.push("<g transform=\"translate({indent} {scale_top})\">\n{parts}</g>\n")
-  @y = scale_top + chart.bottom + 8
+  @y = scale_top + chart.bottom + 16
 }
 
 fn Sheet.add_note(edit self, line: Line, earlier_year: Str) {
@@ -162,10 +162,10 @@ fn part_way(from: Pixels, to: Pixels, parts: Int) -> Pixels {
 }
 
 // The dot stays on the scale, and a leader runs from it to wherever the words had to go.
-fn labeled_end(label: Label, x: Pixels, side: Side) -> Html {
+fn labeled_end(chart: Chart, label: Label, side: Side) -> Html {
   Label { end, place } = label
-  outward = if side is :left { -1 } else { 1 }
-  words_x = x + layout.leader_width * outward
+  (x, outward) = if side is :left { (chart.left_x, -1) } else { (chart.right_x, 1) }
+  words_x = x + chart.leader_width * outward
   leader_start = x + Pixels.units(70 * outward)
   leader_end = words_x - Pixels.units(40 * outward)
   style: Literal = if end.is_supposed { "italic" } else { "normal" }
