@@ -1,0 +1,31 @@
+#!/bin/sh
+# Runs the built program on more schools than any district has, and on the largest counts.
+set -e
+
+# Every grade improves at every school, and at each tenth school the total still falls.
+awk 'BEGIN {
+  print "school,year,grade,attended,enrolled"
+  for (school = 0; school < 10000; school++) {
+    for (grade = 0; grade < 13; grade++) {
+      rate = 960 - 10 * grade + school % 23
+      size = school % 10 == 0 ? 10 + 10 * grade : 50
+      print "School " school ",2024," grade "," rate * 50 ",50000"
+      print "School " school ",2025," grade "," (rate + 2) * size "," 1000 * size
+    }
+  }
+}' > large.csv
+"$PROGRAM" large.csv -o large.svg
+test "$(grep -c 'class="slope"' large.svg)" = 10001
+test "$(grep -c 'School [0-9]*0: fell while every grade improved' large.svg)" = 1000
+test "$(tail -n 1 large.svg)" = '</svg>'
+
+# These add up to the most that a report may hold.
+cat > huge.csv <<END
+school,year,grade,attended,enrolled
+Oak,2024,6,3800000000000000000,4000000000000000000
+Oak,2024,9,400000000000000000,500000000000000000
+Oak,2025,6,700000000000000000,723372036854775807
+Oak,2025,9,3300000000000000000,4000000000000000000
+END
+"$PROGRAM" huge.csv -o huge.svg
+grep -q 'Oak: fell while every grade improved' huge.svg
