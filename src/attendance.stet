@@ -46,13 +46,15 @@ pub fn total(grades: [Grade], year: Year) -> Days {
   sum
 }
 
-// Returns none if nobody was enrolled that year.
+// A year with nobody enrolled has no rate.
+pub spec fn is_overall_rate(rate: Fraction?, grades: [Grade], year: Year) -> Bool {
+  value = rate else return days_enrolled(grades, year) == 0
+  value.numerator() == days_attended(grades, year)
+    and value.denominator() == days_enrolled(grades, year)
+}
+
 pub fn overall_rate(grades: [Grade], year: Year) -> Fraction? {
-  claim (result is none) == (days_enrolled(grades, year) == 0)
-  claim if result is some(rate) {
-    rate.numerator() == days_attended(grades, year)
-      and rate.denominator() == days_enrolled(grades, year)
-  }
+  claim is_overall_rate(result, grades, year)
 
   sum = total(grades, year)
   if sum.enrolled == 0 { return none }

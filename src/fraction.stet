@@ -24,6 +24,8 @@ pub fn Fraction.plus(self, other: Fraction) -> Fraction {
   claim result.numerator()
     == @numerator() * other.denominator() + other.numerator() * @denominator()
   claim result.denominator() == @denominator() * other.denominator()
+  claim if other.numerator() > 0 { @is_below(result) }
+  claim if other.numerator() < 0 { result.is_below(self) }
 
   Fraction {
     top: @top.mul(other.bottom).add(other.top.mul(@bottom)),

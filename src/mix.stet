@@ -56,6 +56,8 @@ pub spec fn every_grade_fell(grades: [Grade]) -> Bool {
 // `min_gap` is how far apart the two endings have to be for a flag, unless the total went against
 // every grade.
 pub fn outcome(grades: [Grade], min_gap: Fraction) -> Outcome {
+  claim attendance.is_overall_rate(result.before, grades, :before)
+  claim attendance.is_overall_rate(result.after, grades, :after)
   claim (result.flag == :fell_while_grades_rose)
     == (total_movement(grades) < 0 and every_grade_rose(grades))
   claim (result.flag == :rose_while_grades_fell)
@@ -89,7 +91,12 @@ pub fn outcome(grades: [Grade], min_gap: Fraction) -> Outcome {
     flag_for_gap(change, same_mix_change, min_gap)
   }
 
-  Outcome { before, after, same_mix: start.plus(same_mix_change), flag }
+  same_mix = start.plus(same_mix_change)
+
+  // The ending is on the same side of the start as the days that were gained or lost.
+  prove if every_grade_rose(grades) { same_mix_change.numerator() > 0 and start.is_below(same_mix) }
+  prove if every_grade_fell(grades) { same_mix_change.numerator() < 0 and same_mix.is_below(start) }
+  Outcome { before, after, same_mix, flag }
 }
 
 fn grade_change(grade: Grade) -> Fraction {
