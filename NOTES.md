@@ -23,3 +23,25 @@
 5. A line ends exactly at its value on the scale, however crowded the labels are.
 6. Every day in the report is counted once, and every school is shown. A merged school is joined to
    each of its predecessors.
+
+## Other rules
+
+- Schools, grades and column names match whatever their case and spacing, and grade 09 is grade 9.
+  The first spelling is the one shown. Semicolons, tabs or bars may separate the cells.
+- A report has exactly two years. Each starts with four digits, which say which is the earlier.
+- A row with no days enrolled means that the grade wasn't taught that year.
+- A report is refused if it repeats a school's grade in a year, has a grade called Total, All or
+  All grades beside a school's other grades, or has a school with no days in either year. So is one
+  whose days enrolled add up to 2^63 or more.
+- A school that merged has no days in the later year, and its one successor has some. A successor
+  that was already open is one of its own predecessors, so its change and its flag are measured from
+  the combined counts too. A school with just one predecessor is drawn as one line with two names.
+- A school with days in only one year is a dot on that scale, marked as closed or new.
+- With two or more lines, "All schools" is added. It includes those that opened or closed, and is
+  flagged by the same rules.
+- Labels with equal values are in the file's order, with "All schools" and then flagged schools last.
+- Figures are rounded to a tenth of a point, each by itself, so a change may differ by 0.1 from the
+  two rates shown. A change that would round to nothing is shown as <0.1, with its sign.
+- The scale fits the data, covers at least one point, and needn't start at zero. The picture grows to
+  hold every label.
+- `-o` won't overwrite the report that's named, and a run that fails leaves the old output as it was.
