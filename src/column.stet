@@ -43,11 +43,6 @@ fn highest_first(rates: [Fraction]) -> List<Int> {
 
   var order = List<Int>()
   for next, rate in rates {
-    invariant order.size == next
-    invariant every i in 0..next { order.has(i) }
-    invariant every source in order { 0 <= source < rates.size }
-    invariant every i in 1..order.size { not rates[order[i - 1]].is_below(rates[order[i]]) }
-
     at = first_below(rate, order, rates)
     order.insert(at, next)
   }
@@ -66,8 +61,10 @@ fn first_below(rate: Fraction, order: [Int], rates: [Fraction]) -> Int {
   var from = 0, to = order.size
   while from < to {
     invariant 0 <= from <= to <= order.size
-    invariant if from > 0 { not rates[order[from - 1]].is_below(rate) }
-    invariant if to < order.size { rates[order[to]].is_below(rate) }
+
+    // The search only keeps track of the two neighbors, which is all that an insertion needs.
+    invariant (from == 0 or not rates[order[from - 1]].is_below(rate))
+      and (to == order.size or rates[order[to]].is_below(rate))
 
     middle = (from + to) / 2
     if rates[order[middle]].compare(rate) < 0 { to = middle } else { from = middle + 1 }

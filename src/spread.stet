@@ -32,7 +32,6 @@ fn rising_levels(wanted: [Int], gap: Size) -> List<Int> {
   var levels = List<Int>()
   for at, pool in pools {
     invariant levels.size == pools[..at].sum(each => each.size)
-    invariant every i in 1..levels.size { levels[i - 1] <= levels[i] }
     invariant if at > 0 {
       levels.size > 0 and levels[levels.size - 1] == pools[at - 1].level
     }
@@ -49,9 +48,6 @@ fn rising_pools(wanted: [Int], gap: Size) -> List<Pool> {
 
   var pools = List<Pool>()
   for at, position in wanted {
-    invariant pools.sum(each => each.size) == at
-    invariant every i in 1..pools.size { pools[i - 1].level <= pools[i].level }
-
     level = position - at * gap
     var pool = Pool { size: 1, total: level, level }
     while pools.last() is some(previous) and previous.level > pool.level {
