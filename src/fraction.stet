@@ -13,6 +13,10 @@ pub spec fn Fraction.is_below(self, other: Fraction) -> Bool {
   @numerator() * other.denominator() < other.numerator() * @denominator()
 }
 
+pub spec fn Fraction.equals(self, other: Fraction) -> Bool {
+  @numerator() * other.denominator() == other.numerator() * @denominator()
+}
+
 pub fn Fraction.new(numerator: Int, denominator: Int) -> Fraction {
   require denominator > 0
   claim result.numerator() == numerator and result.denominator() == denominator

@@ -1,6 +1,6 @@
 // Works out where a line would end if the mix of grades had stayed the same, and whether that
 // changes the story.
-import ./attendance { Grade, days_attended, days_enrolled }
+import ./attendance { Grade, Year, days_attended, days_enrolled }
 import ./fraction { Fraction }
 
 pub type Flag =
@@ -53,6 +53,23 @@ pub spec fn every_grade_fell(grades: [Grade]) -> Bool {
   }
 }
 
+// Whether the grades that were taught in `year` all had the same rate in it.
+pub spec fn has_one_rate(grades: [Grade], year: Year) -> Bool {
+  every one in grades {
+    every other in grades {
+      one.days(year).attended * other.days(year).enrolled
+        == other.days(year).attended * one.days(year).enrolled
+    }
+  }
+}
+
+// If the grades are alike within each year, every mix of them gives the same totals.
+pub spec fn is_mix_irrelevant(grades: [Grade]) -> Bool {
+  (any grade in grades { is_comparable(grade) })
+    and has_one_rate(grades, :before)
+    and has_one_rate(grades, :after)
+}
+
 // `min_gap` is how far apart the two endings have to be for a flag, unless the total went against
 // every grade.
 pub fn outcome(grades: [Grade], min_gap: Fraction) -> Outcome {
@@ -72,6 +89,13 @@ pub fn outcome(grades: [Grade], min_gap: Fraction) -> Outcome {
   claim if every_grade_fell(grades) {
     result.before is some(start) and result.same_mix is some(end) and end.is_below(start)
   }
+
+  // The mix is never given credit or blame where it can't have made a difference.
+  claim if is_mix_irrelevant(grades) {
+    result.after is some(end) and result.same_mix is some(other) and other.equals(end)
+  }
+
+  claim if is_mix_irrelevant(grades) { result.flag is none }
 
   before = attendance.overall_rate(grades, :before)
   after = attendance.overall_rate(grades, :after)

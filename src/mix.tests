@@ -110,3 +110,23 @@ test "agrees with reweighting each grade's later rate by its earlier size" (scho
 
   expect result.flag == expected
 }
+
+// Each grade has a size in each year, which is 0 if it wasn't taught.
+type Sizes = List<(Few, Few)> where it.size <= 6
+type Percent = Int where 0 <= it <= 100
+
+test "if the grades share one rate in each year, no change of mix explains anything" (
+  sizes: Sizes,
+  earlier: Percent,
+  later: Percent,
+) {
+  grades = sizes.map(((before, after)) => {
+    grade("any", (earlier * before, 100 * before), (later * after, 100 * after))
+  })
+
+  result = outcome(grades, Fraction(0, 1))
+  expect result.flag is none
+  if sizes.any(((before, after)) => before > 0 and after > 0) {
+    expect is_exactly(result.same_mix, later, 100)
+  }
+}
