@@ -134,3 +134,91 @@ test "a merged school and the district aren't flagged just for losing a grade" w
       """
   })
 }
+
+test "a school that rose by giving up its weakest grade is still flagged" with scenarios {
+  with_tool(() => {
+    rows = """
+      Ash,2024-25,5,9500,10000,
+      Ash,2024-25,6,8500,10000,
+      Ash,2025-26,5,9520,10000,
+      """
+    expect table_of(rows) == """
+      School  2024-25  2025-26  Change  Same mix  Note
+      Ash       90.0%    95.2%    +5.2     90.2%  the mix explains most of the change
+
+      """
+  })
+}
+
+test "the grades that are left are weighted by their earlier days enrolled" with scenarios {
+  with_tool(() => {
+    rows = """
+      Birch,2024-25,1,2700,3000,
+      Birch,2024-25,2,900,1000,
+      Birch,2024-25,3,3840,4000,
+      Birch,2025-26,1,920,1000,
+      Birch,2025-26,2,960,1000,
+      """
+    expect table_of(rows) == """
+      School  2024-25  2025-26  Change  Same mix  Note
+      Birch     93.0%    94.0%    +1.0     96.0%  the mix hid most of the change
+
+      """
+  })
+}
+
+test "a fall while every grade improved is flagged when grades come and go" with scenarios {
+  with_tool(() => {
+    rows = """
+      Cedar,2024-25,5,980,1000,
+      Cedar,2024-25,6,900,1000,
+      Cedar,2025-26,6,920,1000,
+      Cedar,2025-26,7,860,1000,
+      """
+    expect table_of(rows) == """
+      School  2024-25  2025-26  Change  Same mix  Note
+      Cedar     94.0%    89.0%    −5.0     96.0%  fell while every grade improved
+
+      """
+  })
+}
+
+test "the same-mix ending stops at 100% and at 0%" with scenarios {
+  with_tool(() => {
+    rows = """
+      High,2024-25,1,50,100,
+      High,2024-25,2,99,100,
+      High,2025-26,1,90,100,
+      Low,2024-25,1,60,100,
+      Low,2024-25,3,2,100,
+      Low,2025-26,1,20,100,
+      """
+    expect table_of(rows) == """
+      School       2024-25  2025-26  Change  Same mix  Note
+      High           74.5%    90.0%   +15.5    100.0%
+      Low            31.0%    20.0%   −11.0      0.0%  the mix hid most of the change
+      All schools    52.8%    55.0%    +2.3     52.8%  the mix explains most of the change
+
+      """
+
+    chart = run_command("-", input: header_with_mergers + rows).stdout
+    expect chart.contains(">−31.0<") and chart.contains("would have fallen 31.0 points, to 0.0%.")
+  })
+}
+
+test "a new grade has no part in the same-mix ending" with scenarios {
+  with_tool(() => {
+    rows = """
+      Rowan,2024-25,6,760,800,
+      Rowan,2024-25,9,160,200,
+      Rowan,2025-26,6,192,200,
+      Rowan,2025-26,9,656,800,
+      Rowan,2025-26,10,400,500,
+      """
+    expect table_of(rows) == """
+      School  2024-25  2025-26  Change  Same mix  Note
+      Rowan     92.0%    83.2%    −8.8     93.2%  fell while every grade improved
+
+      """
+  })
+}

@@ -1,5 +1,7 @@
 // Works out where a line would end if the mix of grades had stayed the same, and whether that
 // changes the story.
+part proofs/mix
+
 import ./attendance { Grade, Year, days_attended, days_enrolled }
 import ./fraction { Fraction }
 
@@ -80,8 +82,10 @@ pub fn outcome(grades: [Grade], min_gap: Fraction) -> Outcome {
   claim (result.flag == :rose_while_grades_fell)
     == (total_movement(grades) > 0 and every_grade_fell(grades))
 
-  // A flag always has a second ending to show, and that never contradicts the grades.
+  // A flag always has a second ending to show. That's from 0% to 100%, and never contradicts the
+  // grades.
   claim if result.flag is not none { result.same_mix is not none }
+  claim if result.same_mix is some(end) { 0 <= end.numerator() <= end.denominator() }
   claim if every_grade_rose(grades) {
     result.before is some(start) and result.same_mix is some(end) and start.is_below(end)
   }
@@ -106,7 +110,13 @@ pub fn outcome(grades: [Grade], min_gap: Fraction) -> Outcome {
   start = before else panic("a grade was taught in the earlier year")
   end = after else panic("a grade was taught in the later year")
   change = end.minus(start)
-  same_mix_change = days_gained(grades).divided_by(attendance.total(grades, :before).enrolled)
+  same_mix = same_mix_ending(grades, start)
+  same_mix_change = same_mix.minus(start)
+  prove if is_mix_irrelevant(grades) { same_mix.equals(end) }
+  prove if is_mix_irrelevant(grades) { change.equals(same_mix_change) } by {
+    equal_endings_move_equally(start, end, same_mix)
+  }
+
   flag: Flag? = if change.sign() < 0 and all_moved(grades, 1) {
     :fell_while_grades_rose
   } else if change.sign() > 0 and all_moved(grades, -1) {
@@ -115,17 +125,52 @@ pub fn outcome(grades: [Grade], min_gap: Fraction) -> Outcome {
     flag_for_gap(change, same_mix_change, min_gap)
   }
 
-  same_mix = start.plus(same_mix_change)
-
-  // The ending is on the same side of the start as the days that were gained or lost.
-  prove if every_grade_rose(grades) { same_mix_change.numerator() > 0 and start.is_below(same_mix) }
-  prove if every_grade_fell(grades) { same_mix_change.numerator() < 0 and same_mix.is_below(start) }
   Outcome { before, after, same_mix, flag }
+}
+
+fn same_mix_ending(grades: [Grade], start: Fraction) -> Fraction {
+  require grades.any(grade => grade.is_in_both_years())
+  proved require attendance.is_overall_rate(start, grades, :before)
+  claim 0 <= result.numerator() <= result.denominator()
+  claim if every_grade_rose(grades) { start.is_below(result) }
+  claim if every_grade_fell(grades) { result.is_below(start) }
+  claim if is_mix_irrelevant(grades) {
+    result.numerator() * days_enrolled(grades, :after)
+      == days_attended(grades, :after) * result.denominator()
+  }
+
+  proof room_to_move(grades)
+  proof alike_grades_move_as_one(grades)
+  change = average_change(grades)
+  ending = start.plus(change)
+  prove if is_mix_irrelevant(grades) {
+    ending.numerator() * days_enrolled(grades, :after)
+      == days_attended(grades, :after) * ending.denominator()
+  } by {
+    start_plus_change(
+      start.numerator(),
+      start.denominator(),
+      days_attended(grades, :after),
+      days_enrolled(grades, :after),
+      change.numerator(),
+      change.denominator(),
+    )
+  }
+
+  nearest_rate(ending)
+}
+
+// A lost grade may have had no room to move as far as the others did.
+fn nearest_rate(value: Fraction) -> Fraction {
+  if value.sign() < 0 { return Fraction(0, 1) }
+  if value.compare(Fraction(1, 1)) > 0 { return Fraction(1, 1) }
+  value
 }
 
 fn grade_change(grade: Grade) -> Fraction {
   require grade.is_in_both_years()
   claim result.numerator() == grade_movement(grade)
+  claim result.denominator() == grade.before.enrolled * grade.after.enrolled
 
   Fraction(grade.after.attended, grade.after.enrolled)
     .minus(Fraction(grade.before.attended, grade.before.enrolled))
@@ -135,32 +180,40 @@ fn all_moved(grades: [Grade], sign: Int) -> Bool {
   grades.all(grade => not grade.is_in_both_years() or grade_change(grade).sign() == sign)
 }
 
-// How many more days the earlier year's pupils would have attended at their grades' later rates. A
-// grade with no later rate keeps its earlier one, and so adds nothing.
-fn days_gained(grades: [Grade]) -> Fraction {
+// The average change of the grades that were taught in both years, each weighted by its earlier
+// days enrolled. A lost grade is taken to have moved by this much too.
+fn average_change(grades: [Grade]) -> Fraction {
+  require grades.any(grade => grade.is_in_both_years())
   claim if every_grade_rose(grades) { result.numerator() > 0 }
   claim if every_grade_fell(grades) { result.numerator() < 0 }
+  claim if every_grade_moved_with_total(grades) {
+    result.numerator() * total_denominator(grades) == total_movement(grades) * result.denominator()
+  }
 
-  var gained = Fraction(0, 1)
+  var gained = Fraction(0, 1), enrolled = 0
   for at, grade in grades {
-    invariant if every_grade_rose(grades) { gained.numerator() >= 0 }
-    invariant if every_grade_fell(grades) { gained.numerator() <= 0 }
-    invariant if every_grade_rose(grades) or every_grade_fell(grades) {
-      every i in 0..at {
-        if is_comparable(grades[i]) { gained.numerator() != 0 }
-      }
+    invariant (enrolled > 0) == any i in 0..at { is_comparable(grades[i]) }
+    invariant enrolled >= 0
+    invariant if enrolled == 0 { gained.numerator() == 0 }
+    invariant if enrolled > 0 and every_grade_rose(grades) { gained.numerator() > 0 }
+    invariant if enrolled > 0 and every_grade_fell(grades) { gained.numerator() < 0 }
+    invariant if every_grade_moved_with_total(grades) {
+      gained.numerator() * total_denominator(grades)
+        == total_movement(grades) * enrolled * gained.denominator()
     }
 
     if grade.is_in_both_years() {
       gained = gained.plus(grade_change(grade).times(grade.before.enrolled))
+      enrolled += grade.before.enrolled
     }
   }
 
-  gained
+  gained.divided_by(enrolled)
 }
 
 fn flag_for_gap(change: Fraction, same_mix_change: Fraction, min_gap: Fraction) -> Flag? {
   claim result != :fell_while_grades_rose and result != :rose_while_grades_fell
+  claim if change.equals(same_mix_change) { result is none }
 
   gap = change.minus(same_mix_change).abs()
   if gap.sign() == 0 or gap.compare(min_gap) < 0 { return none }

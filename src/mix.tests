@@ -19,14 +19,22 @@ test "that's flagged however small the fall, and however large the gap that's as
   expect outcome(grades, Fraction(1, 1)).flag == :fell_while_grades_rose
 }
 
-test "a new grade is left out of the same mix, and a lost one keeps its rate" {
+test "a new grade is left out of the same mix, and a lost one moves as the others did" {
   result = usual_outcome([
     grade("5", (100, 100), (0, 0)),
     grade("6", (80, 100), (90, 100)),
     grade("7", (0, 0), (10, 100)),
   ])
-  expect is_exactly(result.same_mix, 95, 100)
+  expect is_exactly(result.same_mix, 100, 100)
   expect result.flag == :fell_while_grades_rose
+}
+
+test "the flag goes by the ending that's shown, when that stops at 100% or 0%" {
+  // The grade that's left moves 12 points and the total 5, but the ending can only move 7.
+  high = usual_outcome([grade("1", (86, 100), (98, 100)), grade("2", (100, 100), (0, 0))])
+  expect is_exactly(high.same_mix, 1, 1) and high.flag is none
+  low = usual_outcome([grade("1", (14, 100), (2, 100)), grade("2", (0, 100), (0, 0))])
+  expect is_exactly(low.same_mix, 0, 1) and low.flag is none
 }
 
 test "with no grade in both years, there's nothing to compare" {
@@ -63,7 +71,7 @@ fn SmallYear.size(self) -> Int { @present + @absent }
 
 fn SmallYear.rate(self) -> Int { @present * whole / @size() }
 
-test "agrees with reweighting each grade's later rate by its earlier size" (school: SmallSchool) {
+test "agrees with adding the grades' average change to the earlier rate" (school: SmallSchool) {
   grades = school.map(
     small => grade(
       "any",
@@ -80,18 +88,17 @@ test "agrees with reweighting each grade's later rate by its earlier size" (scho
 
   earlier_size = school.sum(small => small.before.size())
   later_size = school.sum(small => small.after.size())
-  reweighted = school.filter(small => small.before.size() > 0).sum(small => {
-    small.before.size()
-      * if small.after.size() > 0 { small.after.rate() } else { small.before.rate() }
-  })
-
-  expect is_exactly(result.same_mix, reweighted, earlier_size * whole)
+  compared_size = both.sum(small => small.before.size())
+  moved = both.sum(small => small.before.size() * (small.after.rate() - small.before.rate()))
 
   // These are all parts of `one`.
-  one = earlier_size * later_size * whole
-  start = school.sum(small => small.before.present) * later_size * whole
-  change = school.sum(small => small.after.present) * earlier_size * whole - start
-  other = reweighted * later_size - start
+  one = earlier_size * later_size * compared_size * whole
+  start = school.sum(small => small.before.present) * one / earlier_size
+  change = school.sum(small => small.after.present) * one / later_size - start
+  ending = (start + moved * one / (compared_size * whole)).clamp(0, one)
+  expect is_exactly(result.same_mix, ending, one)
+
+  other = ending - start
   expected: Flag? = if change < 0 and both.all(small => small.after.rate() > small.before.rate()) {
     :fell_while_grades_rose
   } else if change > 0 and both.all(small => small.after.rate() < small.before.rate()) {
