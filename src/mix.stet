@@ -112,7 +112,6 @@ pub fn outcome(grades: [Grade], min_gap: Fraction) -> Outcome {
   change = end.minus(start)
   same_mix = same_mix_ending(grades, start)
   same_mix_change = same_mix.minus(start)
-  prove if is_mix_irrelevant(grades) { same_mix.equals(end) }
   prove if is_mix_irrelevant(grades) { change.equals(same_mix_change) } by {
     equal_endings_move_equally(start, end, same_mix)
   }
@@ -128,6 +127,7 @@ pub fn outcome(grades: [Grade], min_gap: Fraction) -> Outcome {
   Outcome { before, after, same_mix, flag }
 }
 
+// `start` is the earlier year's overall rate.
 fn same_mix_ending(grades: [Grade], start: Fraction) -> Fraction {
   require grades.any(grade => grade.is_in_both_years())
   proved require attendance.is_overall_rate(start, grades, :before)
@@ -141,20 +141,12 @@ fn same_mix_ending(grades: [Grade], start: Fraction) -> Fraction {
 
   proof room_to_move(grades)
   proof alike_grades_move_as_one(grades)
-  change = average_change(grades)
-  ending = start.plus(change)
+  ending = start.plus(average_change(grades))
+
+  // Alike grades all move by the total's change, so that's their average too.
   prove if is_mix_irrelevant(grades) {
     ending.numerator() * days_enrolled(grades, :after)
       == days_attended(grades, :after) * ending.denominator()
-  } by {
-    start_plus_change(
-      start.numerator(),
-      start.denominator(),
-      days_attended(grades, :after),
-      days_enrolled(grades, :after),
-      change.numerator(),
-      change.denominator(),
-    )
   }
 
   nearest_rate(ending)

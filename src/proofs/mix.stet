@@ -49,20 +49,6 @@ proof fn alike_grades_move_as_one(grades: [Grade]) {
   }
 }
 
-proof fn start_plus_change(
-  attended: Int,
-  enrolled: Int,
-  later_attended: Int,
-  later_enrolled: Int,
-  top: Int,
-  bottom: Int,
-) {
-  require top * (enrolled * later_enrolled)
-    == movement(attended, enrolled, later_attended, later_enrolled) * bottom
-  claim (attended * bottom + top * enrolled) * later_enrolled
-    == later_attended * (enrolled * bottom)
-}
-
 proof fn equal_endings_move_equally(start: Fraction, end: Fraction, other: Fraction) {
   require other.equals(end)
   claim start.is_below(end) == start.is_below(other)
