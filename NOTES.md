@@ -2,17 +2,7 @@
 
 ## Open questions about the spec
 
-- **When does the second ending "change the story"?** Always, if the total moved one way and every
-  grade moved the other. Otherwise the two endings have to be at least half a point apart
-  (`--min-gap`), and either go opposite ways, or one change has to be at most half of the other.
-- **What is "the same mix" if a school gained or lost a grade?** A new grade had no share of the
-  earlier mix, so it's left out. A lost grade is taken to have moved as the others did. "Every
-  grade" means every grade that was taught in both years. If there's none, there's no second ending
-  and no flag.
-- **What is "as little movement as possible"?** The least sum of squared distances between the labels
-  and their line ends, which prefers several small moves to one large one.
-- **Where does a merged school's line start?** At the summed counts of its predecessors, grade by
-  grade. Each predecessor also keeps a dot at its own rate.
+None.
 
 ## Rules that must always hold
 
@@ -29,6 +19,16 @@
 
 ## Other rules
 
+- The second ending always changes the story if the total moved one way and every grade moved the
+  other. Otherwise the two endings have to be at least half a point apart (`--min-gap`), and either
+  go opposite ways, or one change has to be at most half of the other.
+- A new grade had no share of the earlier mix, so it's left out of the second ending.
+- "Every grade" means every grade that was taught in both years. If there's none, there's no second
+  ending and no flag.
+- "As little movement as possible" is the least sum of squared distances between the labels and their
+  line ends, which prefers several small moves to one large one.
+- A merged school's line starts at the summed counts of its predecessors, grade by grade. Each
+  predecessor also keeps a dot at its own rate.
 - Schools, grades and column names match whatever their case and spacing, and grade 09 is grade 9.
   The first spelling is the one shown. Semicolons, tabs or bars may separate the cells.
 - A report has exactly two years. Each starts with four digits, which say which is the earlier.
