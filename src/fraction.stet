@@ -1,5 +1,6 @@
 // Exact fractions. Whether a rate rose or fell decides a flag, so it mustn't depend on rounding.
 import big
+import ./ratio { Ratio }
 
 // Fractions aren't reduced, so compare them with `compare` and not with `==`.
 pub type Fraction { top: big.Integer, bottom: big.Integer }
@@ -8,6 +9,8 @@ pub type Fraction { top: big.Integer, bottom: big.Integer }
 pub spec fn Fraction.numerator(self) -> Int { @top.value() }
 
 pub spec fn Fraction.denominator(self) -> Int { @bottom.value() }
+
+pub spec fn Fraction.exact(self) -> Ratio { Ratio { top: @numerator(), bottom: @denominator() } }
 
 pub spec fn Fraction.is_below(self, other: Fraction) -> Bool {
   @numerator() * other.denominator() < other.numerator() * @denominator()

@@ -2,8 +2,9 @@
 // changes the story.
 part proofs/mix
 
-import ./attendance { Grade, Year, days_attended, days_enrolled }
+import ./attendance { Days, Grade, Year, days_attended, days_enrolled }
 import ./fraction { Fraction }
+import ./ratio { Ratio }
 
 pub type Flag =
   | fell_while_grades_rose
@@ -72,6 +73,38 @@ pub spec fn is_mix_irrelevant(grades: [Grade]) -> Bool {
     and has_one_rate(grades, :after)
 }
 
+// Whether each grade had the same share of the days enrolled in both years.
+pub spec fn is_mix_unchanged(grades: [Grade]) -> Bool {
+  (any grade in grades { is_comparable(grade) }) and every grade in grades {
+    grade.before.enrolled * days_enrolled(grades, :after)
+      == grade.after.enrolled * days_enrolled(grades, :before)
+  }
+}
+
+spec fn rate_of(days: Days) -> Ratio { Ratio { top: days.attended, bottom: days.enrolled } }
+
+// The sum of each comparable grade's change in rate, times its earlier days enrolled.
+pub spec fn weighted_changes(grades: [Grade]) -> Ratio {
+  grade = grades.last() else return ratio.whole(0)
+  others = weighted_changes(grades[..grades.size - 1])
+  if not is_comparable(grade) { return others }
+  others.plus(rate_of(grade.after).minus(rate_of(grade.before)).times(grade.before.enrolled))
+}
+
+pub spec fn total_weight(grades: [Grade]) -> Int {
+  grades.sum(grade => if is_comparable(grade) { grade.before.enrolled } else { 0 })
+}
+
+// Whether `end` is the earlier overall rate plus the grades' weighted average change, stopped at 0%
+// and 100%.
+pub spec fn is_same_mix_ending(end: Fraction, grades: [Grade]) -> Bool {
+  start = Ratio { top: days_attended(grades, :before), bottom: days_enrolled(grades, :before) }
+  moved = start.plus(weighted_changes(grades).divided_by(total_weight(grades)))
+  if moved.top < 0 { return end.exact().equals(ratio.whole(0)) }
+  if moved.top > moved.bottom { return end.exact().equals(ratio.whole(1)) }
+  end.exact().equals(moved)
+}
+
 // `min_gap` is how far apart the two endings have to be for a flag, unless the total went against
 // every grade.
 pub fn outcome(grades: [Grade], min_gap: Fraction) -> Outcome {
@@ -81,6 +114,9 @@ pub fn outcome(grades: [Grade], min_gap: Fraction) -> Outcome {
     == (total_movement(grades) < 0 and every_grade_rose(grades))
   claim (result.flag == :rose_while_grades_fell)
     == (total_movement(grades) > 0 and every_grade_fell(grades))
+
+  claim (result.same_mix is not none) == any grade in grades { is_comparable(grade) }
+  claim if result.same_mix is some(end) { is_same_mix_ending(end, grades) }
 
   // A flag always has a second ending to show. That's from 0% to 100%, and never contradicts the
   // grades.
@@ -95,11 +131,11 @@ pub fn outcome(grades: [Grade], min_gap: Fraction) -> Outcome {
   }
 
   // The mix is never given credit or blame where it can't have made a difference.
-  claim if is_mix_irrelevant(grades) {
+  claim if is_mix_irrelevant(grades) or is_mix_unchanged(grades) {
     result.after is some(end) and result.same_mix is some(other) and other.equals(end)
   }
 
-  claim if is_mix_irrelevant(grades) { result.flag is none }
+  claim if is_mix_irrelevant(grades) or is_mix_unchanged(grades) { result.flag is none }
 
   before = attendance.overall_rate(grades, :before)
   after = attendance.overall_rate(grades, :after)
@@ -112,7 +148,9 @@ pub fn outcome(grades: [Grade], min_gap: Fraction) -> Outcome {
   change = end.minus(start)
   same_mix = same_mix_ending(grades, start)
   same_mix_change = same_mix.minus(start)
-  prove if is_mix_irrelevant(grades) { change.equals(same_mix_change) } by {
+  prove if is_mix_irrelevant(grades) or is_mix_unchanged(grades) {
+    change.equals(same_mix_change)
+  } by {
     equal_endings_move_equally(start, end, same_mix)
   }
 
@@ -131,20 +169,22 @@ pub fn outcome(grades: [Grade], min_gap: Fraction) -> Outcome {
 fn same_mix_ending(grades: [Grade], start: Fraction) -> Fraction {
   require grades.any(grade => grade.is_in_both_years())
   proved require attendance.is_overall_rate(start, grades, :before)
+  claim is_same_mix_ending(result, grades)
   claim 0 <= result.numerator() <= result.denominator()
   claim if every_grade_rose(grades) { start.is_below(result) }
   claim if every_grade_fell(grades) { result.is_below(start) }
-  claim if is_mix_irrelevant(grades) {
+  claim if is_mix_irrelevant(grades) or is_mix_unchanged(grades) {
     result.numerator() * days_enrolled(grades, :after)
       == days_attended(grades, :after) * result.denominator()
   }
 
   proof room_to_move(grades)
   proof alike_grades_move_as_one(grades)
+  proof unchanged_mix_moves_with_total(grades)
   ending = start.plus(average_change(grades))
 
-  // Alike grades all move by the total's change, so that's their average too.
-  prove if is_mix_irrelevant(grades) {
+  // In both of these cases, the grades' average change is the total's.
+  prove if is_mix_irrelevant(grades) or is_mix_unchanged(grades) {
     ending.numerator() * days_enrolled(grades, :after)
       == days_attended(grades, :after) * ending.denominator()
   }
@@ -176,6 +216,7 @@ fn all_moved(grades: [Grade], sign: Int) -> Bool {
 // days enrolled. A lost grade is taken to have moved by this much too.
 fn average_change(grades: [Grade]) -> Fraction {
   require grades.any(grade => grade.is_in_both_years())
+  claim result.exact() == weighted_changes(grades).divided_by(total_weight(grades))
   claim if every_grade_rose(grades) { result.numerator() > 0 }
   claim if every_grade_fell(grades) { result.numerator() < 0 }
   claim if every_grade_moved_with_total(grades) {
@@ -186,6 +227,8 @@ fn average_change(grades: [Grade]) -> Fraction {
   for at, grade in grades {
     invariant (enrolled > 0) == any i in 0..at { is_comparable(grades[i]) }
     invariant enrolled >= 0
+    invariant enrolled == total_weight(grades[..at])
+    invariant gained.exact() == weighted_changes(grades[..at])
     invariant if enrolled == 0 { gained.numerator() == 0 }
     invariant if enrolled > 0 and every_grade_rose(grades) { gained.numerator() > 0 }
     invariant if enrolled > 0 and every_grade_fell(grades) { gained.numerator() < 0 }

@@ -58,3 +58,29 @@ proof fn equal_endings_move_equally(start: Fraction, end: Fraction, other: Fract
     == (other.numerator() * start.denominator() - start.numerator() * other.denominator())
       * (end.denominator() * start.denominator())
 }
+
+// If every grade grew by `later` over `earlier`, its weight cancels its own days enrolled.
+proof fn scaled_changes(grades: [Grade], earlier: Int, later: Int) {
+  require earlier > 0, later > 0
+  require every grade in grades {
+    grade.before.enrolled * later == grade.after.enrolled * earlier
+  }
+
+  claim total_weight(grades) == days_enrolled(grades, :before)
+  claim weighted_changes(grades).top * later
+    == (days_attended(grades, :after) * earlier - days_attended(grades, :before) * later)
+      * weighted_changes(grades).bottom
+
+  if grades.size > 0 { scaled_changes(grades[..grades.size - 1], earlier, later) }
+}
+
+proof fn unchanged_mix_moves_with_total(grades: [Grade]) {
+  spec average = weighted_changes(grades).divided_by(total_weight(grades))
+  claim if is_mix_unchanged(grades) {
+    average.top * total_denominator(grades) == total_movement(grades) * average.bottom
+  }
+
+  if is_mix_unchanged(grades) {
+    scaled_changes(grades, days_enrolled(grades, :before), days_enrolled(grades, :after))
+  }
+}
