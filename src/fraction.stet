@@ -61,7 +61,11 @@ pub fn Fraction.divided_by(self, divisor: Int) -> Fraction {
   Fraction { top: @top, bottom: @bottom.mul_int(divisor) }
 }
 
-pub fn Fraction.abs(self) -> Fraction { Fraction { top: @top.abs(), bottom: @bottom } }
+pub fn Fraction.abs(self) -> Fraction {
+  claim result.exact() == @exact().abs()
+
+  Fraction { top: @top.abs(), bottom: @bottom }
+}
 
 // Returns -1, 0 or 1.
 pub fn Fraction.sign(self) -> Int {

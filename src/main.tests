@@ -222,3 +222,19 @@ test "a new grade has no part in the same-mix ending" with scenarios {
       """
   })
 }
+
+test "a rise while every grade fell, and a change that the mix reversed, are named" with scenarios {
+  with_tool(() => {
+    rows = """
+      Fir,2024,1,192,200,
+      Fir,2024,2,656,800,
+      Fir,2025,1,760,800,
+      Fir,2025,2,160,200,
+      """
+    expect table_of(rows).contains("84.8%  92.0%    +7.2     83.0%  rose while every grade fell\n")
+
+    // Now one grade improves, but by too little to lift the same-mix ending above the start.
+    expect table_of(rows.replace("760", "776"))
+      .contains("84.8%  93.6%    +8.8     83.4%  the mix reversed the change\n")
+  })
+}

@@ -105,6 +105,18 @@ pub spec fn is_same_mix_ending(end: Fraction, grades: [Grade]) -> Bool {
   end.exact().equals(moved)
 }
 
+// Whether `flag` is the right one of the last three, or rightly none, for a total that moved by
+// `actual` and would have moved by `supposed` with the same mix.
+pub spec fn is_lesser_flag(flag: Flag?, actual: Ratio, supposed: Ratio, min_gap: Ratio) -> Bool {
+  is_apart = not actual.equals(supposed) and min_gap.is_at_most(actual.minus(supposed).abs())
+  is_opposite = (actual.top < 0 and supposed.top > 0) or (actual.top > 0 and supposed.top < 0)
+  (flag == :reversed) == (is_apart and is_opposite)
+    and (flag == :explained)
+      == (is_apart and not is_opposite and supposed.abs().is_at_most(actual.abs().divided_by(2)))
+    and (flag == :masked)
+      == (is_apart and not is_opposite and actual.abs().times(2).is_at_most(supposed.abs()))
+}
+
 // `min_gap` is how far apart the two endings have to be for a flag, unless the total went against
 // every grade.
 pub fn outcome(grades: [Grade], min_gap: Fraction) -> Outcome {
@@ -114,6 +126,17 @@ pub fn outcome(grades: [Grade], min_gap: Fraction) -> Outcome {
     == (total_movement(grades) < 0 and every_grade_rose(grades))
   claim (result.flag == :rose_while_grades_fell)
     == (total_movement(grades) > 0 and every_grade_fell(grades))
+
+  // A line that has neither of those gets each of the other flags exactly when it should.
+  claim if (result.before, result.after, result.same_mix) is (some(start), some(end), some(other)) {
+    result.flag is :fell_while_grades_rose | :rose_while_grades_fell
+      or is_lesser_flag(
+        result.flag,
+        end.exact().minus(start.exact()),
+        other.exact().minus(start.exact()),
+        min_gap.exact(),
+      )
+  }
 
   claim (result.same_mix is not none) == any grade in grades { is_comparable(grade) }
   claim if result.same_mix is some(end) { is_same_mix_ending(end, grades) }
@@ -249,6 +272,7 @@ fn average_change(grades: [Grade]) -> Fraction {
 fn flag_for_gap(change: Fraction, same_mix_change: Fraction, min_gap: Fraction) -> Flag? {
   claim result != :fell_while_grades_rose and result != :rose_while_grades_fell
   claim if change.equals(same_mix_change) { result is none }
+  claim is_lesser_flag(result, change.exact(), same_mix_change.exact(), min_gap.exact())
 
   gap = change.minus(same_mix_change).abs()
   if gap.sign() == 0 or gap.compare(min_gap) < 0 { return none }
