@@ -9,6 +9,16 @@ pub const line_height: Pixels = 17
 // is centered on `text_y`.
 pub data Place { source: Size, end_y: Pixels, text_y: Pixels }
 
+// Whether no other way to keep these labels in order and a line apart leaves them nearer to their
+// line ends.
+pub spec fn moves_least(places: [Place]) -> Bool {
+  spread.moves_least(
+    places.map(place => place.end_y.units),
+    places.map(place => place.text_y.units),
+    line_height.units,
+  )
+}
+
 // Returns a place for each rate, from the top down. Equal rates stay in the order that they're
 // given.
 pub fn arrange(rates: [Fraction], scale: Scale) -> List<Place> {
@@ -26,12 +36,19 @@ pub fn arrange(rates: [Fraction], scale: Scale) -> List<Place> {
       and result[i - 1].text_y + line_height <= result[i].text_y
   }
 
+  claim moves_least(result)
+
   order = highest_first(rates)
   ends = order.map(source => scale.y(rates[source]))
-  texts = spread.apart(ends.map(y => y.units), line_height.units)
-  List.filled_by(order.size, i => {
+  wanted = ends.map(y => y.units)
+  texts = spread.apart(wanted, line_height.units)
+  places = List.filled_by(order.size, i => {
     Place { source: order[i], end_y: ends[i], text_y: Pixels.units(texts[i]) }
   })
+
+  prove places.map(place => place.end_y.units) == wanted
+  prove places.map(place => place.text_y.units) == texts
+  places
 }
 
 // This compares the rates and not their positions, since two that differ may share a pixel.
