@@ -17,6 +17,8 @@ pub fn Days.plus(self, other: Days) -> Days {
 }
 
 pub fn Grade.days(self, year: Year) -> Days {
+  claim result == if year is :before { @before } else { @after }
+
   match year {
     :before => @before
     :after => @after

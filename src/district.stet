@@ -1,5 +1,5 @@
 // Turns a report into one slope for each school, and one for the whole district.
-import ./attendance { Grade, days_attended, days_enrolled }
+import ./attendance { Grade, Year, days_attended, days_enrolled }
 import ./fraction { Fraction }
 import ./mix { Outcome }
 import ./report { Report, School }
@@ -78,15 +78,60 @@ fn merged_slope(successor: School, taken_in: [School], min_gap: Fraction) -> Slo
   Slope { ..pooled_slope(successor.name, members, min_gap), predecessors }
 }
 
+// The days of one grade, however its entries spell it.
+spec fn attended_in(grades: [Grade], key: Text, year: Year) -> Int {
+  grades.sum(grade => if report.grade_key(grade.name) == key {
+    grade.days(year).attended
+  } else {
+    0
+  })
+}
+
+spec fn enrolled_in(grades: [Grade], key: Text, year: Year) -> Int {
+  grades.sum(grade => if report.grade_key(grade.name) == key {
+    grade.days(year).enrolled
+  } else {
+    0
+  })
+}
+
+spec fn has_same_days_in(grades: [Grade], others: [Grade], key: Text, year: Year) -> Bool {
+  attended_in(grades, key, year) == attended_in(others, key, year)
+    and enrolled_in(grades, key, year) == enrolled_in(others, key, year)
+}
+
+pub spec fn has_same_days(grades: [Grade], others: [Grade]) -> Bool {
+  every year: Year {
+    days_attended(grades, year) == days_attended(others, year)
+      and days_enrolled(grades, year) == days_enrolled(others, year)
+  }
+}
+
+// Whether `pool` has one entry for each grade, with the days of all of its entries in `grades`.
+pub spec fn is_pooled(pool: [Grade], grades: [Grade]) -> Bool {
+  has_same_days(pool, grades)
+    and pool.all_distinct(grade => report.grade_key(grade.name))
+    and every key: Text {
+      every year: Year { has_same_days_in(pool, grades, key, year) }
+    }
+}
+
 // Adds together the entries that are for the same grade.
 fn pooled(grades: [Grade]) -> List<Grade> {
-  claim every year: attendance.Year {
-    days_attended(result, year) == days_attended(grades, year)
-      and days_enrolled(result, year) == days_enrolled(grades, year)
-  }
+  claim is_pooled(result, grades)
 
   var pool = List<Grade>(), positions = Map<Text, Int>()
-  for grade in grades {
+  for done, grade in grades {
+    invariant has_same_days(pool, grades[..done])
+    invariant every key, at in positions {
+      0 <= at < pool.size and report.grade_key(pool[at].name) == key
+    }
+
+    invariant every at, each in pool { positions.get(report.grade_key(each.name)) == at }
+    invariant every key: Text {
+      every year: Year { has_same_days_in(pool, grades[..done], key, year) }
+    }
+
     at = positions.get_or_insert(report.grade_key(grade.name), pool.size)
     if at == pool.size { pool.push(grade) } else { pool[at] = pool[at].plus(grade) }
   }
