@@ -1,14 +1,32 @@
 // Reads a district's report, which has a row for each school, year and grade.
+part proofs/report
+
 import csv
 import unicode
-import ./attendance { Days, Grade }
+import ./attendance { Days, Grade, Year, days_attended, days_enrolled }
 
-// `successor` is the position in the report of the school that this one merged into. That school
-// has days in the later year, and this one has none.
+// `successor` is the position in the report of the school that this one merged into.
 pub data School { name: Text, grades: List<Grade>, successor: Int? = none }
 
 // The schools are in the order that the file first names them.
-pub data Report { before: Text, after: Text, schools: List<School> }
+pub type Report {
+  pub readonly before: Text,
+  pub readonly after: Text,
+  pub readonly schools: List<School>,
+}
+  claim every school in @schools { school.is_open(:before) or school.is_open(:after) }
+  claim are_mergers_sound(@schools)
+
+pub spec fn School.is_open(self, year: Year) -> Bool { days_enrolled(@grades, year) > 0 }
+
+// A school that merged is gone by the later year, and its successor isn't. So there are no chains.
+pub spec fn are_mergers_sound(schools: [School]) -> Bool {
+  every school in schools {
+    if school.successor is some(at) {
+      0 <= at < schools.size and schools[at].is_open(:after) and not school.is_open(:after)
+    }
+  }
+}
 
 pub data InvalidReport { message: Text }
 
@@ -21,17 +39,57 @@ pub fn parse(contents: [u8]) -> Report {
   rows = read_rows(text) catch csv.ParseError(e) { fail InvalidReport { message: "{e}" } }
   check_total_fits(rows)
   (before, after) = two_years(rows)
+  Report { before, after, schools: gather_schools(rows, before, after) }
+}
+
+fn gather_schools(rows: [Row], earlier_year: Str, later_year: Str) -> List<School> {
+  // Every school that a row names is listed once, with just its own rows' days and mergers.
+  claim if succeeds { result.all_distinct(school => school.key()) }
+  claim if succeeds {
+    every row in rows {
+      any school in result { school.key() == unicode.name_key(row.school) }
+    }
+  }
+
+  claim if succeeds {
+    every school in result { is_gathered(school.name, school.grades, rows, earlier_year) }
+  }
+
+  claim if succeeds {
+    every school in result { school.is_open(:before) or school.is_open(:after) }
+  }
+
+  claim if succeeds { are_mergers_sound(result) and mergers_follow(result, rows) }
+
   var schools = List<School>(), positions = Map<Text, Int>()
-  for key, school_rows in rows.group_by(row => unicode.name_key(row.school)) {
+  groups = rows.group_by(row => unicode.name_key(row.school))
+  for key, school_rows in groups {
+    invariant lists_each(positions, schools)
+    invariant every each: Text {
+      positions.has(each) == (groups.has(each) and not _rest.has(each))
+    }
+
+    invariant every school in schools {
+      school.successor is none
+        and is_gathered(school.name, school.grades, rows, earlier_year)
+        and (school.is_open(:before) or school.is_open(:after))
+    }
+
     positions[key] = schools.size
-    schools.push(gather_school(school_rows, before))
+    schools.push(gather_school(school_rows, earlier_year))
   }
 
-  for row in rows {
-    if not row.merged_into.is_empty() { record_merger(edit schools, positions, row, after) }
+  spec unmerged = schools
+  for done, row in rows {
+    invariant differ_only_in_successors(schools, unmerged)
+    invariant lists_each(positions, schools)
+    invariant are_mergers_sound(schools)
+    invariant mergers_follow(schools, rows[..done])
+
+    if not row.merged_into.is_empty() { record_merger(edit schools, positions, row, later_year) }
   }
 
-  Report { before, after, schools }
+  schools
 }
 
 fn at_line(line: Int, message: Str) -> InvalidReport {
@@ -132,16 +190,52 @@ fn is_subtotal(key: Str) -> Bool { key is "total" | "all" | "all grades" }
 
 // `rows` are all the rows of one school.
 fn gather_school(rows: [Row], earlier_year: Str) -> School {
+  claim if succeeds { result.name == rows[0].school and result.successor is none }
+  claim if succeeds { hold_just(result.grades, rows, earlier_year) }
+  claim if succeeds { result.grades.all_distinct(grade => grade_key(grade.name)) }
+  claim if succeeds { result.is_open(:before) or result.is_open(:after) }
+
   name = rows[0].school
-  var grades = Map<Text, Grade>(), seen = Set<(Text, Text)>()
-  for row in rows {
+  var grades = Map<Text, Grade>(), seen = Set<(Text, Year)>()
+  for done, row in rows {
+    invariant every key, grade in grades {
+      grade_key(grade.name) == key
+        and (seen.has((key, :before)) or grade.before == Days {})
+        and (seen.has((key, :after)) or grade.after == Days {})
+    }
+
+    invariant every i in 0..done {
+      spec each = rows[i]
+      seen.has(
+        (grade_key(each.grade), if each.year == earlier_year { Year.before } else { Year.after })
+      )
+        and grades.get(grade_key(each.grade)) is some(grade)
+        and each.days == if each.year == earlier_year { grade.before } else { grade.after }
+    }
+
+    invariant every year: Year {
+      days_attended(grades.values(), year)
+          == rows[..done].sum(each => if each.is_in(year, earlier_year) {
+            each.days.attended
+          } else {
+            0
+          })
+        and days_enrolled(grades.values(), year)
+          == rows[..done].sum(each => if each.is_in(year, earlier_year) {
+            each.days.enrolled
+          } else {
+            0
+          })
+    }
+
     key = grade_key(row.grade)
-    if not seen.add((key, row.year)) {
+    year: Year = if row.year == earlier_year { :before } else { :after }
+    if not seen.add((key, year)) {
       fail at_line(row.line, "{name} already has a row for grade {row.grade} in {row.year}")
     }
 
     edit grade = grades.get_or_insert(key, Grade { name: row.grade })
-    if row.year == earlier_year { grade.before = row.days } else { grade.after = row.days }
+    if year is :before { grade.before = row.days } else { grade.after = row.days }
   }
 
   if grades.size > 1 and rows.first_where(row => is_subtotal(grade_key(row.grade))) is some(row) {
@@ -155,7 +249,11 @@ fn gather_school(rows: [Row], earlier_year: Str) -> School {
   School { name, grades: grades.values() }
 }
 
-fn School.has_later_days(self) -> Bool { @grades.any(grade => grade.after.enrolled > 0) }
+fn School.has_later_days(self) -> Bool {
+  claim result == @is_open(:after)
+
+  @grades.any(grade => grade.after.enrolled > 0)
+}
 
 fn record_merger(edit schools: [School], positions: Map<Text, Int>, row: Row, later_year: Str) {
   from = positions.get(unicode.name_key(row.school)) else panic("every row's school is listed")

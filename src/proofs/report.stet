@@ -1,0 +1,61 @@
+// What it means for a report's schools to agree with its rows.
+part of report
+
+spec fn Row.is_in(self, year: Year, earlier_year: Str) -> Bool {
+  (@year == earlier_year) == (year is :before)
+}
+
+// Whether each row's days are in `grades`, under its own grade and year, and no others are.
+spec fn hold_just(grades: [Grade], rows: [Row], earlier_year: Str) -> Bool {
+  (every row in rows {
+    any grade in grades {
+      grade_key(grade.name) == grade_key(row.grade)
+        and row.days == if row.year == earlier_year { grade.before } else { grade.after }
+    }
+  })
+    and every year: Year {
+      days_attended(grades, year)
+          == rows.sum(row => if row.is_in(year, earlier_year) { row.days.attended } else { 0 })
+        and days_enrolled(grades, year)
+          == rows.sum(row => if row.is_in(year, earlier_year) { row.days.enrolled } else { 0 })
+    }
+}
+
+spec fn School.key(self) -> Text { unicode.name_key(@name) }
+
+// Whether `grades` has the days of the rows that name this school, with one entry for each grade.
+spec fn is_gathered(name: Text, grades: [Grade], rows: [Row], earlier_year: Str) -> Bool {
+  opaque
+  hold_just(
+    grades,
+    rows.filter(row => unicode.name_key(row.school) == unicode.name_key(name)),
+    earlier_year,
+  ) and grades.all_distinct(grade => grade_key(grade.name))
+}
+
+// Whether `row` says that `school` merged into `other`.
+spec fn Row.merges(self, school: School, other: School) -> Bool {
+  not @merged_into.is_empty()
+    and unicode.name_key(@school) == school.key()
+    and unicode.name_key(@merged_into) == other.key()
+}
+
+// Whether one school is another's successor exactly when a row says so.
+spec fn mergers_follow(schools: [School], rows: [Row]) -> Bool {
+  every from, school in schools {
+    every into, other in schools {
+      (school.successor == into) == (from != into and any row in rows { row.merges(school, other) })
+    }
+  }
+}
+
+spec fn lists_each(positions: Map<Text, Int>, schools: [School]) -> Bool {
+  (every key, at in positions { 0 <= at < schools.size and schools[at].key() == key })
+    and every at, school in schools { positions.get(school.key()) == at }
+}
+
+spec fn differ_only_in_successors(schools: [School], others: [School]) -> Bool {
+  schools.size == others.size and every at, school in schools {
+    school.name == others[at].name and identical(school.grades, others[at].grades)
+  }
+}
