@@ -18,14 +18,74 @@ pub data Slope {
 // `overall` is none if it would only repeat the one school's slope.
 pub data District { before: Text, after: Text, schools: List<Slope>, overall: Slope? }
 
+// The positions of the schools that didn't merge into another.
+pub spec fn survivors(schools: [School]) -> [Int] {
+  range_list(0, schools.size).filter(at => schools[at].successor is none)
+}
+
+pub spec fn merged_into(schools: [School], at: Int) -> [School] {
+  schools.filter(school => school.successor == at)
+}
+
+pub spec fn grades_of(schools: [School]) -> [Grade] { schools.flat_map(school => school.grades) }
+
+// Whether the rates and the flag are those of the slope's own grades.
+pub spec fn Slope.is_worked_out(self, min_gap: Fraction) -> Bool {
+  identical(@outcome, mix.outcome(@grades, min_gap))
+}
+
+// Whether `predecessors` are the `members` that were open in the earlier year, at their own rates.
+pub spec fn are_predecessors(predecessors: [Predecessor], members: [School]) -> Bool {
+  earlier = members.filter(school => school.is_open(:before))
+  predecessors.size == earlier.size and every i, school in earlier {
+    predecessors[i].name == school.name
+      and attendance.is_overall_rate(predecessors[i].rate, school.grades, :before)
+  }
+}
+
+// Whether this is the slope of `school` and of just the schools that it has `taken_in`.
+pub spec fn Slope.is_for(self, school: School, taken_in: [School], min_gap: Fraction) -> Bool {
+  opaque
+  members = [school] + taken_in
+  @name == school.name
+    and @is_worked_out(min_gap)
+    and if taken_in.size == 0 {
+      @grades == school.grades and @predecessors.size == 0
+    } else {
+      is_pooled(@grades, grades_of(members)) and are_predecessors(@predecessors, members)
+    }
+}
+
 pub fn District.new(source: Report, min_gap: Fraction) -> District {
+  spec standing = survivors(source.schools)
+  claim result.before == source.before and result.after == source.after
+  claim result.schools.size == standing.size and every i, at in standing {
+    result.schools[i].is_for(source.schools[at], merged_into(source.schools, at), min_gap)
+  }
+
+  claim (result.overall is not none) == (result.schools.size > 1)
+  claim if result.overall is some(all) {
+    is_pooled(all.grades, grades_of(source.schools))
+      and all.is_worked_out(min_gap)
+      and all.predecessors.size == 0
+  }
+
   var taken_in = List.filled(source.schools.size, List<School>())
-  for school in source.schools {
+  for done, school in source.schools {
+    invariant taken_in.size == source.schools.size
+    invariant every at, members in taken_in { members == merged_into(source.schools[..done], at) }
+
     if school.successor is some(at) { taken_in[at].push(school) }
   }
 
   var schools = List<Slope>()
   for at, school in source.schools {
+    spec done = range_list(0, at).filter(each => source.schools[each].successor is none)
+
+    invariant schools.size == done.size and every i, each in done {
+      schools[i].is_for(source.schools[each], merged_into(source.schools, each), min_gap)
+    }
+
     if school.successor is not none { continue }
     schools.push(
       if taken_in[at].is_empty() {
@@ -60,6 +120,9 @@ pub fn Slope.second_ending(self) -> SecondEnding? {
 }
 
 fn slope(name: Str, grades: [Grade], min_gap: Fraction) -> Slope {
+  claim result.name == name and result.grades == grades and result.predecessors.size == 0
+  claim result.is_worked_out(min_gap)
+
   Slope { name, grades, outcome: mix.outcome(grades, min_gap) }
 }
 
@@ -69,6 +132,9 @@ fn pooled_slope(name: Str, schools: [School], min_gap: Fraction) -> Slope {
 
 // A successor that was already open in the earlier year is one of its own predecessors.
 fn merged_slope(successor: School, taken_in: [School], min_gap: Fraction) -> Slope {
+  proved require taken_in.size > 0
+  claim result.is_for(successor, taken_in, min_gap)
+
   var members: List<School> = [successor]
   members.extend(taken_in)
   predecessors = members.filter_map(school => {
