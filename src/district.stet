@@ -1,4 +1,6 @@
 // Turns a report into one slope for each school, and one for the whole district.
+part proofs/district
+
 import ./attendance { Grade, Year, days_attended, days_enrolled }
 import ./fraction { Fraction }
 import ./mix { Outcome }
@@ -32,6 +34,8 @@ pub spec fn grades_of(schools: [School]) -> [Grade] { schools.flat_map(school =>
 // Whether the rates and the flag are those of the slope's own grades.
 pub spec fn Slope.is_worked_out(self, min_gap: Fraction) -> Bool {
   identical(@outcome, mix.outcome(@grades, min_gap))
+    and attendance.is_overall_rate(@outcome.before, @grades, :before)
+    and attendance.is_overall_rate(@outcome.after, @grades, :after)
 }
 
 // Whether `predecessors` are the `members` that were open in the earlier year, at their own rates.
@@ -56,18 +60,45 @@ pub spec fn Slope.is_for(self, school: School, taken_in: [School], min_gap: Frac
     }
 }
 
-pub fn District.new(source: Report, min_gap: Fraction) -> District {
-  spec standing = survivors(source.schools)
-  claim result.before == source.before and result.after == source.after
-  claim result.schools.size == standing.size and every i, at in standing {
-    result.schools[i].is_for(source.schools[at], merged_into(source.schools, at), min_gap)
+// Whether `slopes` has one for each school that didn't merge, in the same order.
+pub spec fn are_slopes_for(slopes: [Slope], schools: [School], min_gap: Fraction) -> Bool {
+  slopes.size == survivors(schools).size and every i, at in survivors(schools) {
+    slopes[i].is_for(schools[at], merged_into(schools, at), min_gap)
   }
+}
+
+// Whether `school` is on this slope under its own name, in a year that has a rate to show it by.
+pub spec fn Slope.shows(self, school: School) -> Bool {
+  (@name == school.name and @outcome.after is not none)
+    or (@outcome.before is not none
+      and if @predecessors.size == 0 {
+        @name == school.name
+      } else {
+        any each in @predecessors { each.name == school.name }
+      })
+}
+
+pub fn District.new(source: Report, min_gap: Fraction) -> District {
+  claim result.before == source.before and result.after == source.after
+  claim are_slopes_for(result.schools, source.schools, min_gap)
 
   claim (result.overall is not none) == (result.schools.size > 1)
   claim if result.overall is some(all) {
     is_pooled(all.grades, grades_of(source.schools))
       and all.is_worked_out(min_gap)
       and all.predecessors.size == 0
+  }
+
+  // No day is lost or counted twice, and no school is left out.
+  claim every year: Year {
+    result.schools.sum(slope => days_attended(slope.grades, year))
+        == source.schools.sum(school => days_attended(school.grades, year))
+      and result.schools.sum(slope => days_enrolled(slope.grades, year))
+        == source.schools.sum(school => days_enrolled(school.grades, year))
+  }
+
+  claim every school in source.schools {
+    any slope in result.schools { slope.shows(school) }
   }
 
   var taken_in = List.filled(source.schools.size, List<School>())
@@ -94,6 +125,14 @@ pub fn District.new(source: Report, min_gap: Fraction) -> District {
         merged_slope(school, taken_in[at], min_gap)
       }
     )
+  }
+
+  proof days_are_kept(source.schools, schools, min_gap, :before)
+  proof days_are_kept(source.schools, schools, min_gap, :after)
+  prove every at, school in source.schools {
+    any slope in schools { slope.shows(school) }
+  } by {
+    school_is_shown(source.schools, schools, min_gap, at)
   }
 
   var overall: Slope? = none
