@@ -12,6 +12,9 @@ pub spec fn Fraction.denominator(self) -> Int { @bottom.value() }
 
 pub spec fn Fraction.exact(self) -> Ratio { Ratio { top: @numerator(), bottom: @denominator() } }
 
+// Whether this is from 0% to 100%.
+pub spec fn Fraction.is_rate(self) -> Bool { 0 <= @numerator() <= @denominator() }
+
 pub spec fn Fraction.is_below(self, other: Fraction) -> Bool {
   @numerator() * other.denominator() < other.numerator() * @denominator()
 }
@@ -84,6 +87,8 @@ pub fn Fraction.compare(self, other: Fraction) -> Int {
 
 // The result has to fit in an Int.
 pub fn Fraction.rounded(self, rounding: Round) -> Int {
+  claim if rounding is :floor { 0 <= @numerator() - result * @denominator() < @denominator() }
+  claim if rounding is :ceiling { 0 <= result * @denominator() - @numerator() < @denominator() }
   claim if rounding is :half_up {
     -@denominator() <= 2 * (result * @denominator() - @numerator()) <= @denominator()
   }

@@ -11,12 +11,29 @@ pub data Scale { low: Int, high: Int, step: Int, height: Pixels } where low < hi
 const steps = [1, 2, 5, 10, 20, 50, 100]
 const max_intervals = 10
 
+spec fn is_between(rate: Fraction, low: Int, high: Int) -> Bool {
+  low * rate.denominator() <= 1000 * rate.numerator() <= high * rate.denominator()
+}
+
+pub spec fn Scale.covers(self, rate: Fraction) -> Bool { is_between(rate, @low, @high) }
+
 // Returns the tightest scale with round ends that holds all of `rates`, which are from 0 to 1.
 pub fn Scale.covering(rates: [Fraction], height: Pixels) -> Scale {
   require rates.size > 0
+  claim result.height == height
+  claim if every rate in rates { rate.is_rate() } {
+    0 <= result.low and result.high <= 1000 and every rate in rates { result.covers(rate) }
+  }
 
   var lowest = 1000, highest = 0
-  for rate in rates {
+  spec are_rates = every rate in rates { rate.is_rate() }
+  for done, rate in rates {
+    invariant if are_rates {
+      0 <= lowest and highest <= 1000 and (done == 0 or lowest <= highest)
+    }
+
+    invariant every each in rates[..done] { is_between(each, lowest, highest) }
+
     lowest = min(lowest, rate.times(1000).rounded(:floor))
     highest = max(highest, rate.times(1000).rounded(:ceiling))
   }
@@ -41,6 +58,7 @@ pub spec fn Scale.is_position_of(self, rate: Fraction, y: Pixels) -> Bool {
 
 pub fn Scale.y(self, rate: Fraction) -> Pixels {
   claim @is_position_of(rate, result)
+  claim if @covers(rate) and @height >= 0 { 0 <= result <= @height }
 
   from_top = Fraction(@high, 1).minus(rate.times(1000))
   Pixels.units(from_top.times(@height.units).divided_by(@high - @low).rounded(:half_up))
