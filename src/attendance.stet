@@ -57,6 +57,7 @@ pub spec fn is_overall_rate(rate: Fraction?, grades: [Grade], year: Year) -> Boo
 
 pub fn overall_rate(grades: [Grade], year: Year) -> Fraction? {
   claim is_overall_rate(result, grades, year)
+  claim if result is some(rate) { rate.is_rate() }
 
   sum = total(grades, year)
   if sum.enrolled == 0 { return none }

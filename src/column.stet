@@ -28,7 +28,9 @@ pub fn arrange(rates: [Fraction], scale: Scale) -> List<Place> {
   }
 
   claim every place in result {
-    place.source < rates.size and scale.is_position_of(rates[place.source], place.end_y)
+    place.source < rates.size
+      and scale.is_position_of(rates[place.source], place.end_y)
+      and place.end_y == scale.y(rates[place.source])
   }
 
   claim every i in 1..result.size {
@@ -37,6 +39,9 @@ pub fn arrange(rates: [Fraction], scale: Scale) -> List<Place> {
   }
 
   claim moves_least(result)
+  claim every place in result {
+    if scale.height >= 0 and scale.covers(rates[place.source]) { 0 <= place.end_y <= scale.height }
+  }
 
   order = highest_first(rates)
   ends = order.map(source => scale.y(rates[source]))

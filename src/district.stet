@@ -7,7 +7,8 @@ import ./mix { Outcome }
 import ./report { Report, School }
 
 // A school as it was before a merger, with its own rate in the earlier year.
-pub data Predecessor { name: Text, rate: Fraction }
+pub type Predecessor { pub readonly name: Text, pub readonly rate: Fraction }
+  claim @rate.is_rate()
 
 // A merged school's `grades` include its predecessors' days. Any other school has no predecessors.
 pub data Slope {
@@ -143,6 +144,10 @@ pub fn District.new(source: Report, min_gap: Fraction) -> District {
   District { before: source.before, after: source.after, schools, overall }
 }
 
+pub spec fn District.slopes(self) -> [Slope] {
+  if @overall is some(all) { @schools + [all] } else { @schools }
+}
+
 // Returns none for a school that opened or closed.
 pub fn Slope.change(self) -> Fraction? { (try @outcome.after).minus(try @outcome.before) }
 
@@ -151,6 +156,9 @@ pub data SecondEnding { flag: mix.Flag, rate: Fraction, change: Fraction }
 // Where the line would end with the same mix, if that changes the story.
 pub fn Slope.second_ending(self) -> SecondEnding? {
   claim (result is none) == (@outcome.flag is none)
+  claim if result is some(second) {
+    @outcome.flag == second.flag and @outcome.same_mix == second.rate
+  }
 
   flag = try @outcome.flag
   (some(before), some(rate)) = (@outcome.before, @outcome.same_mix)

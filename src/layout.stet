@@ -1,4 +1,6 @@
 // Decides what's on the chart, and where. y is 0 at the top of the scale.
+part proofs/layout
+
 import ./column { Place }
 import ./district { District, Slope }
 import ./font
@@ -52,17 +54,102 @@ pub data Chart {
   bottom: Pixels,
 }
 
+pub spec fn has_end(ends: [End], name: [u8], rate: Fraction, ink: Ink) -> Bool {
+  any end in ends {
+    end.name.bytes == name and end.rate == rate and end.ink == ink
+  }
+}
+
+// Whether `ends` names everything that this line has on the earlier year's scale.
+pub spec fn Line.starts_in(self, ends: [End]) -> Bool {
+  rate = @slope.outcome.before else return true
+  name = @slope.name.bytes
+  if @slope.predecessors.size == 0 {
+    return has_end(
+      ends,
+      if @slope.outcome.after is none { name + " (closed)".bytes } else { name },
+      rate,
+      @ink,
+    )
+  }
+
+  (every school in @slope.predecessors { has_end(ends, school.name.bytes, school.rate, @ink) })
+    and (@slope.predecessors.size == 1 or has_end(ends, name + ", combined".bytes, rate, @ink))
+}
+
+// The same for the later year's, where a flagged line has a second ending.
+pub spec fn Line.finishes_in(self, ends: [End]) -> Bool {
+  rate = @slope.outcome.after else return true
+  name = @slope.name.bytes
+  has_end(ends, name, rate, @ink)
+    and (@slope.outcome.flag is none
+      or (@slope.outcome.same_mix is some(other)
+        and has_end(ends, name + ", same mix".bytes, other, @ink)))
+}
+
+pub spec fn Line.start_count(self) -> Int {
+  if @slope.outcome.before is none { return 0 }
+  if @slope.predecessors.size > 1 { @slope.predecessors.size + 1 } else { 1 }
+}
+
+pub spec fn Line.finish_count(self) -> Int {
+  if @slope.outcome.after is none { 0 } else if @slope.outcome.flag is none { 1 } else { 2 }
+}
+
+pub spec fn ends_of(side: [Label]) -> [End] { side.map(label => label.end) }
+
+// Whether each label's dot is at its own rate, and the words are in order, apart and as near to
+// their dots as they can be.
+pub spec fn is_arranged(side: [Label], scale: Scale) -> Bool {
+  (every label in side {
+    scale.is_position_of(label.end.rate, label.place.end_y)
+      and label.place.end_y == scale.y(label.end.rate)
+  })
+    and (every i in 1..side.size {
+      not side[i - 1].end.rate.is_below(side[i].end.rate)
+        and side[i - 1].place.text_y + column.line_height <= side[i].place.text_y
+    })
+    and column.moves_least(side.map(label => label.place))
+}
+
 pub fn Chart.new(source: District) -> Chart {
+  claim is_permutation(result.lines.map(line => line.slope), source.slopes())
+
+  // Every line has all of its labels, and there are no others.
+  claim every line in result.lines {
+    line.starts_in(ends_of(result.left)) and line.finishes_in(ends_of(result.right))
+  }
+
+  claim result.left.size == result.lines.sum(line => line.start_count())
+  claim result.right.size == result.lines.sum(line => line.finish_count())
+  claim is_arranged(result.left, result.scale) and is_arranged(result.right, result.scale)
+
+  // No dot is off the scale, and no label is off the chart.
+  claim every label in result.left + result.right {
+    0 <= label.place.end_y <= result.scale.height
+      and result.top <= label.place.text_y <= result.bottom
+  }
+
   lines = lines_of(source)
-  starts = lines.flat_map(line => left_ends(line))
-  finishes = lines.flat_map(line => right_ends(line))
+  starts = starts_of(lines)
+  finishes = finishes_of(lines)
   height = max(min_scale_height, height_per_label * max(starts.size, finishes.size))
   scale = Scale.covering((starts + finishes).map(end => end.rate), height)
   left = labels(starts, scale)
   right = labels(finishes, scale)
+  prove every line in lines {
+    line.starts_in(ends_of(left)) and line.finishes_in(ends_of(right))
+  } by {
+    more_ends_will_do(line, starts, ends_of(left))
+    more_ends_will_do(line, finishes, ends_of(right))
+  }
+
+  prove every end in starts + finishes { scale.covers(end.rate) }
 
   var top: Pixels = 0, bottom = height, leader_width = min_leader_width
-  for label in left + right {
+  for done, label in left + right {
+    invariant every each in (left + right)[..done] { top <= each.place.text_y <= bottom }
+
     top = min(top, label.place.text_y)
     bottom = max(bottom, label.place.text_y)
 
@@ -79,8 +166,15 @@ pub fn Chart.new(source: District) -> Chart {
 
 // The lines are in drawing order, so the flagged ones come last.
 fn lines_of(source: District) -> List<Line> {
+  claim is_permutation(result.map(line => line.slope), source.slopes())
+
   var lines = List<Line>(), flagged = List<Line>()
-  for slope in source.schools {
+  for done, slope in source.schools {
+    invariant is_permutation(
+      lines.map(line => line.slope) + flagged.map(line => line.slope),
+      source.schools[..done],
+    )
+
     if slope.outcome.flag is none {
       lines.push(Line { slope, ink: :school })
     } else {
@@ -92,7 +186,26 @@ fn lines_of(source: District) -> List<Line> {
   lines + flagged
 }
 
+fn starts_of(lines: [Line]) -> List<End> {
+  claim every line in lines { line.starts_in(result) }
+  claim result.size == lines.sum(line => line.start_count())
+  claim every end in result { end.rate.is_rate() }
+
+  lines.flat_map(line => left_ends(line))
+}
+
+fn finishes_of(lines: [Line]) -> List<End> {
+  claim every line in lines { line.finishes_in(result) }
+  claim result.size == lines.sum(line => line.finish_count())
+  claim every end in result { end.rate.is_rate() }
+
+  lines.flat_map(line => right_ends(line))
+}
+
 fn left_ends(line: Line) -> List<End> {
+  claim line.starts_in(result) and result.size == line.start_count()
+  claim every end in result { end.rate.is_rate() }
+
   slope = line.slope
   rate = slope.outcome.before else return []
   if slope.predecessors.is_empty() {
@@ -113,6 +226,9 @@ fn left_ends(line: Line) -> List<End> {
 }
 
 fn right_ends(line: Line) -> List<End> {
+  claim line.finishes_in(result) and result.size == line.finish_count()
+  claim every end in result { end.rate.is_rate() }
+
   slope = line.slope
   rate = slope.outcome.after else return []
   change = slope.change().map(amount => wording.signed_points(amount)) else "new"
@@ -131,6 +247,14 @@ fn right_ends(line: Line) -> List<End> {
 }
 
 fn labels(ends: [End], scale: Scale) -> List<Label> {
+  claim result.size == ends.size
+  claim every end in ends { ends_of(result).has(end) }
+  claim every label in result { ends.has(label.end) }
+  claim is_arranged(result, scale)
+  claim if scale.height >= 0 and every end in ends { scale.covers(end.rate) } {
+    every label in result { 0 <= label.place.end_y <= scale.height }
+  }
+
   places = column.arrange(ends.map(end => end.rate), scale)
   places.map(place => Label { end: ends[place.source], place })
 }

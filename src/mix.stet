@@ -15,7 +15,19 @@ pub type Flag =
 
 // A rate is none in a year with nobody enrolled, and `same_mix` is none if no grade was taught in
 // both years.
-pub data Outcome { before: Fraction?, after: Fraction?, same_mix: Fraction?, flag: Flag? }
+pub type Outcome {
+  pub readonly before: Fraction?,
+  pub readonly after: Fraction?,
+  pub readonly same_mix: Fraction?,
+  pub readonly flag: Flag?,
+}
+  claim if @before is some(rate) { rate.is_rate() }
+  claim if @after is some(rate) { rate.is_rate() }
+  claim if @same_mix is some(rate) { rate.is_rate() }
+  // A flag always has a second ending to show.
+  claim if @flag is not none {
+    @before is not none and @after is not none and @same_mix is not none
+  }
 
 // Positive if the rate rose, and negative if it fell.
 pub spec fn movement(
@@ -141,10 +153,7 @@ pub fn outcome(grades: [Grade], min_gap: Fraction) -> Outcome {
   claim (result.same_mix is not none) == any grade in grades { is_comparable(grade) }
   claim if result.same_mix is some(end) { is_same_mix_ending(end, grades) }
 
-  // A flag always has a second ending to show. That's from 0% to 100%, and never contradicts the
-  // grades.
-  claim if result.flag is not none { result.same_mix is not none }
-  claim if result.same_mix is some(end) { 0 <= end.numerator() <= end.denominator() }
+  // The second ending never contradicts the grades.
   claim if every_grade_rose(grades) {
     result.before is some(start) and result.same_mix is some(end) and start.is_below(end)
   }
