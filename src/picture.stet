@@ -1,7 +1,10 @@
 // Draws a chart as SVG.
+part proofs/picture
+
 import markup
 import ./district { District }
 import ./font
+import ./fraction { Fraction }
 import ./layout { Chart, End, Ink, Label, Line, margin }
 import ./note
 import ./scale { Pixels }
@@ -12,11 +15,16 @@ const min_width: Pixels = 760
 
 type Side = left | right
 
+data Point { x: Pixels, y: Pixels }
+
 // Parts of the picture, which are added from the top down. `y` is the top of the free space.
 type Sheet { width: Pixels, y: Pixels = margin, parts: List<Html> = [] }
 
-pub fn as_svg(source: District, title: Str) -> Text {
-  chart = Chart(source)
+pub fn as_svg(source: District, title: Str) -> Text { page(Chart(source), source, title).xml() }
+
+fn page(chart: Chart, source: District, title: Str) -> Html {
+  claim draws([result], chart)
+
   var sheet = Sheet { width: max(chart.width, min_width) }
   sheet.add_paragraph(title, size: 22, color: Ink.district.color, is_bold: true)
   sheet.add_paragraph(
@@ -33,18 +41,42 @@ pub fn as_svg(source: District, title: Str) -> Text {
   }
 
   sheet.add_chart(chart, source)
-  for line in chart.lines { sheet.add_note(line, source.before) }
+  for line in chart.lines {
+    invariant draws(sheet.parts, chart)
 
-  width = sheet.width
-  height = sheet.y + margin
+    spec earlier = sheet.parts
+    sheet.add_note(line, source.before)
+    proof still_draws(earlier, sheet.parts, chart)
+  }
+
+  svg = sheet.document(title)
+  proof still_draws(sheet.parts, [svg], chart)
+  svg
+}
+
+fn Sheet.document(self, title: Str) -> Html {
+  claim includes([result], @parts)
+
+  width = @width
+  height = @y + margin
+  body = joined(@parts)
   svg: Html = """
     <svg xmlns="http://www.w3.org/2000/svg" width="{width}" height="{height}" viewBox="0 0 {width} {height}" role="img" font-family="Helvetica, Arial, 'Liberation Sans', sans-serif" font-size="{layout.label_size}">
     <title>{title}</title>
     <rect width="100%" height="100%" fill="#fff"/>
-    {sheet.parts}</svg>
+    {body}</svg>
 
     """
-  svg.xml()
+  proof wrapping_includes(svg, body, @parts)
+  svg
+}
+
+fn joined(parts: [Html]) -> Html {
+  claim includes([result], parts)
+
+  all: Html = "{parts}"
+  proof joining_includes(all, parts)
+  all
 }
 
 fn weight(is_bold: Bool) -> Int {
@@ -58,6 +90,8 @@ fn Sheet.add_paragraph(
   color: Literal = quiet_color,
   is_bold: Bool = false,
 ) {
+  claim (old @parts).is_prefix_of(@parts)
+
   for row in font.wrapped(text, size, @width - margin * 2) {
     baseline = @y + Pixels.units(size * 10)
     @parts.push("""
@@ -69,21 +103,67 @@ fn Sheet.add_paragraph(
 }
 
 fn Sheet.add_chart(edit self, chart: Chart, source: District) {
-  var parts = grid(chart)
-  parts.push(axis(chart, chart.left_x, source.before))
-  parts.push(axis(chart, chart.right_x, source.after))
-  parts.extend(chart.lines.flat_map(line => merger_curves(chart, line)))
-  parts.extend(chart.lines.flat_map(line => strokes(chart, line)))
-  parts.extend(chart.left.map(label => labeled_end(chart, label, :left)))
-  parts.extend(chart.right.map(label => labeled_end(chart, label, :right)))
+  claim draws(@parts, chart)
 
+  parts = marks(chart, source)
   indent = (@width - chart.width).div(2, :down)
   scale_top = @y + 64 - chart.top
-  @parts.push("<g transform=\"translate({indent} {scale_top})\">\n{parts}</g>\n")
+  @parts.push(shifted(parts, indent, scale_top))
+  proof still_draws(parts, @parts, chart)
   @y = scale_top + chart.bottom + 16
 }
 
+fn shifted(parts: [Html], x: Pixels, y: Pixels) -> Html {
+  claim includes([result], parts)
+
+  body = joined(parts)
+  group: Html = "<g transform=\"translate({x} {y})\">\n{body}</g>\n"
+  proof wrapping_includes(group, body, parts)
+  group
+}
+
+fn marks(chart: Chart, source: District) -> List<Html> {
+  claim draws(result, chart)
+
+  var parts = grid(chart)
+  parts.push(axis(chart, chart.left_x, source.before))
+  parts.push(axis(chart, chart.right_x, source.after))
+  curves = all_curves(chart)
+  lines = all_strokes(chart)
+  parts.extend(curves)
+  parts.extend(lines)
+  parts.extend(chart.left.map(label => labeled_end(chart, label, :left)))
+  parts.extend(chart.right.map(label => labeled_end(chart, label, :right)))
+  proof listing_includes(parts, curves)
+  proof listing_includes(parts, lines)
+  parts
+}
+
+fn all_curves(chart: Chart) -> List<Html> {
+  claim every line in chart.lines { draws_curves(result, chart, line) }
+
+  curves = chart.lines.flat_map(line => merger_curves(chart, line))
+  prove every line in chart.lines { draws_curves(curves, chart, line) } by {
+    listing_includes(curves, merger_curves(chart, line))
+  }
+
+  curves
+}
+
+fn all_strokes(chart: Chart) -> List<Html> {
+  claim every line in chart.lines { draws_strokes(result, chart, line) }
+
+  lines = chart.lines.flat_map(line => strokes(chart, line))
+  prove every line in chart.lines { draws_strokes(lines, chart, line) } by {
+    listing_includes(lines, strokes(chart, line))
+  }
+
+  lines
+}
+
 fn Sheet.add_note(edit self, line: Line, earlier_year: Str) {
+  claim (old @parts).is_prefix_of(@parts)
+
   second = line.slope.second_ending() else return
   @y += 16
   heading = "{line.slope.name}: {wording.headline(second.flag)}"
@@ -113,47 +193,67 @@ fn axis(chart: Chart, x: Pixels, year: Str) -> Html {
 }
 
 fn strokes(chart: Chart, line: Line) -> List<Html> {
+  claim draws_strokes(result, chart, line)
+
   outcome = line.slope.outcome
   (some(before), some(after)) = (outcome.before, outcome.after) else return []
-  thickness: Pixels = if line.ink.is_bold { 2.6 } else { 1.4 }
-  stroke: Html = """
-    <line class="slope" x1="{chart.left_x}" y1="{chart.scale.y(before)}" x2="{chart.right_x}" y2="{chart.scale.y(after)}" stroke="{line.ink.color}" stroke-width="{thickness}"/>
+  solid = stroke(chart, before, after, line.ink)
+  second = line.slope.second_ending() else return [solid]
+  [solid, dashes(chart, before, second.rate, line.ink)]
+}
+
+fn stroke(chart: Chart, from: Fraction, to: Fraction, ink: Ink) -> Html {
+  claim has_text(result, line_tag("slope", chart, from, to))
+
+  thickness: Pixels = if ink.is_bold { 2.6 } else { 1.4 }
+  tag: Html = """
+    <line class="slope" x1="{chart.left_x}" y1="{chart.scale.y(from)}" x2="{chart.right_x}" y2="{chart.scale.y(to)}" stroke="{ink.color}" stroke-width="{thickness}"/>
 
     """
-  second = line.slope.second_ending() else return [stroke]
-  dashes: Html = """
-    <line class="same-mix" x1="{chart.left_x}" y1="{chart.scale.y(before)}" x2="{chart.right_x}" y2="{chart.scale.y(second.rate)}" stroke="{line.ink.color}" stroke-width="1.8" stroke-dasharray="6 4"/>
+  prove appears_at(tag.text().bytes, line_tag("slope", chart, from, to), 0)
+  tag
+}
+
+fn dashes(chart: Chart, from: Fraction, to: Fraction, ink: Ink) -> Html {
+  claim has_text(result, line_tag("same-mix", chart, from, to))
+
+  tag: Html = """
+    <line class="same-mix" x1="{chart.left_x}" y1="{chart.scale.y(from)}" x2="{chart.right_x}" y2="{chart.scale.y(to)}" stroke="{ink.color}" stroke-width="1.8" stroke-dasharray="6 4"/>
 
     """
-  [stroke, dashes]
+  prove appears_at(tag.text().bytes, line_tag("same-mix", chart, from, to), 0)
+  tag
 }
 
 // Each predecessor's curve runs from its own dot into the merged school's line, a third of the way
 // along, and arrives heading the same way as that line.
 fn merger_curves(chart: Chart, line: Line) -> List<Html> {
+  claim draws_curves(result, chart, line)
+
   slope = line.slope
   if slope.predecessors.size < 2 { return [] }
   (some(before), some(after)) =
     (slope.outcome.before, slope.outcome.after) else panic("a merged school has days in both years")
   from_y = chart.scale.y(before)
   to_y = chart.scale.y(after)
-  bend_x = part_way(chart.left_x, chart.right_x, 6)
-  join_x = part_way(chart.left_x, chart.right_x, 3)
-  join_y = part_way(from_y, to_y, 3)
-  var curves = List<Html>()
-  for school in slope.predecessors {
-    y = chart.scale.y(school.rate)
-    curves.push("""
-      <path class="merger" d="M{chart.left_x} {y} C{bend_x} {y} {bend_x} {part_way(from_y, to_y, 6)} {join_x} {join_y}" fill="none" stroke="{line.ink.color}" stroke-width="1.7" stroke-dasharray="0.1 3.6" stroke-linecap="round"/>
-
-      """)
-  }
-
+  bend = Point { x: part_way(chart.left_x, chart.right_x, 6), y: part_way(from_y, to_y, 6) }
+  join = Point { x: part_way(chart.left_x, chart.right_x, 3), y: part_way(from_y, to_y, 3) }
+  var curves = slope.predecessors.map(school => curve(chart, school.rate, bend, join, line.ink))
   curves.push("""
-    <path d="M{join_x} {join_y - 4.5}l4.5 4.5l-4.5 4.5l-4.5 -4.5z" fill="{line.ink.color}"/>
+    <path d="M{join.x} {join.y - 4.5}l4.5 4.5l-4.5 4.5l-4.5 -4.5z" fill="{line.ink.color}"/>
 
     """)
   curves
+}
+
+fn curve(chart: Chart, from: Fraction, bend: Point, join: Point, ink: Ink) -> Html {
+  claim has_text(result, curve_tag(chart, from))
+
+  y = chart.scale.y(from)
+  """
+    <path class="merger" d="M{chart.left_x} {y} C{bend.x} {y} {bend.x} {bend.y} {join.x} {join.y}" fill="none" stroke="{ink.color}" stroke-width="1.7" stroke-dasharray="0.1 3.6" stroke-linecap="round"/>
+
+    """
 }
 
 // Returns the point that's one of `parts` equal parts of the way from `from` to `to`.

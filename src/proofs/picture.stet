@@ -1,0 +1,107 @@
+// What it means for the SVG's own text to draw a chart, and why putting parts together keeps that.
+part of picture
+
+spec fn has_text(part: Html, text: [u8]) -> Bool { part.text().bytes.contains(text) }
+
+spec fn has(parts: [Html], text: [u8]) -> Bool {
+  opaque
+  any part in parts { has_text(part, text) }
+}
+
+// How the tag begins for a line from one rate on the left scale to another on the right.
+spec fn line_tag(class: Str, chart: Chart, from: Fraction, to: Fraction) -> [u8] {
+  "<line class=\"{class}\" x1=\"{chart.left_x}\" y1=\"{chart.scale.y(from)}\" ".bytes
+    + "x2=\"{chart.right_x}\" y2=\"{chart.scale.y(to)}\"".bytes
+}
+
+// The same for a curve that leaves a rate on the left scale.
+spec fn curve_tag(chart: Chart, from: Fraction) -> [u8] {
+  "<path class=\"merger\" d=\"M{chart.left_x} {chart.scale.y(from)} ".bytes
+}
+
+spec fn draws_strokes(parts: [Html], chart: Chart, line: Line) -> Bool {
+  outcome = line.slope.outcome
+  (some(before), some(after)) = (outcome.before, outcome.after) else return true
+  has(parts, line_tag("slope", chart, before, after))
+    and (outcome.flag is none
+      or (outcome.same_mix is some(other)
+        and has(parts, line_tag("same-mix", chart, before, other))))
+}
+
+spec fn draws_curves(parts: [Html], chart: Chart, line: Line) -> Bool {
+  line.slope.predecessors.size < 2
+    or every school in line.slope.predecessors { has(parts, curve_tag(chart, school.rate)) }
+}
+
+spec fn draws(parts: [Html], chart: Chart) -> Bool {
+  every line in chart.lines {
+    draws_strokes(parts, chart, line) and draws_curves(parts, chart, line)
+  }
+}
+
+// Whether each of `parts` is in one of `wholes`.
+spec fn includes(wholes: [Html], parts: [Html]) -> Bool {
+  every part in parts { has(wholes, part.text().bytes) }
+}
+
+proof fn contains_what_its_part_does(whole: [u8], part: [u8], text: [u8]) {
+  require whole.contains(part), part.contains(text)
+  claim whole.contains(text)
+
+  prove every at in 0..=whole.size {
+    every within in 0..=part.size {
+      if appears_at(whole, part, at) and appears_at(part, text, within) {
+        appears_at(whole, text, at + within)
+      }
+    }
+  }
+}
+
+proof fn still_has(parts: [Html], wholes: [Html], text: [u8]) {
+  about includes(wholes, parts), has(parts, text)
+
+  require includes(wholes, parts), has(parts, text)
+
+  claim has(wholes, text)
+
+  unfold has(parts, text)
+  if parts.first_where(each => each.text().bytes.contains(text)) is some(part) {
+    unfold has(wholes, part.text().bytes)
+    if wholes.first_where(each => each.text().bytes.contains(part.text().bytes)) is some(whole) {
+      contains_what_its_part_does(whole.text().bytes, part.text().bytes, text)
+    }
+  }
+}
+
+proof fn still_draws(parts: [Html], wholes: [Html], chart: Chart) {
+  require draws(parts, chart), includes(wholes, parts)
+  claim draws(wholes, chart)
+}
+
+proof fn listing_includes(wholes: [Html], parts: [Html]) {
+  require every part in parts { wholes.has(part) }
+  claim includes(wholes, parts)
+
+  prove every part in parts { appears_at(part.text().bytes, part.text().bytes, 0) }
+}
+
+proof fn wrapping_includes(whole: Html, body: Html, parts: [Html]) {
+  require whole.text().contains(body.text()), includes([body], parts)
+  claim includes([whole], parts)
+
+  prove includes([whole], [body])
+}
+
+proof fn joining_includes(all: Html, parts: [Html]) {
+  require all.text().bytes == parts.flat_map(part => part.text().bytes)
+  claim includes([all], parts)
+
+  prove every at, part in parts { has([all], part.text().bytes) } by {
+    earlier = parts[..at].flat_map(each => each.text().bytes)
+    later = parts[at + 1..].flat_map(each => each.text().bytes)
+    prove parts == parts[..at] + [part] + parts[at + 1..]
+    flat_map_join(parts[..at] + [part], parts[at + 1..], each => each.text().bytes)
+    prove all.text().bytes == earlier + part.text().bytes + later
+    prove appears_at(all.text().bytes, part.text().bytes, earlier.size)
+  }
+}
