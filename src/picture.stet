@@ -130,12 +130,16 @@ fn marks(chart: Chart, source: District) -> List<Html> {
   parts.push(axis(chart, chart.right_x, source.after))
   curves = all_curves(chart)
   lines = all_strokes(chart)
+  left = all_labels(chart, chart.left, :left)
+  right = all_labels(chart, chart.right, :right)
   parts.extend(curves)
   parts.extend(lines)
-  parts.extend(chart.left.map(label => labeled_end(chart, label, :left)))
-  parts.extend(chart.right.map(label => labeled_end(chart, label, :right)))
+  parts.extend(left)
+  parts.extend(right)
   proof listing_includes(parts, curves)
   proof listing_includes(parts, lines)
+  proof listing_includes(parts, left)
+  proof listing_includes(parts, right)
   parts
 }
 
@@ -159,6 +163,17 @@ fn all_strokes(chart: Chart) -> List<Html> {
   }
 
   lines
+}
+
+fn all_labels(chart: Chart, labels: [Label], side: Side) -> List<Html> {
+  claim every label in labels { draws_label(result, chart, label, side) }
+
+  groups = labels.map(label => labeled_end(chart, label, side))
+  prove every at, label in labels { draws_label(groups, chart, label, side) } by {
+    listing_includes(groups, [groups[at]])
+  }
+
+  groups
 }
 
 fn Sheet.add_note(edit self, line: Line, earlier_year: Str) {
@@ -263,39 +278,84 @@ fn part_way(from: Pixels, to: Pixels, parts: Int) -> Pixels {
 
 // The dot stays on the scale, and a leader runs from it to wherever the words had to go.
 fn labeled_end(chart: Chart, label: Label, side: Side) -> Html {
+  claim draws_label([result], chart, label, side)
+
   Label { end, place } = label
   (x, outward) = if side is :left { (chart.left_x, -1) } else { (chart.right_x, 1) }
   words_x = x + chart.leader_width * outward
   leader_start = x + Pixels.units(70 * outward)
   leader_end = words_x - Pixels.units(40 * outward)
-  style: Literal = if end.is_supposed { "italic" } else { "normal" }
-  dot_color: Literal = if end.is_supposed { "#fff" } else { end.ink.color }
-  """
-    <g class="{side}" fill="{end.ink.color}" font-weight="{weight(end.ink.is_bold and not end.is_supposed)}" font-style="{style}">
+  leader: Html = """
     <path d="M{leader_start} {place.end_y}L{leader_end} {place.text_y}" stroke="{end.ink.color}" stroke-width="0.7" opacity="0.55"/>
-    <circle cx="{x}" cy="{place.end_y}" r="2.8" fill="{dot_color}" stroke="{end.ink.color}" stroke-width="1.4"/>
-    {words(end, words_x, place.text_y + 4.5, side)}</g>
+
+    """
+  texts = words(end, words_x, baseline_of(label), side)
+  var parts: List<Html> = [leader, dot(end, x, place.end_y)]
+  parts.extend(texts)
+  group = styled(parts, end, side)
+  proof listing_includes(parts, texts)
+  prove draws_label(parts, chart, label, side)
+  group
+}
+
+fn baseline_of(label: Label) -> Pixels {
+  claim result == label.place.text_y + 4.5
+
+  label.place.text_y + 4.5
+}
+
+fn styled(parts: [Html], end: End, side: Side) -> Html {
+  claim includes([result], parts)
+
+  style: Literal = if end.is_supposed { "italic" } else { "normal" }
+  font_weight = weight(end.ink.is_bold and not end.is_supposed)
+  body = joined(parts)
+  group: Html = """
+    <g class="{side}" fill="{end.ink.color}" font-weight="{font_weight}" font-style="{style}">
+    {body}</g>
+
+    """
+  proof wrapping_includes(group, body, parts)
+  group
+}
+
+fn dot(end: End, x: Pixels, y: Pixels) -> Html {
+  claim has_text(result, dot_tag(x, y))
+
+  fill: Literal = if end.is_supposed { "#fff" } else { end.ink.color }
+  """
+    <circle cx="{x}" cy="{y}" r="2.8" fill="{fill}" stroke="{end.ink.color}" stroke-width="1.4"/>
 
     """
 }
 
 // `x` is the edge of the words that faces the scale.
-fn words(end: End, x: Pixels, baseline: Pixels, side: Side) -> Html {
+fn words(end: End, x: Pixels, baseline: Pixels, side: Side) -> List<Html> {
+  claim has(result, words_tag(end.name, baseline, side))
+  claim has(result, words_tag(wording.percent(end.rate), baseline, side))
+
   rate = wording.percent(end.rate)
   match side {
-    :left => """
-      <text x="{x}" y="{baseline}" text-anchor="end">{rate}</text>
-      <text x="{x - layout.rate_width}" y="{baseline}" text-anchor="end">{end.name}</text>
-
-      """
+    :left => [ending_at(x, baseline, rate), ending_at(x - layout.rate_width, baseline, end.name)]
     :right => {
       name_x = x + layout.rate_width + layout.change_width
-      """
-        <text x="{x}" y="{baseline}">{rate}</text>
-        <text x="{name_x - 14}" y="{baseline}" text-anchor="end">{end.change}</text>
-        <text x="{name_x}" y="{baseline}">{end.name}</text>
-
-        """
+      [
+        starting_at(x, baseline, rate),
+        ending_at(name_x - 14, baseline, end.change),
+        starting_at(name_x, baseline, end.name),
+      ]
     }
   }
+}
+
+fn ending_at(x: Pixels, baseline: Pixels, text: Str) -> Html {
+  claim has_text(result, words_tag(text, baseline, :left))
+
+  "<text x=\"{x}\" y=\"{baseline}\" text-anchor=\"end\">{text}</text>\n"
+}
+
+fn starting_at(x: Pixels, baseline: Pixels, text: Str) -> Html {
+  claim has_text(result, words_tag(text, baseline, :right))
+
+  "<text x=\"{x}\" y=\"{baseline}\">{text}</text>\n"
 }

@@ -33,10 +33,31 @@ spec fn draws_curves(parts: [Html], chart: Chart, line: Line) -> Bool {
     or every school in line.slope.predecessors { has(parts, curve_tag(chart, school.rate)) }
 }
 
-spec fn draws(parts: [Html], chart: Chart) -> Bool {
-  every line in chart.lines {
-    draws_strokes(parts, chart, line) and draws_curves(parts, chart, line)
+spec fn dot_tag(x: Pixels, y: Pixels) -> [u8] { "<circle cx=\"{x}\" cy=\"{y}\"".bytes }
+
+// A text element from its height on. Words on the left are aligned by their ends.
+spec fn words_tag(text: Str, baseline: Pixels, side: Side) -> [u8] {
+  start = if side is :left {
+    " y=\"{baseline}\" text-anchor=\"end\">".bytes
+  } else {
+    " y=\"{baseline}\">".bytes
   }
+
+  start + text.bytes.html_escaped() + "</text>".bytes
+}
+
+spec fn draws_label(parts: [Html], chart: Chart, label: Label, side: Side) -> Bool {
+  has(parts, dot_tag(if side is :left { chart.left_x } else { chart.right_x }, label.place.end_y))
+    and has(parts, words_tag(label.end.name, baseline_of(label), side))
+    and has(parts, words_tag(wording.percent(label.end.rate), baseline_of(label), side))
+}
+
+spec fn draws(parts: [Html], chart: Chart) -> Bool {
+  (every line in chart.lines {
+    draws_strokes(parts, chart, line) and draws_curves(parts, chart, line)
+  })
+    and (every label in chart.left { draws_label(parts, chart, label, :left) })
+    and every label in chart.right { draws_label(parts, chart, label, :right) }
 }
 
 // Whether each of `parts` is in one of `wholes`.
