@@ -32,11 +32,14 @@ pub spec fn merged_into(schools: [School], at: Int) -> [School] {
 
 pub spec fn grades_of(schools: [School]) -> [Grade] { schools.flat_map(school => school.grades) }
 
-// Whether the rates and the flag are those of the slope's own grades.
+// Whether the outcome is that of the slope's own grades. A proof can't use the claims of a call
+// that's made here, so those that later steps need are repeated.
 pub spec fn Slope.is_worked_out(self, min_gap: Fraction) -> Bool {
   identical(@outcome, mix.outcome(@grades, min_gap))
     and attendance.is_overall_rate(@outcome.before, @grades, :before)
     and attendance.is_overall_rate(@outcome.after, @grades, :after)
+    and (@outcome.flag == :fell_while_grades_rose)
+      == (mix.total_movement(@grades) < 0 and mix.every_grade_rose(@grades))
 }
 
 // Whether `predecessors` are the `members` that were open in the earlier year, at their own rates.
