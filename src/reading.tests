@@ -1,0 +1,229 @@
+// Reads the chart of a made-up report back from its SVG, as a person would, and compares all that
+// it shows with the model. A rate's height is read off the grid that's drawn.
+import html
+import ./district { District }
+import ./fraction { Fraction }
+import ./model { Model, ModelLine, Plan }
+import ./picture
+import ./report
+import ./summary
+import ./wording { headline, percent, signed_points }
+
+data Element { tag: html.Tag, text: Text = "" }
+
+fn elements(svg: Str) -> List<Element> {
+  var found = List<Element>()
+  for token in html.tokens(svg) {
+    if token is :start(tag) { found.push(Element { tag }) }
+    if token is :text(text) and not text.is_blank() {
+      found[found.size - 1].text = text.lower_ascii()
+    }
+  }
+
+  found
+}
+
+// Returns all the numbers in an attribute, in tenths.
+fn Element.numbers(self, name: Str) -> List<Int> {
+  value = @tag.get(name) else panic("the element has that attribute")
+  value.split_in(ascii_set(" MLCHVtransle()")).filter(word => word != "").map(word => tenths(word))
+}
+
+fn Element.number(self, name: Str) -> Int { @numbers(name)[0] }
+
+fn tenths(text: Str) -> Int {
+  (whole, tenth) = text.cut('.')
+  "{whole}{tenth else "0"}".to_int() else panic("it's a number")
+}
+
+fn positions(all: [Element], class: Str) -> List<Int> {
+  List.filled_by(all.size, at => at).filter(at => all[at].tag.get("class") == class)
+}
+
+// The lowest and highest grid lines, in tenths of a point, and the edges of the plot.
+data Grid { low: Int, high: Int, bottom: Int, left: Int, right: Int }
+
+fn Grid.y(self, rate: Fraction) -> Int {
+  Fraction(@high, 1)
+    .minus(rate.times(1000))
+    .times(@bottom)
+    .divided_by(@high - @low)
+    .rounded(:half_up)
+}
+
+fn read_grid(all: [Element]) -> Grid {
+  ticks = positions(all, "grid")
+    .map(at => (tenths(all[at + 1].text.trim_suffix("%")), all[at].numbers("d")))
+  (low, path) = ticks[0]
+  grid = Grid { low, high: ticks[ticks.size - 1].0, bottom: path[1], left: path[0], right: path[5] }
+  expect ticks.all(
+    ((value, each)) => each[1] == grid.y(Fraction(value, 1000)) and each[4] == each[1]
+  )
+  grid
+}
+
+// Returns each label as its dot's height and its words, once it has checked that they're joined.
+fn read_labels(all: [Element], side: Str, grid: Grid) -> List<Text> {
+  (x, outward, word_count) = if side == "left" { (grid.left, -1, 2) } else { (grid.right, 1, 3) }
+  var labels = List<Text>()
+  for at in positions(all, side) {
+    [_, from_y, to_x, to_y] = all[at + 1].numbers("d") else panic("a leader has two ends")
+    words = all[at + 3..at + 3 + word_count]
+    expect all[at + 2].number("cx") == x and all[at + 2].number("cy") == from_y
+    expect (to_x - x) * outward > 0
+    expect words.all(
+      word => word.number("y") == to_y + 45 and (word.number("x") - to_x) * outward > 0
+    )
+    labels.push("{from_y} {words.map(word => word.text).join(" ")}")
+  }
+
+  labels.sorted()
+}
+
+fn read_lines(all: [Element], class: Str) -> List<List<Int>> {
+  positions(all, class)
+    .map(at => ["x1", "y1", "x2", "y2"].map(name => all[at].number(name)))
+    .sorted()
+}
+
+// What a chart shows, apart from where its words went.
+data Shown {
+  lines: List<List<Int>> = [],
+  dashes: List<List<Int>> = [],
+  left: List<Text> = [],
+  right: List<Text> = [],
+  headings: List<Text> = [],
+}
+
+fn Shown.add(edit self, line: ModelLine, grid: Grid) {
+  outcome = line.outcome
+  for (name, rate) in line.starts { @left.push("{grid.y(rate)} {percent(rate)} {name}") }
+  if outcome.before is some(rate) and line.starts.size != 1 {
+    remark = if line.starts.size > 1 {
+      ", combined"
+    } else if outcome.after is none {
+      " (closed)"
+    } else {
+      ""
+    }
+
+    @left.push("{grid.y(rate)} {percent(rate)} {line.name}{remark}")
+  }
+
+  after = outcome.after else return
+  change = outcome.before.map(rate => signed_points(after.minus(rate))) else "new"
+  @right.push("{grid.y(after)} {percent(after)} {change} {line.name}")
+
+  before = outcome.before else return
+  @lines.push([grid.left, grid.y(before), grid.right, grid.y(after)])
+
+  (some(flag), some(other)) = (outcome.flag, outcome.same_mix) else return
+  @dashes.push([grid.left, grid.y(before), grid.right, grid.y(other)])
+  @right.push(
+    "{grid.y(other)} {percent(other)} {signed_points(other.minus(before))} {line.name}, same mix"
+  )
+  @headings.push("{line.name}: {headline(flag)}")
+}
+
+fn district_for(made_up: Model) -> District {
+  District(report.parse(made_up.csv), Fraction(5, 1000))
+}
+
+fn chart_for(made_up: Model) -> List<Element> {
+  elements(picture.as_svg(district_for(made_up), "Title"))
+}
+
+test "the chart shows the model's lines, labels and notes, and no others" (plan: Plan, seed: u64) {
+  made_up = Model(plan, seed)
+  all = chart_for(made_up)
+  grid = read_grid(all)
+  var expected = Shown {}
+  for line in made_up.lines { expected.add(line, grid) }
+  expect read_lines(all, "slope") == expected.lines.sorted()
+  expect read_lines(all, "same-mix") == expected.dashes.sorted()
+  expect read_labels(all, "left", grid) == expected.left.sorted()
+  expect read_labels(all, "right", grid) == expected.right.sorted()
+  expect all.filter(each => each.tag.get("font-size") == "14").map(each => each.text).sorted()
+    == expected.headings.sorted()
+
+  // Each year's name is over its own scale.
+  expect all
+      .filter(each => each.tag.get("font-size") == "15")
+      .map(each => "{each.number("x")} {each.text}")
+    == ["{grid.left} 2024", "{grid.right} 2025"]
+}
+
+test "each predecessor has one curve, which ends on its own successor's line" (
+  plan: Plan,
+  seed: u64,
+) {
+  made_up = Model(plan, seed)
+  all = chart_for(made_up)
+  grid = read_grid(all)
+  var expected = List<List<Int>>()
+  for line in made_up.lines.filter(each => each.starts.size > 1) {
+    (some(before), some(after)) =
+      (line.outcome.before, line.outcome.after) else panic("a merger has both years")
+    join_x = grid.left + Fraction(grid.right - grid.left, 3).rounded(:half_up)
+    join_y = Fraction(2 * grid.y(before) + grid.y(after), 3).rounded(:half_up)
+    for (_, rate) in line.starts { expected.push([grid.left, grid.y(rate), join_x, join_y]) }
+  }
+
+  curves = positions(all, "merger").map(at => all[at].numbers("d"))
+  expect curves.map(path => path[..2] + path[6..]).sorted() == expected.sorted()
+}
+
+test "the chart's words are inside the picture, between the heading and the notes" (
+  plan: Plan,
+  seed: u64,
+) {
+  all = chart_for(Model(plan, seed))
+  [_, _, width, height] = all[0].numbers("viewBox") else panic("a view has four numbers")
+  start =
+    all.find_where(each => each.tag.get("transform") is not none) else panic("there's a chart")
+  end = all.find_where(each => each.tag.get("font-size") == "14") else all.size
+  [indent, top] = all[start].numbers("transform") else panic("a shift has two numbers")
+  above = all[start - 1].number("y")
+  below = if end < all.size { all[end].number("y") } else { height }
+  for each in all[start..end].filter(each => each.tag.name == "text") {
+    expect 0 < indent + each.number("x") < width
+    expect above + 170 <= top + each.number("y") <= below - 170
+  }
+
+  expect all[end..].all(each => each.number("y") < height)
+}
+
+test "the table has the model's figures, and no others" (plan: Plan, seed: u64) {
+  made_up = Model(plan, seed)
+  var expected = List<Text>()
+  for line in made_up.lines {
+    outcome = line.outcome
+    [before, after, same_mix] = [outcome.before, outcome.after, outcome.same_mix].map(
+      rate => rate.map(value => percent(value)) else "-"
+    ) else panic("there are three")
+    change = if (outcome.before, outcome.after) is (some(from), some(to)) {
+      signed_points(to.minus(from))
+    } else {
+      "-"
+    }
+
+    remark = if outcome.flag is some(flag) {
+      " {headline(flag)}"
+    } else if before == "-" {
+      " opened"
+    } else if after == "-" {
+      " closed"
+    } else {
+      ""
+    }
+
+    expected.push("{line.name} {before} {after} {change} {same_mix}{remark}")
+    for (name, rate) in line.starts { expected.push("from {name} {percent(rate)}") }
+  }
+
+  rows = summary.as_table(district_for(made_up))
+    .lower_ascii()
+    .lines()
+    .map(row => row.words().list().join(" "))
+  expect rows[1..].sorted() == expected.sorted()
+}
