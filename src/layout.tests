@@ -29,3 +29,24 @@ test "the chart grows to hold a long name" {
   long = Chart(district_of(oak_and_elm.replace("Elm", "m".repeat(100))))
   expect long.left_x > 1300 and long.width - long.right_x > 1300
 }
+
+test "labels that tie are in the file's order, then the district's, then the flagged schools'" {
+  // Oak is flagged, and every school starts at 92%.
+  rows =
+    oak_and_elm.cut_text("Elm").0 + "B,2024,6,92,100\nB,2025,6,9,10\nA,2024,6,92,100\nA,2025,6,9,10"
+  expect names(Chart(district_of(rows)).left) == ["B", "A", "All schools", "Oak"]
+}
+
+test "flagged schools take the colors in turn" {
+  oak = oak_and_elm.cut_text("Elm").0
+  chart = Chart(district_of(List.filled_by(6, i => oak.replace("Oak", "S{i}")).join("")))
+  expect chart.lines.map(line => line.ink)
+    == [:district, :orange, :purple, :green, :pink, :gold, :orange]
+}
+
+test "a name in another script gets room too" {
+  for (letter, width) in [("Ж", 9), ("学", 13)] {
+    chart = Chart(district_of(oak_and_elm.replace("Elm", letter.repeat(100))))
+    expect chart.left_x.units > width * 1000
+  }
+}

@@ -238,3 +238,12 @@ test "a rise while every grade fell, and a change that the mix reversed, are nam
       .contains("84.8%  93.6%    +8.8     83.4%  the mix reversed the change\n")
   })
 }
+
+test "unless it's changed, a flag needs the endings to be just half a point apart" with scenarios {
+  with_tool(() => {
+    // Grade 1 doesn't move, so the new grade makes all of the change.
+    rows = "A,2024,1,9000,10000,\nA,2025,1,9000,10000,\n"
+    expect table_of(rows + "A,2025,2,9100,10000,").contains("the mix explains")
+    expect not table_of(rows + "A,2025,2,9099,10000,").contains("the mix explains")
+  })
+}

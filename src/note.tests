@@ -19,3 +19,11 @@ test "a note says when a grade couldn't be compared" {
       + "Year 8 went from 0.0% to 50.0% of the days enrolled. "
       + "Only the grades that were taught in both years are compared."
 }
+
+test "the grade that shifted most may be one that was lost" {
+  rows = "A,2024,1,40,80\nA,2024,2,9,10\nA,2024,3,9,10\nA,2025,2,9,10\nA,2025,3,9,10"
+  expect first_note(rows).ends_with(
+    "Grade 1 went from 80.0% to 0.0% of the days enrolled. "
+      + "Only the grades that were taught in both years are compared."
+  )
+}

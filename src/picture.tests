@@ -129,3 +129,14 @@ test "a school that was only renamed is one line, with its old name on the left"
   expect seen_labels(svg, "left").map(seen => seen.words.join(" ")) == ["80.0% Old"]
   expect seen_labels(svg, "right").map(seen => seen.words.join(" ")) == ["90.0% +10.0 New"]
 }
+
+test "the second ending is dashed, and the picture says what its dashes and curves mean" {
+  flagged = as_svg(district_of(oak_and_elm.cut_text("\nElm").0), "Title")
+  expect tags(flagged, "same-mix")[0].get("stroke-dasharray") is not none
+  expect tags(flagged, "slope")[0].get("stroke-dasharray") is none
+  expect flagged.contains("A dashed line ends") and not flagged.contains("Dotted curves")
+  expect flagged.contains("With the mix of grades from 2024,")
+
+  merged = as_svg(district_with_mergers(mergers), "Title")
+  expect merged.contains("Dotted curves") and not merged.contains("A dashed line ends")
+}

@@ -6,6 +6,7 @@ import ./fraction { Fraction }
 import ./model { Model, ModelLine, Plan }
 import ./picture
 import ./report
+import ./samples { district_of, oak_and_elm }
 import ./summary
 import ./wording { headline, percent, signed_points }
 
@@ -173,11 +174,8 @@ test "each predecessor has one curve, which ends on its own successor's line" (
   expect curves.map(path => path[..2] + path[6..]).sorted() == expected.sorted()
 }
 
-test "the chart's words are inside the picture, between the heading and the notes" (
-  plan: Plan,
-  seed: u64,
-) {
-  all = chart_for(Model(plan, seed))
+// The chart's words have to be inside the picture, between the heading and the notes.
+fn check_nothing_is_cut_off(all: [Element]) {
   [_, _, width, height] = all[0].numbers("viewBox") else panic("a view has four numbers")
   start =
     all.find_where(each => each.tag.get("transform") is not none) else panic("there's a chart")
@@ -191,6 +189,16 @@ test "the chart's words are inside the picture, between the heading and the note
   }
 
   expect all[end..].all(each => each.number("y") < height)
+}
+
+test "nothing is cut off" (plan: Plan, seed: u64) {
+  check_nothing_is_cut_off(chart_for(Model(plan, seed)))
+}
+
+test "nor when crowds push their labels past both ends of the scale" {
+  var rows = oak_and_elm + "\n"
+  for school in 0..40 { rows.add("S{school},2024,1,10,10\nS{school},2025,1,0,10\n") }
+  check_nothing_is_cut_off(elements(picture.as_svg(district_of(rows), "Title")))
 }
 
 test "the table has the model's figures, and no others" (plan: Plan, seed: u64) {

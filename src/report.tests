@@ -20,6 +20,11 @@ test "a spreadsheet's export is read as it was meant" {
   expect parsed.schools == [School { name: "Oak Hill", grades: [grade("09", (1, 2), (3, 4))] }]
 }
 
+test "tabs or bars may separate the cells too" {
+  text = header + "Oak,2024,9,1,2\nOak,2025,9,3,4\n"
+  expect parse(text.replace(",", each("\t", "|"))) == parse(text)
+}
+
 fn refusal(rows: Str) -> Text {
   _ = parse(header + rows) catch e { return e.message }
   "accepted"
@@ -39,6 +44,9 @@ test refusal {
   "A,2024,1,1,2\nA,2025,1,1,2\nA,2026,1,1,2" => "line 4: 2026 is a third year, after 2024 and 2025"
   "A,2024,1,1,2\nA,2025,1,1,2\na,2025,01,1,2" => "line 4: A already has a row for grade 01 in 2025"
   "A,2024,1,1,2\nA,2025,Total,1,2"           => "line 3: a total beside A's grades would count its days twice"
+  "A,2024,1,1,2\nA,2025,ALL,1,2"             => "line 3: a total beside A's grades would count its days twice"
+  "A,2024,1,1,2\nA,2025,All grades,1,2"      => "line 3: a total beside A's grades would count its days twice"
+  "A,2024,1,9,200,10,000"                    => "a row has a different number of cells than the header, on line 2"
   "A,2024,All,1,2\nA,2025,All,1,2"           => "accepted"
   "A,2024,1,0,0\nB,2025,1,1,2"               => "line 2: A has no days enrolled in either year"
 }
