@@ -49,17 +49,19 @@ fn page(chart: Chart, source: District, title: Str) -> Html {
     proof still_draws(earlier, sheet.parts, chart)
   }
 
+  spec parts = sheet.parts
   svg = sheet.document(title)
-  proof still_draws(sheet.parts, [svg], chart)
+  proof still_draws(parts, [svg], chart)
   svg
 }
 
-fn Sheet.document(self, title: Str) -> Html {
+fn Sheet.document(take self, title: Str) -> Html {
   claim includes([result], @parts)
 
   width = @width
   height = @y + margin
-  body = joined(@parts)
+  spec given = @parts
+  body = joined(take @parts)
   svg: Html = """
     <svg xmlns="http://www.w3.org/2000/svg" width="{width}" height="{height}" viewBox="0 0 {width} {height}" role="img" font-family="Helvetica, Arial, 'Liberation Sans', sans-serif" font-size="{layout.label_size}">
     <title>{title}</title>
@@ -67,11 +69,12 @@ fn Sheet.document(self, title: Str) -> Html {
     {body}</svg>
 
     """
-  proof wrapping_includes(svg, body, @parts)
+  proof wrapping_includes(svg, body, given)
   svg
 }
 
-fn joined(parts: [Html]) -> Html {
+// It takes the parts so that they're freed before the result is copied again.
+fn joined(take parts: List<Html>) -> Html {
   claim includes([result], parts)
 
   all: Html = "{parts}"
@@ -108,17 +111,19 @@ fn Sheet.add_chart(edit self, chart: Chart, source: District) {
   parts = marks(chart, source)
   indent = (@width - chart.width).div(2, :down)
   scale_top = @y + 64 - chart.top
+  spec drawn = parts
   @parts.push(shifted(parts, indent, scale_top))
-  proof still_draws(parts, @parts, chart)
+  proof still_draws(drawn, @parts, chart)
   @y = scale_top + chart.bottom + 16
 }
 
-fn shifted(parts: [Html], x: Pixels, y: Pixels) -> Html {
+fn shifted(take parts: List<Html>, x: Pixels, y: Pixels) -> Html {
   claim includes([result], parts)
 
+  spec given = parts
   body = joined(parts)
   group: Html = "<g transform=\"translate({x} {y})\">\n{body}</g>\n"
-  proof wrapping_includes(group, body, parts)
+  proof wrapping_includes(group, body, given)
   group
 }
 
@@ -292,10 +297,9 @@ fn labeled_end(chart: Chart, label: Label, side: Side) -> Html {
   texts = words(end, words_x, baseline_of(label), side)
   var parts: List<Html> = [leader, dot(end, x, place.end_y)]
   parts.extend(texts)
-  group = styled(parts, end, side)
   proof listing_includes(parts, texts)
   prove draws_label(parts, chart, label, side)
-  group
+  styled(parts, end, side)
 }
 
 fn baseline_of(label: Label) -> Pixels {
@@ -304,18 +308,19 @@ fn baseline_of(label: Label) -> Pixels {
   label.place.text_y + 4.5
 }
 
-fn styled(parts: [Html], end: End, side: Side) -> Html {
+fn styled(take parts: List<Html>, end: End, side: Side) -> Html {
   claim includes([result], parts)
 
   style: Literal = if end.is_supposed { "italic" } else { "normal" }
   font_weight = weight(end.ink.is_bold and not end.is_supposed)
+  spec given = parts
   body = joined(parts)
   group: Html = """
     <g class="{side}" fill="{end.ink.color}" font-weight="{font_weight}" font-style="{style}">
     {body}</g>
 
     """
-  proof wrapping_includes(group, body, parts)
+  proof wrapping_includes(group, body, given)
   group
 }
 
