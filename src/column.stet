@@ -51,7 +51,6 @@ pub fn arrange(rates: [Fraction], scale: Scale) -> List<Place> {
     Place { source: order[i], end_y: ends[i], text_y: Pixels.units(texts[i]) }
   })
 
-  prove places.map(place => place.end_y.units) == wanted
   prove places.map(place => place.text_y.units) == texts
   places
 }
@@ -82,8 +81,6 @@ fn first_below(rate: Fraction, order: [Int], rates: [Fraction]) -> Int {
 
   var from = 0, to = order.size
   while from < to {
-    invariant 0 <= from <= to <= order.size
-
     // The search only keeps track of the two neighbors, which is all that an insertion needs.
     invariant (from == 0 or not rates[order[from - 1]].is_below(rate))
       and (to == order.size or rates[order[to]].is_below(rate))

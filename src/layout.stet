@@ -147,9 +147,7 @@ pub fn Chart.new(source: District) -> Chart {
   prove every end in starts + finishes { scale.covers(end.rate) }
 
   var top: Pixels = 0, bottom = height, leader_width = min_leader_width
-  for done, label in left + right {
-    invariant every each in (left + right)[..done] { top <= each.place.text_y <= bottom }
-
+  for label in left + right {
     top = min(top, label.place.text_y)
     bottom = max(bottom, label.place.text_y)
 

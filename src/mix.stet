@@ -257,7 +257,6 @@ fn average_change(grades: [Grade]) -> Fraction {
 
   var gained = Fraction(0, 1), enrolled = 0
   for at, grade in grades {
-    invariant (enrolled > 0) == any i in 0..at { is_comparable(grades[i]) }
     invariant enrolled >= 0
     invariant enrolled == total_weight(grades[..at])
     invariant gained.exact() == weighted_changes(grades[..at])

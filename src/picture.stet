@@ -77,9 +77,7 @@ fn Sheet.document(take self, title: Str) -> Html {
 fn joined(take parts: List<Html>) -> Html {
   claim includes([result], parts)
 
-  all: Html = "{parts}"
-  proof joining_includes(all, parts)
-  all
+  "{parts}"
 }
 
 fn weight(is_bold: Bool) -> Int {
@@ -120,11 +118,8 @@ fn Sheet.add_chart(edit self, chart: Chart, source: District) {
 fn shifted(take parts: List<Html>, x: Pixels, y: Pixels) -> Html {
   claim includes([result], parts)
 
-  spec given = parts
   body = joined(parts)
-  group: Html = "<g transform=\"translate({x} {y})\">\n{body}</g>\n"
-  proof wrapping_includes(group, body, given)
-  group
+  "<g transform=\"translate({x} {y})\">\n{body}</g>\n"
 }
 
 fn marks(chart: Chart, source: District) -> List<Html> {

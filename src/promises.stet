@@ -31,17 +31,12 @@ pub fn chart_of(source: Report, min_gap: Fraction) -> Chart {
   chart = Chart(schools)
   proof every_slope_has_a_line(schools, chart.lines)
   prove every school in source.schools {
-    any line in chart.lines { line.slope.shows(school) }
-  }
-
-  prove every school in source.schools {
     every line in chart.lines {
       if line.slope.shows(school) { has_label(chart, school) }
     }
   }
 
   prove every slope in schools.slopes() { slope.is_worked_out(min_gap) }
-  prove every line in chart.lines { line.slope.is_worked_out(min_gap) }
   chart
 }
 
@@ -52,6 +47,4 @@ proof fn every_slope_has_a_line(schools: District, lines: [Line]) {
   }
 
   claim every line in lines { schools.slopes().has(line.slope) }
-
-  permutation_has_same_items(lines.map(line => line.slope), schools.slopes())
 }

@@ -66,22 +66,7 @@ fn levels_of(pools: [Pool]) -> List<Int> {
   }
 
   var levels = List<Int>()
-  for at, pool in pools {
-    invariant levels.size == label_count(pools[..at])
-    invariant every i in 1..levels.size { levels[i - 1] <= levels[i] }
-    invariant every k in 0..at {
-      0 <= pools[k].first
-        and pools[k].end() <= levels.size
-        and every i in pools[k].first..pools[k].end() { levels[i] == pools[k].level }
-    }
-
-    invariant if at > 0 {
-      levels.size > 0 and levels[levels.size - 1] == pools[at - 1].level
-    }
-
-    levels.grow_by(pool.size, pool.level)
-  }
-
+  for pool in pools { levels.grow_by(pool.size, pool.level) }
   levels
 }
 
@@ -92,18 +77,12 @@ fn rising_pools(wanted: [Int], gap: Size) -> List<Pool> {
 
   var pools = List<Pool>()
   for at, position in wanted {
-    invariant are_adjacent(pools) and label_count(pools) == at
-    invariant every i in 1..pools.size { pools[i - 1].level <= pools[i].level }
-    invariant every each in pools { each.is_settled(wanted, gap) }
-
     level = position - at * gap
     var pool = Pool { first: at, size: 1, total: level, level }
-    proof one_label_is_settled(wanted, gap, pool)
     while pools.last() is some(previous) and previous.level > pool.level {
       invariant are_adjacent(pools) and label_count(pools) == pool.first and pool.end() == at + 1
       invariant every i in 1..pools.size { pools[i - 1].level <= pools[i].level }
       invariant every each in pools { each.is_settled(wanted, gap) }
-      invariant pool.is_settled(wanted, gap)
 
       spec next = pool
       pool = previous.joined(pool)

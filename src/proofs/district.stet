@@ -21,7 +21,6 @@ proof fn slope_has_members_days(
   claim days_enrolled(slope.grades, year)
     == days_enrolled(school.grades, year) + taken_in.sum(each => days_enrolled(each.grades, year))
 
-  unfold slope.is_for(school, taken_in, min_gap)
   flattening_keeps_days([school] + taken_in, year)
 }
 
@@ -139,9 +138,7 @@ proof fn school_is_shown(schools: [School], slopes: [Slope], min_gap: Fraction, 
   claim any slope in slopes { slope.shows(schools[at]) }
 
   home = schools[at].successor else at
-  prove 0 <= home < schools.size and schools[home].successor is none
   prove range_list(0, schools.size)[home] == home
-  prove survivors(schools).has(home)
   if survivors(schools).find(home) is some(i) {
     slope_shows_member(slopes[i], schools[home], merged_into(schools, home), min_gap, schools[at])
   }

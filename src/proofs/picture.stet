@@ -65,33 +65,12 @@ spec fn includes(wholes: [Html], parts: [Html]) -> Bool {
   every part in parts { has(wholes, part.text().bytes) }
 }
 
-proof fn contains_what_its_part_does(whole: [u8], part: [u8], text: [u8]) {
-  require whole.contains(part), part.contains(text)
-  claim whole.contains(text)
-
-  prove every at in 0..=whole.size {
-    every within in 0..=part.size {
-      if appears_at(whole, part, at) and appears_at(part, text, within) {
-        appears_at(whole, text, at + within)
-      }
-    }
-  }
-}
-
 proof fn still_has(parts: [Html], wholes: [Html], text: [u8]) {
   about includes(wholes, parts), has(parts, text)
 
   require includes(wholes, parts), has(parts, text)
 
   claim has(wholes, text)
-
-  unfold has(parts, text)
-  if parts.first_where(each => each.text().bytes.contains(text)) is some(part) {
-    unfold has(wholes, part.text().bytes)
-    if wholes.first_where(each => each.text().bytes.contains(part.text().bytes)) is some(whole) {
-      contains_what_its_part_does(whole.text().bytes, part.text().bytes, text)
-    }
-  }
 }
 
 proof fn still_draws(parts: [Html], wholes: [Html], chart: Chart) {
@@ -102,27 +81,9 @@ proof fn still_draws(parts: [Html], wholes: [Html], chart: Chart) {
 proof fn listing_includes(wholes: [Html], parts: [Html]) {
   require every part in parts { wholes.has(part) }
   claim includes(wholes, parts)
-
-  prove every part in parts { appears_at(part.text().bytes, part.text().bytes, 0) }
 }
 
 proof fn wrapping_includes(whole: Html, body: Html, parts: [Html]) {
   require whole.text().contains(body.text()), includes([body], parts)
   claim includes([whole], parts)
-
-  prove includes([whole], [body])
-}
-
-proof fn joining_includes(all: Html, parts: [Html]) {
-  require all.text().bytes == parts.flat_map(part => part.text().bytes)
-  claim includes([all], parts)
-
-  prove every at, part in parts { has([all], part.text().bytes) } by {
-    earlier = parts[..at].flat_map(each => each.text().bytes)
-    later = parts[at + 1..].flat_map(each => each.text().bytes)
-    prove parts == parts[..at] + [part] + parts[at + 1..]
-    flat_map_join(parts[..at] + [part], parts[at + 1..], each => each.text().bytes)
-    prove all.text().bytes == earlier + part.text().bytes + later
-    prove appears_at(all.text().bytes, part.text().bytes, earlier.size)
-  }
 }

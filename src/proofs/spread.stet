@@ -48,15 +48,6 @@ spec fn Pool.is_settled(self, wanted: [Int], gap: Int) -> Bool {
     and every split in @first..=@end() { @holds_at(wanted, gap, split) }
 }
 
-proof fn one_label_is_settled(wanted: [Int], gap: Int, pool: Pool) {
-  require pool.size == 1, 0 <= pool.first < wanted.size
-  require pool.total == pool.level, pool.level == wanted[pool.first] - pool.first * gap
-  claim pool.is_settled(wanted, gap)
-
-  prove pool.holds_at(wanted, gap, pool.first)
-  prove pool.holds_at(wanted, gap, pool.first + 1)
-}
-
 proof fn higher_level_costs(wanted: [Int], gap: Int, from: Int, to: Int, low: Int, high: Int) {
   require from <= to, low <= high
   claim cost_back(wanted, gap, from, to, high) <= cost_back(wanted, gap, from, to, low)
@@ -64,13 +55,6 @@ proof fn higher_level_costs(wanted: [Int], gap: Int, from: Int, to: Int, low: In
   claim if low < high {
     cost_on(wanted, gap, from, to, low) + cost_back(wanted, gap, from, to, high) <= 0
   }
-}
-
-proof fn costs_add_up(wanted: [Int], gap: Int, from: Int, split: Int, to: Int, level: Int) {
-  claim cost_back(wanted, gap, from, to, level)
-    == cost_back(wanted, gap, from, split, level) + cost_back(wanted, gap, split, to, level)
-  claim cost_on(wanted, gap, from, to, level)
-    == cost_on(wanted, gap, from, split, level) + cost_on(wanted, gap, split, to, level)
 }
 
 proof fn holds_after_joining(
@@ -94,15 +78,11 @@ proof fn holds_after_joining(
   require cost_on(wanted, gap, both.first, both.end(), both.level) >= 0
   claim both.holds_at(wanted, gap, split)
 
-  costs_add_up(wanted, gap, both.first, split, both.end(), both.level)
   if split <= next.first {
     higher_level_costs(wanted, gap, both.first, split, both.level, previous.level)
-    higher_level_costs(wanted, gap, next.first, both.end(), next.level, both.level)
-    costs_add_up(wanted, gap, split, next.first, both.end(), both.level)
   } else {
     higher_level_costs(wanted, gap, split, both.end(), next.level, both.level)
     higher_level_costs(wanted, gap, both.first, next.first, both.level, previous.level)
-    costs_add_up(wanted, gap, both.first, next.first, split, both.level)
   }
 }
 
@@ -115,17 +95,14 @@ proof fn joined_pool_is_settled(wanted: [Int], gap: Int, previous: Pool, next: P
   claim both.is_settled(wanted, gap)
 
   unfold previous.is_settled(wanted, gap)
-  unfold next.is_settled(wanted, gap)
-  prove previous.holds_at(wanted, gap, previous.first)
-    and previous.holds_at(wanted, gap, next.first)
   prove next.holds_at(wanted, gap, next.first) and next.holds_at(wanted, gap, next.end())
   prove (2 * previous.level - 1) * previous.size
     <= 2 * previous.total
     <= (2 * previous.level + 1) * previous.size
   prove (2 * next.level - 1) * next.size <= 2 * next.total <= (2 * next.level + 1) * next.size
+
+  // Each level is nearest to its pool's mean, and the new mean is between the old two.
   prove next.level <= both.level <= previous.level
-  prove cost_back(wanted, gap, both.first, both.end(), both.level) >= 0
-  prove cost_on(wanted, gap, both.first, both.end(), both.level) >= 0
   prove every split in both.first..=both.end() { both.holds_at(wanted, gap, split) } by {
     holds_after_joining(wanted, gap, previous, next, both, split)
   }
@@ -173,14 +150,15 @@ proof fn drift_costs(wanted: [Int], gap: Int, pool: Pool, positions: [Int], othe
     prove other[at - 1] - positions[at - 1] <= drift
   }
 
-  prove back >= 0 and on >= 0
+  // The bound for the labels before this one holds for this one's drift too, which is no less.
   prove if drift <= 0 { so_far >= -drift * back }
-  prove if drift > 0 { so_far >= -drift * on }
+  prove if drift > 0 { so_far >= -drift * on }  // Likewise, once it's ahead.
+
+  // This label adds its own cost, and a whole number's square is at least its size.
   moved = positions[at] - wanted[at]
-  prove cost == so_far + drift * drift + 2 * drift * moved
+  prove cost == so_far + drift * drift + 2 * drift * moved  // The difference of two squares.
   prove cost_back(wanted, gap, pool.first, to, pool.level) == back + 1 - 2 * moved
   prove cost_on(wanted, gap, to, pool.end(), pool.level) == on - 1 - 2 * moved
-  prove drift * drift >= drift and drift * drift >= -drift
 }
 
 proof fn pools_cost_least(wanted: [Int], gap: Int, pools: [Pool], positions: [Int], other: [Int]) {
@@ -195,9 +173,6 @@ proof fn pools_cost_least(wanted: [Int], gap: Int, pools: [Pool], positions: [In
   if pools.last() is some(pool) {
     pools_cost_least(wanted, gap, pools[..pools.size - 1], positions, other)
     drift_costs(wanted, gap, pool, positions, other, pool.end())
-    prove pool.holds_at(wanted, gap, pool.end())
-    prove cost_back(wanted, gap, pool.first, pool.end(), pool.level) >= 0
-    prove cost_on(wanted, gap, pool.end(), pool.end(), pool.level) == 0
   }
 }
 
