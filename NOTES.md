@@ -2,7 +2,9 @@
 
 ## Open questions about the spec
 
-None.
+- Should a report be refused if it has a school called Total or All schools? A grade with such a name
+  is, but a school is drawn as any other. So a district's own subtotal rows would get a line, and be
+  added into "All schools" as well.
 
 ## Rules that must always hold
 
@@ -11,7 +13,8 @@ None.
 3. The second ending is from 0% to 100%, and never contradicts the grades: if they all improved, it's
    above the start.
 4. If a line's grades share one rate in the earlier year and one in the later, and any grade was
-   taught in both, its two endings are the same and it isn't flagged.
+   taught in both, its two endings are the same and it isn't flagged. The same goes if each grade has
+   the same share of the days enrolled in both years.
 5. Labels keep the order of their values, never overlap, and move as little as they can.
 6. A line ends exactly at its value on the scale, however crowded the labels are.
 7. Every day in the report is counted once, and every school is shown. A merged school is joined to
