@@ -247,3 +247,24 @@ test "unless it's changed, a flag needs the endings to be just half a point apar
     expect not table_of(rows + "A,2025,2,9099,10000,").contains("the mix explains")
   })
 }
+
+// Returns the refusal of the sample report with these rows added.
+fn refusal_with(rows: Str) -> Text {
+  result = run_command("--table", input: "{sample}\n{rows}")
+  expect result.exit_code == 1 and result.stdout == ""
+  result.stderr
+}
+
+test "a school's own total isn't taken for a grade, which would cost it its flag" with scenarios {
+  with_tool(() => {
+    expect refusal_with("Oak,2024,School total,920,1000\nOak,2025,School total,848,1000")
+      == "slopes: line 8: a total beside Oak's grades would count its days twice\n"
+  })
+}
+
+test "the district's own total isn't taken for a school" with scenarios {
+  with_tool(() => {
+    expect refusal_with("All schools,2024,All,3620,4000\nAll schools,2025,All,3698,4000")
+      == "slopes: line 8: All schools looks like a total, which would count days twice\n"
+  })
+}
