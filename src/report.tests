@@ -1,3 +1,5 @@
+import random
+import ./model { Model, Plan }
 import ./samples { grade, header, header_with_mergers }
 
 test "rows are gathered by school and grade, in whatever order they come" {
@@ -76,4 +78,68 @@ test merger_refusal {
   "B,2024,2,1,2,B" => "line 6: B has no days in 2025, so can't take in a school"
   "C,2024,1,1,2,D" => "line 6: C merged, but still has days of its own in 2025"
   "A,2024,2,1,2,D" => "line 6: A has already merged into C"
+}
+
+// Returns the rows in which a report would add up these grades, under these two names.
+fn total_rows(school: Str, grade_name: Str, grades: [Grade]) -> Text {
+  var rows = ""
+  for (year, written) in [(Year.before, 2024), (Year.after, 2025)] {
+    days = attendance.total(grades, year)
+    rows.add("\"{school}\",{written},\"{grade_name}\",{days.attended},{days.enrolled},\n")
+  }
+
+  rows
+}
+
+// Makes up a name that a report might give to the total of `whole`, which is made of `parts`.
+fn total_name(edit rng: random.Rng, whole: Str, parts: Str) -> Text {
+  word = rng.choice(["Total", "Totals", "Subtotal", "Sub-total", "Grand total"])
+    else panic("there are some")
+  forms: List<Text> = [
+    word,
+    "{whole} {word}",
+    "{whole} ({word})",
+    "{word}, all {parts}",
+    "All",
+    "All {parts}",
+    "All students",
+    "Overall",
+  ]
+  name = forms[rng.below(forms.size)]
+  spellings: List<Text> = [name, name.upper_ascii(), "{name}:", "** {name} **"]
+  spellings[rng.below(spellings.size)]
+}
+
+fn is_refused_for_total(text: Str) -> Bool {
+  _ = parse(text) catch e { return e.message.ends_with("days twice") }
+  false
+}
+
+test "a report can't count days twice by listing a total of them" (plan: Plan, seed: u64) {
+  text = Model(plan, seed).csv
+  schools = parse(text).schools
+  var rng = random.new(seed)
+  for school in schools {
+    name = total_name(edit rng, school.name, "grades")
+    expect is_refused_for_total(text + total_rows(school.name, name, school.grades))
+  }
+
+  // A district may give one total, or one for each grade.
+  name = total_name(edit rng, "Northside", "schools")
+  grades = schools.flat_map(school => school.grades)
+  expect is_refused_for_total(text + total_rows(name, "All", grades))
+  expect is_refused_for_total(
+    text + total_rows(name, "0", grades.filter(each => grade_key(each.name) == "0"))
+  )
+}
+
+test "a school or a grade that only sounds like a total is accepted" {
+  school = each("All Saints", "Total Learning Academy", "Success for All", "District 5", "School")
+  grade_name = each("All-day K", "Fall entry", "Grade", "-")
+  rows = "A,2024,1,1,2\n{school},2025,1,1,2\n{school},2025,{grade_name},1,2"
+  expect refusal(rows) == "accepted"
+}
+
+test "a total is accepted where it's all that there is" {
+  expect refusal("All schools,2024,Total,1,2\nALL SCHOOLS,2025,Total,1,2") == "accepted"
 }
