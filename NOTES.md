@@ -2,9 +2,9 @@
 
 ## Open questions about the spec
 
-- Should a report be refused if it has a school called Total or All schools? A grade with such a name
-  is, but a school is drawn as any other. So a district's own subtotal rows would get a line, and be
-  added into "All schools" as well.
+- Should a total be found by its counts too? It's only known by its name, so one called K-5, District
+  or Gesamt is counted again as a grade or a school, which can cost a line its flag. Refusing any row
+  that equals the sum of the others would catch those, but also some true reports with round numbers.
 
 ## Rules that must always hold
 
@@ -36,9 +36,11 @@
   The first spelling is the one shown. Semicolons, tabs or bars may separate the cells.
 - A report has exactly two years. Each starts with four digits, which say which is the earlier.
 - A row with no days enrolled means that the grade wasn't taught that year.
-- A report is refused if it repeats a school's grade in a year, has a grade called Total, All or
-  All grades beside a school's other grades, or has a school with no days in either year. So is one
-  whose days enrolled add up to 2^63 or more.
+- A report is refused if it repeats a school's grade in a year, or has a school with no days in either
+  year. So is one whose days enrolled add up to 2^63 or more.
+- A report is refused if it has a total beside a school's other grades, or beside other schools. That's
+  a grade with the word Total or Subtotal in its name, a school whose name ends in one, or a name such
+  as All, Overall, All grades or All schools. All Saints and All-day K aren't totals.
 - A school that merged has no days in the later year, and its one successor has some. A successor
   that was already open is one of its own predecessors, so its change and its flag are measured from
   the combined counts too. A school with just one predecessor is drawn as one line with two names.

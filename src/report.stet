@@ -4,6 +4,7 @@ part proofs/report
 import csv
 import unicode
 import ./attendance { Days, Grade, Year, days_attended, days_enrolled }
+import ./totals
 
 // `successor` is the position in the report of the school that this one merged into.
 pub data School { name: Text, grades: List<Grade>, successor: Int? = none }
@@ -38,6 +39,7 @@ pub fn parse(contents: [u8]) -> Report {
   text = contents.utf8() else fail InvalidReport { message: "the report isn't UTF-8 text" }
   rows = read_rows(text) catch csv.ParseError(e) { fail InvalidReport { message: "{e}" } }
   check_total_fits(rows)
+  check_no_school_is_a_total(rows)
   (before, after) = two_years(rows)
   Report { before, after, schools: gather_schools(rows, before, after) }
 }
@@ -156,6 +158,14 @@ fn check_total_fits(rows: [Row]) {
   }
 }
 
+// A total that's the report's only school counts nothing twice.
+fn check_no_school_is_a_total(rows: [Row]) {
+  total = rows.first_where(row => totals.is_total_of_schools(row.school)) else return
+  if rows.any(row => unicode.name_key(row.school) != unicode.name_key(total.school)) {
+    fail at_line(total.line, "{total.school} looks like a total, which would count days twice")
+  }
+}
+
 // Returns the earlier year and then the later, as they're written.
 fn two_years(rows: [Row]) -> (Text, Text) {
   var years = List<Text>()
@@ -185,8 +195,6 @@ fn two_years(rows: [Row]) -> (Text, Text) {
 pub fn grade_key(name: Str) -> Text {
   if name.parse_digits(10) is some(number) { "{number}" } else { unicode.name_key(name) }
 }
-
-fn is_subtotal(key: Str) -> Bool { key is "total" | "all" | "all grades" }
 
 // `rows` are all the rows of one school.
 fn gather_school(rows: [Row], earlier_year: Str) -> School {
@@ -238,7 +246,8 @@ fn gather_school(rows: [Row], earlier_year: Str) -> School {
     if year is :before { grade.before = row.days } else { grade.after = row.days }
   }
 
-  if grades.size > 1 and rows.first_where(row => is_subtotal(grade_key(row.grade))) is some(row) {
+  if grades.size > 1
+      and rows.first_where(row => totals.is_total_of_grades(row.grade)) is some(row) {
     fail at_line(row.line, "a total beside {name}'s grades would count its days twice")
   }
 

@@ -48,6 +48,7 @@ test refusal {
   "A,2024,1,1,2\nA,2025,Total,1,2"           => "line 3: a total beside A's grades would count its days twice"
   "A,2024,1,1,2\nA,2025,ALL,1,2"             => "line 3: a total beside A's grades would count its days twice"
   "A,2024,1,1,2\nA,2025,All grades,1,2"      => "line 3: a total beside A's grades would count its days twice"
+  "A,2024,1,1,2\nGrand total: all schools,2024,1,1,2" => "line 3: Grand total: all schools looks like a total, which would count days twice"
   "A,2024,1,9,200,10,000"                    => "a row has a different number of cells than the header, on line 2"
   "A,2024,All,1,2\nA,2025,All,1,2"           => "accepted"
   "A,2024,1,0,0\nB,2025,1,1,2"               => "line 2: A has no days enrolled in either year"
