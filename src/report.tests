@@ -27,6 +27,13 @@ test "tabs or bars may separate the cells too" {
   expect parse(text.replace(",", each("\t", "|"))) == parse(text)
 }
 
+test "mergers are read from a column whose heading is wrapped onto two lines" {
+  parsed = parse(
+    "school,year,grade,attended,enrolled,\"Merged \ninto\"\nOld,2024,1,8,10,New\nNew,2025,1,9,10,"
+  )
+  expect parsed.schools[0].successor == 1
+}
+
 fn refusal(rows: Str) -> Text {
   _ = parse(header + rows) catch e { return e.message }
   "accepted"
