@@ -34,6 +34,26 @@ test "mergers are read from a column whose heading is wrapped onto two lines" {
   expect parsed.schools[0].successor == 1
 }
 
+// Returns the heading as someone might type it, with any case and any gap around its words.
+fn retyped(edit rng: random.Rng, heading: Str) -> Text {
+  gaps: List<Text> = ["", " ", "  ", "\t", "\n", " \r\n", "\u{a0}", "_", "-"]
+  var typed = copy gaps[rng.below(gaps.size)]
+  for word in heading.words() {
+    typed.add(if rng.below(2) == 0 { word.upper_ascii() } else { word })
+    typed.add(gaps[rng.below(gaps.size)])
+  }
+
+  "\"{typed}\""
+}
+
+test "a report reads the same however its headings are typed" (plan: Plan, seed: u64) {
+  text = Model(plan, seed).csv
+  (headings, some(rows)) = text.cut('\n') else panic("a report has rows")
+  var rng = random.new(seed)
+  typed = headings.split(',').map(heading => retyped(edit rng, heading))
+  expect parse("{typed.join(",")}\n{rows}") == parse(text)
+}
+
 fn refusal(rows: Str) -> Text {
   _ = parse(header + rows) catch e { return e.message }
   "accepted"
