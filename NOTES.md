@@ -34,6 +34,7 @@
   predecessor also keeps a dot at its own rate.
 - Schools, grades and column names match whatever their case and spacing, and grade 09 is grade 9.
   The first spelling is the one shown. Semicolons, tabs or bars may separate the cells.
+- Hyphens and underscores in a column's name don't count either. Other columns are ignored.
 - A report has exactly two years. Each starts with four digits, which say which is the earlier.
 - A row with no days enrolled means that the grade wasn't taught that year.
 - A report is refused if it repeats a school's grade in a year, or has a school with no days in either

@@ -33,7 +33,8 @@ pub data InvalidReport { message: Text }
 
 data Row { line: Int, school: Text, year: Text, grade: Text, days: Days, merged_into: Text }
 
-const columns: List<Text> = ["school", "year", "grade", "attended", "enrolled"]
+const required_columns: List<Text> = ["school", "year", "grade", "attended", "enrolled"]
+const columns: List<Text> = required_columns + ["merged_into"]
 
 pub fn parse(contents: [u8]) -> Report {
   text = contents.utf8() else fail InvalidReport { message: "the report isn't UTF-8 text" }
@@ -100,8 +101,8 @@ fn at_line(line: Int, message: Str) -> InvalidReport {
 
 fn read_rows(text: Str) -> List<Row> {
   var reader = csv.named_reader(text, csv.guess_separator(text))
-  reader.rename_columns(name => unicode.name_key(name).replace(" ", "_"))
-  for column in columns {
+  reader.rename_columns(heading => column_for(heading))
+  for column in required_columns {
     if not reader.names.has(column) {
       fail InvalidReport { message: "the first row has no column called {column}" }
     }
@@ -127,6 +128,16 @@ fn read_rows(text: Str) -> List<Row> {
   }
 
   rows
+}
+
+// A column that isn't used gets no name, so that two of those can't clash.
+fn column_for(heading: Str) -> Text {
+  key = heading_key(heading)
+  columns.first_where(column => heading_key(column) == key) else ""
+}
+
+fn heading_key(heading: Str) -> Text {
+  unicode.words(unicode.name_key(heading)).join("").replace("_", "").replace("-", "")
 }
 
 // Returns the cell on one line, with single spaces between its words.

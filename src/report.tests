@@ -54,6 +54,14 @@ test "a report reads the same however its headings are typed" (plan: Plan, seed:
   expect parse("{typed.join(",")}\n{rows}") == parse(text)
 }
 
+test "two headings may be alike, unless they're for a column that's used" {
+  rows = "\nA,2024,1,1,2,,\nA,2025,1,1,2,,"
+  expect parse("school,year,grade,attended,enrolled,Note 1,Note1" + rows).schools.size == 1
+  expect parse(
+    "school,year,grade,attended,enrolled,merged_into,MergedInto" + rows
+  ) fails InvalidReport { message: "two columns have the same name, on line 1" }
+}
+
 fn refusal(rows: Str) -> Text {
   _ = parse(header + rows) catch e { return e.message }
   "accepted"
