@@ -28,6 +28,10 @@ END
 expect_exit 0 "$PROGRAM" in.csv --table
 expect_text out 'fell while every grade improved'
 
+cp in.csv kept.csv
+expect_exit 2 "$PROGRAM" -o in.csv < in.csv
+cmp in.csv kept.csv
+
 expect_exit 2 "$PROGRAM" missing
 expect_text err 'no such file or folder'
 
