@@ -28,9 +28,25 @@ END
 expect_exit 0 "$PROGRAM" in.csv --table
 expect_text out 'fell while every grade improved'
 
+# However the report is given, and by whatever name, -o may replace any file but that one.
 cp in.csv kept.csv
-expect_exit 2 "$PROGRAM" -o in.csv < in.csv
-cmp in.csv kept.csv
+ln -s in.csv link.csv
+ln in.csv hard.csv
+"$PROGRAM" in.csv > chart.svg
+for operand in '' - /dev/stdin in.csv link.csv hard.csv; do
+  for name in in.csv "$PWD/in.csv" link.csv hard.csv; do
+    expect_exit 2 "$PROGRAM" $operand -o "$name" < in.csv
+    expect_text err 'would overwrite the report'
+    cmp "$name" kept.csv
+  done
+
+  cp in.csv copy.csv
+  rm -f new.svg
+  for name in copy.csv new.svg; do
+    expect_exit 0 "$PROGRAM" $operand -o "$name" < in.csv
+    cmp "$name" chart.svg
+  done
+done
 
 expect_exit 2 "$PROGRAM" missing
 expect_text err 'no such file or folder'
