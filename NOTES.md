@@ -53,4 +53,5 @@
   two rates shown. A change that would round to nothing is shown as <0.1, with its sign.
 - The scale fits the data, covers at least one point, and needn't start at zero. The picture grows to
   hold every label.
-- `-o` won't overwrite the report that's named, and a run that fails leaves the old output as it was.
+- `-o` won't overwrite the report, whether it's named or redirected with `<`. It can't tell where a
+  pipe's text came from. A run that fails leaves the old output as it was.

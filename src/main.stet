@@ -26,14 +26,28 @@ Options is cli.Cli {
   file as "FILE", out as "-o --out", min_gap as "--min-gap POINTS"
 }
 
+// Fails if saving to `output` would replace the report, whether that's named or redirected.
+fn read_report(input: Path?, output: Path?) -> List<u8> {
+  if input is some(path) {
+    if io.stat(path) is some(source) { refuse_to_overwrite(source, output) }
+    return io.reader(path).read_all()
+  }
+
+  file = io.open_stdin() else return io.read_stdin()
+  refuse_to_overwrite(file.stat(), output)
+  file.read_all()
+}
+
+fn refuse_to_overwrite(source: io.Stat, output: Path?) {
+  if output is some(path) and io.stat(path) is some(target) and target.is_same_file(source) {
+    fail cli.invalid("slopes", "--out would overwrite the report")
+  }
+}
+
 fn run(options: Options) {
   input: Path? = if options.file is some(file) { file.path() } else { none }
   output = options.out?.path()
-  if input is some(from) and output is some(to) and io.is_same_file(from, to) {
-    fail cli.invalid("slopes", "--out would overwrite the report")
-  }
-
-  contents = io.reader_or_stdin(input).read_all()
+  contents = read_report(input, output)
   source = District(report.parse(contents), Fraction(options.min_gap.units, 10_000))
   title = options.title else "Attendance by school, {source.before} to {source.after}"
   text = if options.table { summary.as_table(source) } else { picture.as_svg(source, title) }
