@@ -5,6 +5,12 @@
 - Should a total be found by its counts too? It's only known by its name, so one called K-5, District
   or Gesamt is counted again as a grade or a school, which can cost a line its flag. Refusing any row
   that equals the sum of the others would catch those, but also some true reports with round numbers.
+- Should more spellings count as one? "Grade 09" and "Grade 9", "Year7" and "Year 7", or "De Witt" and
+  "DeWitt" are two grades or two schools. A looser match could pool schools that really differ.
+- Should the chart say when a school has no grade in both years, as the table does? If its grades were
+  only spelled differently, it loses any flag, and nothing in the picture shows that.
+- Should an unknown column be refused? It's ignored, so with `merged_to` for `merged_into`, schools
+  that merged are drawn as closed.
 
 ## Rules that must always hold
 
@@ -32,9 +38,10 @@
   line ends, which prefers several small moves to one large one.
 - A merged school's line starts at the summed counts of its predecessors, grade by grade. Each
   predecessor also keeps a dot at its own rate.
-- Schools, grades and column names match whatever their case and spacing, and grade 09 is grade 9.
-  The first spelling is the one shown. Semicolons, tabs or bars may separate the cells.
-- Hyphens and underscores in a column's name don't count either. Other columns are ignored.
+- Schools and grades match whatever their case and however wide the gaps between their words, and a
+  grade written 09 is 9. The first spelling is the one shown.
+- Column names match whatever their case, spacing, hyphens and underscores, and other columns are
+  ignored. Semicolons, tabs or bars may separate the cells.
 - A report has exactly two years. Each starts with four digits, which say which is the earlier.
 - A row with no days enrolled means that the grade wasn't taught that year.
 - A report is refused if it repeats a school's grade in a year, or has a school with no days in either
