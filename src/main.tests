@@ -268,3 +268,33 @@ test "the district's own total isn't taken for a school" with scenarios {
       == "slopes: line 8: All schools looks like a total, which would count days twice\n"
   })
 }
+
+test "a school keeps its flag when Grade 08 is Grade 8 the next year" with scenarios {
+  with_tool(() => {
+    rows = """
+      Elm,2024-25,Grade 08,8550,9000,
+      Elm,2024-25,Grade 09,850,1000,
+      Elm,2025-26,Grade 8,960,1000,
+      Elm,2025-26,Grade 9,7740,9000,
+      """
+    expect table_of(rows) == """
+      School  2024-25  2025-26  Change  Same mix  Note
+      Elm       94.0%    87.0%    −7.0     95.0%  fell while every grade improved
+
+      """
+  })
+}
+
+test "two spellings of a grade in one year are a repeat" with scenarios {
+  with_tool(() => {
+    rows = """
+      Elm,2024-25,Grade 9,900,1000,
+      Elm,2024-25,Grade09,900,1000,
+      Elm,2025-26,Grade 9,910,1000,
+      """
+    expect run_command("--table", input: header_with_mergers + rows) == CommandResult {
+      exit_code: 1,
+      stderr: "slopes: line 3: Elm already has a row for grade Grade09 in 2024-25\n",
+    }
+  })
+}
