@@ -81,6 +81,12 @@ fn lines_of(plan: [SmallSchool]) -> List<ModelLine> {
   lines
 }
 
+// Year 0, Year 1 or Year 10, in one of the ways that it might be typed.
+fn grade_name(edit rng: random.Rng, level: Int) -> Text {
+  word = rng.choice(["Year", "year", "YEAR"]) else panic("there are some")
+  "{word}{" ".repeat(rng.below(2))}{"0".repeat(rng.below(3))}{[0, 1, 10][level]}"
+}
+
 // The seed orders the rows, and spells the names and the grades in different ways. So compare
 // what's shown in lower case.
 pub fn Model.new(plan: [SmallSchool], seed: u64) -> Model {
@@ -93,7 +99,7 @@ pub fn Model.new(plan: [SmallSchool], seed: u64) -> Model {
         name = if rng.below(2) == 0 { "s{at}" } else { " S{at}" }
         is_marked = (level == 0 and year == 2024) or rng.below(3) == 0
         into = if is_marked and successor(plan, at) is some(other) { "S{other}" } else { "" }
-        rows.push("{name},{year},{level.zero_pad(1 + rng.below(2))},{attended},{enrolled},{into}\n")
+        rows.push("{name},{year},{grade_name(edit rng, level)},{attended},{enrolled},{into}\n")
       }
     }
   }

@@ -164,9 +164,8 @@ test "a report can't count days twice by listing a total of them" (plan: Plan, s
   name = total_name(edit rng, "Northside", "schools")
   grades = schools.flat_map(school => school.grades)
   expect is_refused_for_total(text + total_rows(name, "All", grades))
-  expect is_refused_for_total(
-    text + total_rows(name, "0", grades.filter(each => grade_key(each.name) == "0"))
-  )
+  lowest = grades.filter(each => grade_key(each.name) == grade_key("Year 0"))
+  expect is_refused_for_total(text + total_rows(name, "Year 0", lowest))
 }
 
 test "a school or a grade that only sounds like a total is accepted" {
@@ -178,4 +177,72 @@ test "a school or a grade that only sounds like a total is accepted" {
 
 test "a total is accepted where it's all that there is" {
   expect refusal("All schools,2024,Total,1,2\nALL SCHOOLS,2025,Total,1,2") == "accepted"
+}
+
+// A grade's name is made of these. Two names are one grade just if they have the same pieces.
+type PieceKind = word | number | sign
+
+table Piece | text: Str               | kind: PieceKind {
+  year      | "year"                  | :word
+  cyrillic  | "класс"                 | :word
+  hindi     | "कक्षा"                  | :word
+  total     | "total"                 | :word
+  zero      | "0"                     | :number
+  one       | "1"                     | :number
+  ten       | "10"                    | :number
+  eleven    | "11"                    | :number
+  long      | "100000000000000000001" | :number
+  hyphen    | "-"                     | :sign
+}
+
+type GradeName = List<Piece> where 1 <= it.size <= 4
+
+// Types the name in any case, with any zeros before a number and any gap between it and a word.
+fn typed(edit rng: random.Rng, name: [Piece]) -> Text {
+  var text = ""
+  for at, piece in name {
+    if at > 0 and piece.kind is not :sign and name[at - 1].kind is not :sign {
+      is_gap_needed = piece.kind == name[at - 1].kind
+      text.add(" ".repeat(rng.below(3) + if is_gap_needed { 1 } else { 0 }))
+    }
+
+    if piece.kind is :number { text.add("0".repeat(rng.below(3))) }
+    text.add(if rng.below(2) == 0 { unicode.upper(piece.text) } else { piece.text })
+  }
+
+  text
+}
+
+// Returns how many grades a school has, if it has one of these in each year.
+fn grade_count(earlier: Str, later: Str) -> Int {
+  schools = parse(header + "A,2024,{earlier},1,2\nA,2025,{later},1,2").schools
+  schools[0].grades.size
+}
+
+test "a grade is the same one however it's typed" (name: GradeName, seed: u64) {
+  var rng = random.new(seed)
+  first = typed(edit rng, name)
+  second = typed(edit rng, name)
+  expect grade_count(first, second) == 1
+  expect refusal("A,2024,{first},1,2\nA,2024,{second},1,2\nB,2025,1,1,2")
+    .starts_with("line 3: A already has a row")
+}
+
+test "a grade is taken for a total, or not, however it's typed" (name: GradeName, seed: u64) {
+  var rng = random.new(seed)
+  text = header + "A,2024,K,1,2\nA,2025,{typed(edit rng, name)},1,2"
+  expect is_refused_for_total(text) == name.has(:total)
+}
+
+test "no two different grades are taken for one" {
+  var names: List<List<Piece>> = [[]]
+  for size in 0..3 {
+    shorter = names.filter(name => name.size == size)
+    for piece in Piece.all { names.append(shorter.map(name => name + [piece])) }
+  }
+
+  var rng = random.new(1), keys = Set<Text>()
+  for name in names {
+    expect keys.add(grade_key(unicode.words(typed(edit rng, name)).join(" ")))
+  }
 }
