@@ -2,11 +2,6 @@
 
 ## Open questions about the spec
 
-- Should a total be found by its counts too? It's only known by its name, so one called K-5, District
-  or Gesamt is counted again as a grade or a school, which can cost a line its flag. Refusing any row
-  that equals the sum of the others would catch those, but also some true reports with round numbers.
-- Should more spellings count as one? "Grade 09" and "Grade 9", "Year7" and "Year 7", or "De Witt" and
-  "DeWitt" are two grades or two schools. A looser match could pool schools that really differ.
 - Should the chart say when a school has no grade in both years, as the table does? If its grades were
   only spelled differently, it loses any flag, and nothing in the picture shows that.
 - Should an unknown column be refused? It's ignored, so with `merged_to` for `merged_into`, schools
@@ -25,6 +20,8 @@
 6. A line ends exactly at its value on the scale, however crowded the labels are.
 7. Every day in the report is counted once, and every school is shown. A merged school is joined to
    each of its predecessors.
+8. Respelling a grade by case, by zeros that begin a number, or by spaces between a letter and a digit
+   changes no rate, ending or flag.
 
 ## Other rules
 
@@ -38,8 +35,9 @@
   line ends, which prefers several small moves to one large one.
 - A merged school's line starts at the summed counts of its predecessors, grade by grade. Each
   predecessor also keeps a dot at its own rate.
-- Schools and grades match whatever their case and however wide the gaps between their words, and a
-  grade written 09 is 9. The first spelling is the one shown.
+- The first spelling of a school or a grade is the one shown.
+- In a grade's name, letters and digits may be in any script, and a number is any run of digits. So
+  7A is 7 a, K-05 is K-5 and 1.05 is 1.5, but 1 2 isn't 12. Total5 is a total, as Total 5 is.
 - Column names match whatever their case, spacing, hyphens and underscores, and other columns are
   ignored. Semicolons, tabs or bars may separate the cells.
 - A report has exactly two years. Each starts with four digits, which say which is the earlier.

@@ -202,9 +202,31 @@ fn two_years(rows: [Row]) -> (Text, Text) {
   (before, after)
 }
 
-// A spreadsheet may turn one year's 09 into 9.
+type CharKind = letter | digit | other
+
+// An accent or a vowel sign is part of its letter.
+fn kind_of(c: Char) -> CharKind {
+  if unicode.is_digit(c) { return :digit }
+  is_letter = unicode.is_letter(c) or unicode.category(c) is :nonspacing_mark | :spacing_mark
+  if is_letter { :letter } else { :other }
+}
+
+// "Year7", "year 07" and "Year 7" all have the key "year 7". `name` has single spaces, as a tidy
+// cell does.
 pub fn grade_key(name: Str) -> Text {
-  if name.parse_digits(10) is some(number) { "{number}" } else { unicode.name_key(name) }
+  chars = unicode.name_key(name).char_list()
+  var key = "", previous = CharKind.other
+  for run in chars.chunks_by(c => kind_of(c)) {
+    kind = kind_of(run[0])
+    if kind is not :other and previous is not :other { key.push(' ') }
+
+    // A number that's all zeros keeps its last.
+    start = run.find_where(c => unicode.digit_value(c) != 0) else run.size - 1
+    for c in run[start..] { key.push_char(c) }
+    previous = kind
+  }
+
+  key
 }
 
 // `rows` are all the rows of one school.
@@ -258,7 +280,7 @@ fn gather_school(rows: [Row], earlier_year: Str) -> School {
   }
 
   if grades.size > 1
-      and rows.first_where(row => totals.is_total_of_grades(row.grade)) is some(row) {
+      and rows.first_where(row => totals.is_total_of_grades(grade_key(row.grade))) is some(row) {
     fail at_line(row.line, "a total beside {name}'s grades would count its days twice")
   }
 

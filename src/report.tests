@@ -179,9 +179,9 @@ test "a total is accepted where it's all that there is" {
   expect refusal("All schools,2024,Total,1,2\nALL SCHOOLS,2025,Total,1,2") == "accepted"
 }
 
-// A grade's name is made of these. Two names are one grade just if they have the same pieces.
 type PieceKind = word | number | sign
 
+// A grade's name is made of these. Two names are one grade just if they have the same pieces.
 table Piece | text: Str               | kind: PieceKind {
   year      | "year"                  | :word
   cyrillic  | "класс"                 | :word
