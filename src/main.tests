@@ -86,7 +86,7 @@ test "a school that gave up grades isn't flagged when the mix explains nothing" 
       """
     expect table_of(oak) == """
       School  2024-25  2025-26  Change  Same mix  Note
-      Oak       92.0%    94.0%    +2.0     94.0%
+      Oak       92.0%    94.0%    +2.0     94.0%  grades not compared: 3, 4
 
       """
 
@@ -107,7 +107,7 @@ test "giving up grades doesn't excuse a real fall" with scenarios {
       """
     expect table_of(elm) == """
       School  2024-25  2025-26  Change  Same mix  Note
-      Elm       94.0%    91.0%    −3.0     91.0%
+      Elm       94.0%    91.0%    −3.0     91.0%  grades not compared: 4, 5, 7
 
       """
   })
@@ -125,11 +125,11 @@ test "a merged school and the district aren't flagged just for losing a grade" w
       """
     expect table_of(rows) == """
       School        2024-25  2025-26  Change  Same mix  Note
-      Maple           93.0%    95.0%    +2.0     95.0%
+      Maple           93.0%    95.0%    +2.0     95.0%  grades not compared: 2
         from Maple    93.0%
         from Pine     93.0%
       Willow          93.0%    95.0%    +2.0     95.0%
-      All schools     93.0%    95.0%    +2.0     95.0%
+      All schools     93.0%    95.0%    +2.0     95.0%  grades not compared: 2
 
       """
   })
@@ -144,7 +144,7 @@ test "a school that rose by giving up its weakest grade is still flagged" with s
       """
     expect table_of(rows) == """
       School  2024-25  2025-26  Change  Same mix  Note
-      Ash       90.0%    95.2%    +5.2     90.2%  the mix explains most of the change
+      Ash       90.0%    95.2%    +5.2     90.2%  the mix explains most of the change; grades not compared: 6
 
       """
   })
@@ -161,7 +161,7 @@ test "the grades that are left are weighted by their earlier days enrolled" with
       """
     expect table_of(rows) == """
       School  2024-25  2025-26  Change  Same mix  Note
-      Birch     93.0%    94.0%    +1.0     96.0%  the mix hid most of the change
+      Birch     93.0%    94.0%    +1.0     96.0%  the mix hid most of the change; grades not compared: 3
 
       """
   })
@@ -177,7 +177,7 @@ test "a fall while every grade improved is flagged when grades come and go" with
       """
     expect table_of(rows) == """
       School  2024-25  2025-26  Change  Same mix  Note
-      Cedar     94.0%    89.0%    −5.0     96.0%  fell while every grade improved
+      Cedar     94.0%    89.0%    −5.0     96.0%  fell while every grade improved; grades not compared: 5, 7
 
       """
   })
@@ -195,9 +195,9 @@ test "the same-mix ending stops at 100% and at 0%" with scenarios {
       """
     expect table_of(rows) == """
       School       2024-25  2025-26  Change  Same mix  Note
-      High           74.5%    90.0%   +15.5    100.0%
-      Low            31.0%    20.0%   −11.0      0.0%  the mix hid most of the change
-      All schools    52.8%    55.0%    +2.3     52.8%  the mix explains most of the change
+      High           74.5%    90.0%   +15.5    100.0%  grades not compared: 2
+      Low            31.0%    20.0%   −11.0      0.0%  the mix hid most of the change; grades not compared: 3
+      All schools    52.8%    55.0%    +2.3     52.8%  the mix explains most of the change; grades not compared: 2, 3
 
       """
 
@@ -217,7 +217,7 @@ test "a new grade has no part in the same-mix ending" with scenarios {
       """
     expect table_of(rows) == """
       School  2024-25  2025-26  Change  Same mix  Note
-      Rowan     92.0%    83.2%    −8.8     93.2%  fell while every grade improved
+      Rowan     92.0%    83.2%    −8.8     93.2%  fell while every grade improved; grades not compared: 10
 
       """
   })
@@ -296,5 +296,62 @@ test "two spellings of a grade in one year are a repeat" with scenarios {
       exit_code: 1,
       stderr: "slopes: line 3: Elm already has a row for grade Grade09 in 2024-25\n",
     }
+  })
+}
+
+test "the table names both K and KG, since it can't know that they're one grade" with scenarios {
+  with_tool(() => {
+    rows = """
+      Elm,2024-25,K,950,1000,
+      Elm,2024-25,1,940,1000,
+      Elm,2025-26,KG,750,1000,
+      Elm,2025-26,1,950,1000,
+      """
+    expect table_of(rows) == """
+      School  2024-25  2025-26  Change  Same mix  Note
+      Elm       94.5%    85.0%    −9.5     95.5%  fell while every grade improved; grades not compared: K, KG
+
+      """
+  })
+}
+
+test "a grade isn't compared if it has days in just one year, whatever rows it has" with scenarios {
+  with_tool(() => {
+    rows = """
+      Fir,2024-25,PK,0,0,
+      Fir,2024-25,1,940,1000,
+      Fir,2024-25,2,940,1000,
+      Fir,2025-26,1,950,1000,
+      Fir,2025-26,2,0,0,
+      Yew,2024-25,2,900,1000,
+      Yew,2025-26,Second,920,1000,
+      """
+    expect table_of(rows) == """
+      School       2024-25  2025-26  Change  Same mix  Note
+      Fir            94.0%    95.0%    +1.0     95.0%  grades not compared: 2
+      Yew            90.0%    92.0%    +2.0         -  no grade in both years
+      All schools    92.7%    93.5%    +0.8     93.7%  grades not compared: 2, Second
+
+      """
+  })
+}
+
+test "a merged school's grades are matched across its predecessors, and the rest are named"
+    with scenarios {
+  with_tool(() => {
+    rows = """
+      Ash,2024-25,Year7,900,1000,Beech
+      Beech,2024-25,year 07,940,1000,
+      Beech,2024-25,Year 1,950,1000,
+      Beech,2025-26,Year 7,1860,2000,
+      Beech,2025-26,Year 10,940,1000,
+      """
+    expect table_of(rows) == """
+      School        2024-25  2025-26  Change  Same mix  Note
+      Beech           93.0%    93.3%    +0.3     94.0%  the mix hid most of the change; grades not compared: Year 1, Year 10
+        from Beech    94.5%
+        from Ash      90.0%
+
+      """
   })
 }
