@@ -14,10 +14,24 @@ pub data SmallSchool { grades: [SmallGrade; 3], fate: Fate }
 pub type Plan = List<SmallSchool> where 1 <= it.size <= 7
 
 // `starts` has the name and the rate of each school that was open in the earlier year, if this line
-// is a merger.
-pub data ModelLine { name: Text, outcome: Outcome, starts: List<(Text, Fraction)> = [] }
+// is a merger. `grades` are in the order and the spelling in which its schools first name them.
+pub data ModelLine {
+  name: Text,
+  grades: List<Grade>,
+  outcome: Outcome,
+  starts: List<(Text, Fraction)> = [],
+}
 
 pub data Model { csv: Text, lines: List<ModelLine> }
+
+data ModelRow { school: Int, level: Int, grade_name: Text, text: Text }
+
+// The names of the grades that have days enrolled in exactly one year.
+pub fn ModelLine.not_compared(self) -> List<Text> {
+  @grades
+    .filter(each => [each.before, each.after].count(year => year.enrolled > 0) == 1)
+    .map(each => each.name)
+}
 
 // A school can only merge into one that stays or opens. If there's none, it closes.
 fn successor(plan: [SmallSchool], at: Int) -> Int? {
@@ -45,39 +59,37 @@ fn summed(schools: [SmallSchool], level: Int, is_earlier: Bool) -> (Int, Int) {
   )
 }
 
-// The outcome of given grades is proved, so the model doesn't repeat it.
-fn outcome_of(schools: [SmallSchool]) -> Outcome {
-  grades: List<Grade> = List.filled_by(3, level => {
-    grade("{level}", summed(schools, level, true), summed(schools, level, false))
-  })
+// `members` are the positions in the plan of the schools that the line adds up.
+fn line_of(name: Str, members: [Int], plan: [SmallSchool], rows: [ModelRow]) -> ModelLine {
+  schools = members.map(member => plan[member])
+  var grades = List<Grade>(), levels = Set<Int>()
+  for row in members.flat_map(member => rows.filter(each => each.school == member)) {
+    if not levels.add(row.level) { continue }
+    grades.push(
+      grade(row.grade_name, summed(schools, row.level, true), summed(schools, row.level, false))
+    )
+  }
 
-  mix.outcome(grades, Fraction(5, 1000))
+  // The outcome of given grades is proved, so the model doesn't repeat it.
+  ModelLine { name, grades, outcome: mix.outcome(grades, Fraction(5, 1000)) }
 }
 
-fn lines_of(plan: [SmallSchool]) -> List<ModelLine> {
-  var lines = List<ModelLine>()
-  for at in 0..plan.size {
+fn lines_of(plan: [SmallSchool], rows: [ModelRow]) -> List<ModelLine> {
+  var in_order = List<Int>(), lines = List<ModelLine>()
+  for row in rows { in_order.push_unique(row.school) }
+  for at in in_order {
     if successor(plan, at) is not none { continue }
-    var members: List<Int> = [at]
-    for other in 0..plan.size {
-      if successor(plan, other) == at { members.push(other) }
-    }
-
+    members = [at] + in_order.filter(other => successor(plan, other) == at)
     var starts = List<(Text, Fraction)>()
     for member in members {
-      if members.size > 1 and outcome_of([plan[member]]).before is some(rate) {
-        starts.push(("s{member}", rate))
-      }
+      alone = line_of("s{member}", [member], plan, rows)
+      if members.size > 1 and alone.outcome.before is some(rate) { starts.push((alone.name, rate)) }
     }
 
-    outcome = outcome_of(members.map(member => plan[member]))
-    lines.push(ModelLine { name: "s{at}", outcome, starts })
+    lines.push(ModelLine { ..line_of("s{at}", members, plan, rows), starts })
   }
 
-  if lines.size > 1 {
-    lines.push(ModelLine { name: "all schools", outcome: outcome_of(plan) })
-  }
-
+  if lines.size > 1 { lines.push(line_of("all schools", in_order, plan, rows)) }
   lines
 }
 
@@ -90,7 +102,7 @@ fn grade_name(edit rng: random.Rng, level: Int) -> Text {
 // The seed orders the rows, and spells the names and the grades in different ways. So compare
 // what's shown in lower case.
 pub fn Model.new(plan: [SmallSchool], seed: u64) -> Model {
-  var rng = random.new(seed), rows = List<Text>()
+  var rng = random.new(seed), rows = List<ModelRow>()
   for at, school in plan {
     for level in 0..3 {
       for year in [2024, 2025] {
@@ -99,11 +111,16 @@ pub fn Model.new(plan: [SmallSchool], seed: u64) -> Model {
         name = if rng.below(2) == 0 { "s{at}" } else { " S{at}" }
         is_marked = (level == 0 and year == 2024) or rng.below(3) == 0
         into = if is_marked and successor(plan, at) is some(other) { "S{other}" } else { "" }
-        rows.push("{name},{year},{grade_name(edit rng, level)},{attended},{enrolled},{into}\n")
+        typed = grade_name(edit rng, level)
+        text = "{name},{year},{typed},{attended},{enrolled},{into}\n"
+        rows.push(ModelRow { school: at, level, grade_name: typed, text })
       }
     }
   }
 
   rng.shuffle(edit rows)
-  Model { csv: header_with_mergers + rows.join(""), lines: lines_of(plan) }
+  Model {
+    csv: header_with_mergers + rows.map(row => row.text).join(""),
+    lines: lines_of(plan, rows),
+  }
 }

@@ -201,7 +201,16 @@ test "nor when crowds push their labels past both ends of the scale" {
   check_nothing_is_cut_off(elements(picture.as_svg(district_of(rows), "Title")))
 }
 
-test "the table has the model's figures, and no others" (plan: Plan, seed: u64) {
+fn table_note(line: ModelLine) -> Text {
+  if line.outcome.before is none { return "opened" }
+  if line.outcome.after is none { return "closed" }
+  flag = line.outcome.flag.map(each => "{headline(each)}")
+  if line.not_compared().is_empty() { return flag else "" }
+  left_out = "grades not compared: {line.not_compared().join(", ").lower_ascii()}"
+  if flag is some(words) { "{words}; {left_out}" } else { left_out }
+}
+
+test "the table has the model's figures and notes, and no others" (plan: Plan, seed: u64) {
   made_up = Model(plan, seed)
   var expected = List<Text>()
   for line in made_up.lines {
@@ -215,17 +224,7 @@ test "the table has the model's figures, and no others" (plan: Plan, seed: u64) 
       "-"
     }
 
-    remark = if outcome.flag is some(flag) {
-      " {headline(flag)}"
-    } else if before == "-" {
-      " opened"
-    } else if after == "-" {
-      " closed"
-    } else {
-      ""
-    }
-
-    expected.push("{line.name} {before} {after} {change} {same_mix}{remark}")
+    expected.push("{line.name} {before} {after} {change} {same_mix} {table_note(line)}".trim())
     for (name, rate) in line.starts { expected.push("from {name} {percent(rate)}") }
   }
 

@@ -19,3 +19,16 @@ test "mergers, openings and closures are all listed" {
 test "a school with all new grades says why it has no second ending" {
   expect as_table(district_of("A,2024,1,1,2\nA,2025,2,1,2")).contains("-  no grade in both years")
 }
+
+test "grades that aren't compared are named as the school's own rows first name them" {
+  rows = """
+    A,2024,year 9,1,2
+    A,2025,year 9,1,2
+    B,2025,YEAR09,0,0
+    B,2025,Nursery,1,2
+    B,2024,Year 9,1,2
+    B,2024,1,1,2
+    B,2025,1,1,2
+    """
+  expect as_table(district_of(rows)).lines()[2].ends_with("  grades not compared: YEAR09, Nursery")
+}
