@@ -22,6 +22,8 @@
    each of its predecessors.
 8. Respelling a grade by case, by zeros that begin a number, or by spaces between a letter and a digit
    changes no rate, ending or flag.
+9. Every grade with days on a line that has a same-mix ending is either compared or named in the table
+   as not compared, and never both.
 
 ## Other rules
 
@@ -31,6 +33,9 @@
 - A new grade had no share of the earlier mix, so it's left out of the second ending.
 - "Every grade" means every grade that was taught in both years. If there's none, there's no second
   ending and no flag.
+- Grades that aren't compared are listed in the order and the spelling in which the school's rows
+  first name them. A merged school takes its successor's rows first, and then each other school's in
+  the file's order. "All schools" takes every school's in the file's order.
 - "As little movement as possible" is the least sum of squared distances between the labels and their
   line ends, which prefers several small moves to one large one.
 - A merged school's line starts at the summed counts of its predecessors, grade by grade. Each

@@ -197,6 +197,22 @@ pub fn outcome(grades: [Grade], min_gap: Fraction) -> Outcome {
   Outcome { before, after, same_mix, flag }
 }
 
+// The grades that were lost or are new, in the order that they're given.
+pub fn not_compared(grades: [Grade]) -> List<Grade> {
+  // A grade with any days is either compared or listed, and never both. Nothing else is listed.
+  claim every grade in grades {
+    if grade.before.enrolled + grade.after.enrolled > 0 {
+      is_comparable(grade) != result.has(grade)
+    }
+  }
+
+  claim every grade in result {
+    grades.has(grade) and grade.before.enrolled + grade.after.enrolled > 0
+  }
+
+  grades.filter(grade => (grade.before.enrolled == 0) != (grade.after.enrolled == 0))
+}
+
 // `start` is the earlier year's overall rate.
 fn same_mix_ending(grades: [Grade], start: Fraction) -> Fraction {
   require grades.any(grade => grade.is_in_both_years())

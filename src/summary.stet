@@ -2,6 +2,7 @@
 import unicode
 import ./district { District, Slope }
 import ./fraction { Fraction }
+import ./mix
 import ./wording
 
 pub fn as_table(source: District) -> Text {
@@ -21,21 +22,30 @@ pub fn as_table(source: District) -> Text {
 
 fn row(slope: Slope) -> List<Text> {
   outcome = slope.outcome
-  var cells: List<Text> = [
+  [
     slope.name,
     rate_cell(outcome.before),
     rate_cell(outcome.after),
     slope.change().map(change => wording.signed_points(change)) else "-",
     rate_cell(outcome.same_mix),
+    note_cell(slope),
   ]
-  if outcome.flag is some(flag) { cells.push(wording.headline(flag)) }
-  if outcome.before is none { cells.push("opened") }
-  if outcome.after is none { cells.push("closed") }
-  if slope.change() is not none and outcome.same_mix is none {
-    cells.push("no grade in both years")
+}
+
+fn note_cell(slope: Slope) -> Text {
+  outcome = slope.outcome
+  if outcome.before is none { return "opened" }
+  if outcome.after is none { return "closed" }
+  if outcome.same_mix is none { return "no grade in both years" }
+
+  var remarks = List<Text>()
+  if outcome.flag is some(flag) { remarks.push(wording.headline(flag)) }
+  left_out = mix.not_compared(slope.grades)
+  if not left_out.is_empty() {
+    remarks.push("grades not compared: {wording.grade_names(left_out)}")
   }
 
-  cells
+  remarks.join("; ")
 }
 
 fn rate_cell(rate: Fraction?) -> Text { rate.map(value => wording.percent(value)) else "-" }

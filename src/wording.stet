@@ -1,4 +1,5 @@
-// How rates, changes and flags are put into words.
+// How rates, changes, grades and flags are put into words.
+import ./attendance { Grade }
 import ./fraction { Fraction }
 import ./mix { Flag }
 
@@ -19,6 +20,8 @@ fn one_place(share: Fraction) -> Text {
   tenths = share.times(1000).rounded(:half_up)
   "{tenths / 10}.{tenths % 10}"
 }
+
+pub fn grade_names(grades: [Grade]) -> Text { grades.map(grade => grade.name).join(", ") }
 
 pub table headline(flag: Flag) -> Str {
   :fell_while_grades_rose => "fell while every grade improved"
