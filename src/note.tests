@@ -12,18 +12,38 @@ test "a note gives both endings, and the grade that shifted most" {
       + "Grade 9 went from 20.0% to 80.0% of the days enrolled."
 }
 
-test "a note says when a grade couldn't be compared" {
+test "a note names a new grade as not compared, and assumes nothing of it" {
   expect first_note("A,2024,Year 7,80,100\nA,2025,Year 7,80,100\nA,2025,Year 8,100,100")
     == "Attendance rose 10.0 points, to 90.0%. "
       + "With the mix of grades from 2024, it would have stayed at 80.0%. "
       + "Year 8 went from 0.0% to 50.0% of the days enrolled. "
-      + "Only the grades that were taught in both years are compared."
+      + "Only the grades that were taught in both years are compared. Grades not compared: Year 8."
 }
 
 test "the grade that shifted most may be one that was lost" {
   rows = "A,2024,1,40,80\nA,2024,2,9,10\nA,2024,3,9,10\nA,2025,2,9,10\nA,2025,3,9,10"
   expect first_note(rows).ends_with(
     "Grade 1 went from 80.0% to 0.0% of the days enrolled. "
-      + "Only the grades that were taught in both years are compared."
+      + "Only the grades that were taught in both years are compared. Grades not compared: 1. "
+      + "The same-mix ending assumes that each lost grade (1) moved as the others did."
   )
+}
+
+test "a note names both K and KG, and says what it assumes of the one that was lost" {
+  rows = "Elm,2024,K,950,1000\nElm,2024,1,940,1000\nElm,2025,KG,750,1000\nElm,2025,1,950,1000"
+  expect first_note(rows).ends_with(
+    "Grades not compared: K, KG. "
+      + "The same-mix ending assumes that each lost grade (K) moved as the others did."
+  )
+}
+
+test "a note says when the ending was stopped at 100% or 0%, but not when it just got there" {
+  // The school starts at 90%, and grade 1 gains 15 points.
+  high = "A,2024,1,80,100\nA,2024,2,100,100\nA,2025,1,95,100"
+  expect first_note(high).ends_with("That would put it above 100%, so it was stopped at 100%.")
+  expect first_note(high.replace("95", "90")).ends_with("moved as the others did.")
+
+  low = "A,2024,1,20,100\nA,2024,2,0,100\nA,2025,1,5,100"
+  expect first_note(low).ends_with("That would put it below 0%, so it was stopped at 0%.")
+  expect first_note(low.replace(",5,", ",10,")).ends_with("moved as the others did.")
 }
