@@ -33,6 +33,19 @@ pub fn ModelLine.not_compared(self) -> List<Text> {
     .map(each => each.name)
 }
 
+// Where the same-mix ending would be if nothing stopped it. The line has to have one.
+pub fn ModelLine.unstopped_ending(self) -> Fraction {
+  compared = @grades.filter(each => each.before.enrolled > 0 and each.after.enrolled > 0)
+  weight = compared.sum(each => each.before.enrolled)
+  var ending = @outcome.before else panic("the line has a start")
+  for each in compared {
+    expected = Fraction(each.after.attended * each.before.enrolled, each.after.enrolled)
+    ending = ending.plus(expected.minus(Fraction(each.before.attended, 1)).divided_by(weight))
+  }
+
+  ending
+}
+
 // A school can only merge into one that stays or opens. If there's none, it closes.
 fn successor(plan: [SmallSchool], at: Int) -> Int? {
   :merges(choice) = plan[at].fate else return none

@@ -154,6 +154,44 @@ test "the chart shows the model's lines, labels and notes, and no others" (plan:
     == ["{grid.left} 2024", "{grid.right} 2025"]
 }
 
+// Returns the words under each note's heading, with their rows joined.
+fn read_notes(all: [Element]) -> Map<Text, Text> {
+  var notes = Map<Text, Text>()
+  for at, heading in all {
+    if heading.tag.get("font-size") != "14" { continue }
+    below = all[at + 1..]
+    end = below.find_where(each => each.tag.get("font-size") == "14") else below.size
+    notes[heading.text] = below[..end].map(each => each.text).join(" ")
+  }
+
+  notes
+}
+
+// Returns the names that `note` lists from `start` to `end`, which are none if it has no such list.
+fn listed_in(note: Str, start: Str, end: Str) -> List<Text> {
+  rest = note.cut_text(start).1 else return []
+  rest.cut_text(end).0.split_text(", ").map(name => "{name}")
+}
+
+test "a flag's note says just what its ending leaves out and assumes" (plan: Plan, seed: u64) {
+  made_up = Model(plan, seed)
+  notes = read_notes(chart_for(made_up))
+  for line in made_up.lines {
+    flag = line.outcome.flag else continue
+    note = notes.get("{line.name}: {headline(flag)}") else panic("a flagged line has a note")
+    expect listed_in(note, "grades not compared: ", ".")
+      == line.not_compared().map(name => name.lower_ascii())
+
+    lost = line.grades.filter(each => each.before.enrolled > 0 and each.after.enrolled == 0)
+    expect listed_in(note, "assumes that each lost grade (", ") moved as the others did")
+      == lost.map(each => each.name.lower_ascii())
+
+    ending = line.unstopped_ending()
+    expect note.contains("stopped at 100%") == (ending.compare(Fraction(1, 1)) > 0)
+    expect note.contains("stopped at 0%") == (ending.sign() < 0)
+  }
+}
+
 test "each predecessor has one curve, which ends on its own successor's line" (
   plan: Plan,
   seed: u64,
