@@ -30,6 +30,7 @@
 - The second ending always changes the story if the total moved one way and every grade moved the
   other. Otherwise the two endings have to be at least half a point apart (`--min-gap`), and either
   go opposite ways, or one change has to be at most half of the other.
+- An ending that comes to exactly 100% or 0% wasn't stopped, so its note doesn't say that it was.
 - A new grade had no share of the earlier mix, so it's left out of the second ending.
 - "Every grade" means every grade that was taught in both years. If there's none, there's no second
   ending and no flag.

@@ -19,6 +19,7 @@ pub type Outcome {
   pub readonly before: Fraction?,
   pub readonly after: Fraction?,
   pub readonly same_mix: Fraction?,
+  pub readonly is_stopped: Bool,  // `same_mix` would have been above 100% or below 0%
   pub readonly flag: Flag?,
 }
   claim if @before is some(rate) { rate.is_rate() }
@@ -108,13 +109,13 @@ pub spec fn total_weight(grades: [Grade]) -> Int {
 }
 
 // Whether `end` is the earlier overall rate plus the grades' weighted average change, stopped at 0%
-// and 100%.
-pub spec fn is_same_mix_ending(end: Fraction, grades: [Grade]) -> Bool {
+// and 100%, and `is_stopped` says if it had to be.
+pub spec fn is_same_mix_ending(end: Fraction, is_stopped: Bool, grades: [Grade]) -> Bool {
   start = Ratio { top: days_attended(grades, :before), bottom: days_enrolled(grades, :before) }
   moved = start.plus(weighted_changes(grades).divided_by(total_weight(grades)))
-  if moved.top < 0 { return end.exact().equals(ratio.whole(0)) }
-  if moved.top > moved.bottom { return end.exact().equals(ratio.whole(1)) }
-  end.exact().equals(moved)
+  if moved.top < 0 { return is_stopped and end.exact().equals(ratio.whole(0)) }
+  if moved.top > moved.bottom { return is_stopped and end.exact().equals(ratio.whole(1)) }
+  not is_stopped and end.exact().equals(moved)
 }
 
 // Whether `flag` is the right one of the last three, or rightly none, for a total that moved by
@@ -151,7 +152,7 @@ pub fn outcome(grades: [Grade], min_gap: Fraction) -> Outcome {
   }
 
   claim (result.same_mix is not none) == any grade in grades { is_comparable(grade) }
-  claim if result.same_mix is some(end) { is_same_mix_ending(end, grades) }
+  claim if result.same_mix is some(end) { is_same_mix_ending(end, result.is_stopped, grades) }
 
   // The second ending never contradicts the grades.
   claim if every_grade_rose(grades) {
@@ -172,13 +173,13 @@ pub fn outcome(grades: [Grade], min_gap: Fraction) -> Outcome {
   before = attendance.overall_rate(grades, :before)
   after = attendance.overall_rate(grades, :after)
   if not grades.any(grade => grade.is_in_both_years()) {
-    return Outcome { before, after, same_mix: none, flag: none }
+    return Outcome { before, after, same_mix: none, is_stopped: false, flag: none }
   }
 
   start = before else panic("a grade was taught in the earlier year")
   end = after else panic("a grade was taught in the later year")
   change = end.minus(start)
-  same_mix = same_mix_ending(grades, start)
+  Ending { rate: same_mix, is_stopped } = same_mix_ending(grades, start)
   same_mix_change = same_mix.minus(start)
   prove if is_mix_irrelevant(grades) or is_mix_unchanged(grades) {
     change.equals(same_mix_change)
@@ -194,7 +195,7 @@ pub fn outcome(grades: [Grade], min_gap: Fraction) -> Outcome {
     flag_for_gap(change, same_mix_change, min_gap)
   }
 
-  Outcome { before, after, same_mix, flag }
+  Outcome { before, after, same_mix, is_stopped, flag }
 }
 
 // The grades that were lost or are new, in the order that they're given.
@@ -213,17 +214,19 @@ pub fn not_compared(grades: [Grade]) -> List<Grade> {
   grades.filter(grade => (grade.before.enrolled == 0) != (grade.after.enrolled == 0))
 }
 
+data Ending { rate: Fraction, is_stopped: Bool }
+
 // `start` is the earlier year's overall rate.
-fn same_mix_ending(grades: [Grade], start: Fraction) -> Fraction {
+fn same_mix_ending(grades: [Grade], start: Fraction) -> Ending {
   require grades.any(grade => grade.is_in_both_years())
   proved require attendance.is_overall_rate(start, grades, :before)
-  claim is_same_mix_ending(result, grades)
-  claim 0 <= result.numerator() <= result.denominator()
-  claim if every_grade_rose(grades) { start.is_below(result) }
-  claim if every_grade_fell(grades) { result.is_below(start) }
+  claim is_same_mix_ending(result.rate, result.is_stopped, grades)
+  claim 0 <= result.rate.numerator() <= result.rate.denominator()
+  claim if every_grade_rose(grades) { start.is_below(result.rate) }
+  claim if every_grade_fell(grades) { result.rate.is_below(start) }
   claim if is_mix_irrelevant(grades) or is_mix_unchanged(grades) {
-    result.numerator() * days_enrolled(grades, :after)
-      == days_attended(grades, :after) * result.denominator()
+    result.rate.numerator() * days_enrolled(grades, :after)
+      == days_attended(grades, :after) * result.rate.denominator()
   }
 
   proof room_to_move(grades)
@@ -241,10 +244,10 @@ fn same_mix_ending(grades: [Grade], start: Fraction) -> Fraction {
 }
 
 // A lost grade may have had no room to move as far as the others did.
-fn nearest_rate(value: Fraction) -> Fraction {
-  if value.sign() < 0 { return Fraction(0, 1) }
-  if value.compare(Fraction(1, 1)) > 0 { return Fraction(1, 1) }
-  value
+fn nearest_rate(value: Fraction) -> Ending {
+  if value.sign() < 0 { return Ending { rate: Fraction(0, 1), is_stopped: true } }
+  if value.compare(Fraction(1, 1)) > 0 { return Ending { rate: Fraction(1, 1), is_stopped: true } }
+  Ending { rate: value, is_stopped: false }
 }
 
 fn grade_change(grade: Grade) -> Fraction {

@@ -2,7 +2,8 @@
 import ./attendance { Grade }
 import ./district { SecondEnding, Slope }
 import ./fraction { Fraction }
-import ./wording { percent, points }
+import ./mix
+import ./wording { grade_names, percent, points }
 
 pub fn explain(slope: Slope, second: SecondEnding, earlier_year: Str) -> Text {
   (some(after), some(change)) =
@@ -13,8 +14,22 @@ pub fn explain(slope: Slope, second: SecondEnding, earlier_year: Str) -> Text {
       + "{movement(second.change, second.rate, fell: "fallen", rose: "risen")}.",
     largest_shift(slope.grades),
   ]
-  if slope.grades.any(grade => (grade.before.enrolled == 0) != (grade.after.enrolled == 0)) {
+  left_out = mix.not_compared(slope.grades)
+  if not left_out.is_empty() {
     sentences.push("Only the grades that were taught in both years are compared.")
+    sentences.push("Grades not compared: {grade_names(left_out)}.")
+  }
+
+  lost = left_out.filter(grade => grade.after.enrolled == 0)
+  if not lost.is_empty() {
+    sentences.push(
+      "The same-mix ending assumes that each lost grade ({grade_names(lost)}) moved as the others did."
+    )
+  }
+
+  if slope.outcome.is_stopped {
+    (side, limit) = if second.rate.sign() == 0 { ("below", "0%") } else { ("above", "100%") }
+    sentences.push("That would put it {side} {limit}, so it was stopped at {limit}.")
   }
 
   sentences.join(" ")
