@@ -192,6 +192,12 @@ test "a flag's note says just what its ending leaves out and assumes" (plan: Pla
   }
 }
 
+test "a note says when a school's mix couldn't be checked" {
+  svg = picture.as_svg(district_of("Yew,2024,2,900,1000\nYew,2025,Second,920,1000"), "Title")
+  expect read_notes(elements(svg)).get("mix not checked")
+    == "this line has no grade in both years, so its mix couldn't be checked: yew."
+}
+
 test "each predecessor has one curve, which ends on its own successor's line" (
   plan: Plan,
   seed: u64,
