@@ -9,7 +9,7 @@ import ./samples { grade, header_with_mergers }
 type Few = Int where 0 <= it <= 9
 pub data SmallYear { present: Few, absent: Few }
 pub data SmallGrade { before: SmallYear, after: SmallYear }
-pub type Fate = stays | opens | closes | merges(Few)
+pub type Fate = stays | renames_grades | opens | closes | merges(Few)
 pub data SmallSchool { grades: [SmallGrade; 3], fate: Fate }
 pub type Plan = List<SmallSchool> where 1 <= it.size <= 7
 
@@ -33,6 +33,13 @@ pub fn ModelLine.not_compared(self) -> List<Text> {
     .map(each => each.name)
 }
 
+// Whether it has both ends, but no grade in both years.
+pub fn ModelLine.is_unchecked(self) -> Bool {
+  @grades.any(each => each.before.enrolled > 0)
+    and @grades.any(each => each.after.enrolled > 0)
+    and @grades.all(each => each.before.enrolled == 0 or each.after.enrolled == 0)
+}
+
 // Where the same-mix ending would be if nothing stopped it. The line has to have one.
 pub fn ModelLine.unstopped_ending(self) -> Fraction {
   compared = @grades.filter(each => each.before.enrolled > 0 and each.after.enrolled > 0)
@@ -46,23 +53,27 @@ pub fn ModelLine.unstopped_ending(self) -> Fraction {
   ending
 }
 
-// A school can only merge into one that stays or opens. If there's none, it closes.
+fn SmallSchool.is_open_later(self) -> Bool { @fate is :stays | :renames_grades | :opens }
+
+// A school can only merge into one that's open in the later year. If there's none, it closes.
 fn successor(plan: [SmallSchool], at: Int) -> Int? {
   :merges(choice) = plan[at].fate else return none
   var open = List<Int>()
   for other, school in plan {
-    if school.fate is :stays | :opens { open.push(other) }
+    if school.is_open_later() { open.push(other) }
   }
 
   if open.is_empty() { none } else { open[choice % open.size] }
 }
 
-// Returns the days attended and enrolled. Grade 0 has a day in each year that the school is open.
+// Returns the days attended and enrolled. A school's grades are levels 0 to 2, or 3 to 5 once it
+// has renamed them. The first has a day in each year that the school is open.
 fn days(school: SmallSchool, level: Int, is_earlier: Bool) -> (Int, Int) {
-  is_open = if is_earlier { school.fate is not :opens } else { school.fate is :stays | :opens }
-  if not is_open { return (0, 0) }
-  year = if is_earlier { school.grades[level].before } else { school.grades[level].after }
-  (year.present, max(year.present + year.absent, if level == 0 { 1 } else { 0 }))
+  is_open = if is_earlier { school.fate is not :opens } else { school.is_open_later() }
+  at = if school.fate is :renames_grades and not is_earlier { level - 3 } else { level }
+  if not is_open or not 0 <= at < 3 { return (0, 0) }
+  year = if is_earlier { school.grades[at].before } else { school.grades[at].after }
+  (year.present, max(year.present + year.absent, if at == 0 { 1 } else { 0 }))
 }
 
 fn summed(schools: [SmallSchool], level: Int, is_earlier: Bool) -> (Int, Int) {
@@ -106,10 +117,10 @@ fn lines_of(plan: [SmallSchool], rows: [ModelRow]) -> List<ModelLine> {
   lines
 }
 
-// Year 0, Year 1 or Year 10, in one of the ways that it might be typed.
+// Year 0, Year 1, Year 10 and so on, in one of the ways that it might be typed.
 fn grade_name(edit rng: random.Rng, level: Int) -> Text {
   word = rng.choice(["Year", "year", "YEAR"]) else panic("there are some")
-  "{word}{" ".repeat(rng.below(2))}{"0".repeat(rng.below(3))}{[0, 1, 10][level]}"
+  "{word}{" ".repeat(rng.below(2))}{"0".repeat(rng.below(3))}{[0, 1, 10, 11, 100, 101][level]}"
 }
 
 // The seed orders the rows, and spells the names and the grades in different ways. So compare
@@ -117,7 +128,7 @@ fn grade_name(edit rng: random.Rng, level: Int) -> Text {
 pub fn Model.new(plan: [SmallSchool], seed: u64) -> Model {
   var rng = random.new(seed), rows = List<ModelRow>()
   for at, school in plan {
-    for level in 0..3 {
+    for level in 0..6 {
       for year in [2024, 2025] {
         (attended, enrolled) = days(school, level, year == 2024)
         if enrolled == 0 and level > 0 and rng.below(2) == 0 { continue }

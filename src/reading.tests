@@ -2,6 +2,7 @@
 // it shows with the model. A rate's height is read off the grid that's drawn.
 import html
 import ./district { District }
+import ./font
 import ./fraction { Fraction }
 import ./model { Model, ModelLine, Plan }
 import ./picture
@@ -140,6 +141,7 @@ test "the chart shows the model's lines, labels and notes, and no others" (plan:
   grid = read_grid(all)
   var expected = Shown {}
   for line in made_up.lines { expected.add(line, grid) }
+  if made_up.lines.any(line => line.is_unchecked()) { expected.headings.push("mix not checked") }
   expect read_lines(all, "slope") == expected.lines.sorted()
   expect read_lines(all, "same-mix") == expected.dashes.sorted()
   expect read_labels(all, "left", grid) == expected.left.sorted()
@@ -198,6 +200,34 @@ test "a note says when a school's mix couldn't be checked" {
     == "this line has no grade in both years, so its mix couldn't be checked: yew."
 }
 
+// Returns the names in the note about lines whose mix couldn't be checked.
+fn unchecked_names(all: [Element]) -> List<Text> {
+  note = read_notes(all).get("mix not checked") else return []
+  names = note.cut_text("mix couldn't be checked: ").1 else panic("the note names some lines")
+  expect note.contains("no grade in both years")
+  names.trim_suffix(".").split_text("; ").map(name => "{name}")
+}
+
+test "that note names each line with both ends and no grade in both years" (plan: Plan, seed: u64) {
+  made_up = Model(plan, seed)
+  expect unchecked_names(chart_for(made_up))
+    == made_up.lines.filter(line => line.is_unchecked()).map(line => line.name)
+}
+
+test "it stays inside the picture, however many names it has and however long they are" {
+  word = each("oak hill, north ", "m".repeat(200), "学".repeat(100))
+  names = List.filled_by(each(1, 60), at => "{word}{at}")
+  rows = names.map(name => "\"{name}\",2024,K,1,2\n\"{name}\",2025,KG,1,2\n")
+  all = elements(picture.as_svg(district_of(rows.join("")), "Title"))
+  expect unchecked_names(all) == if names.size > 1 { names + ["all schools"] } else { names }
+  check_nothing_is_cut_off(all)
+
+  width = all[0].numbers("viewBox")[2]
+  for row in all.filter(each => each.tag.name == "text" and each.tag.get("font-size") == "13") {
+    expect row.number("x") + font.width(row.text, 13).units < width
+  }
+}
+
 test "each predecessor has one curve, which ends on its own successor's line" (
   plan: Plan,
   seed: u64,
@@ -248,6 +278,7 @@ test "nor when crowds push their labels past both ends of the scale" {
 fn table_note(line: ModelLine) -> Text {
   if line.outcome.before is none { return "opened" }
   if line.outcome.after is none { return "closed" }
+  if line.is_unchecked() { return "no grade in both years" }
   flag = line.outcome.flag.map(each => "{headline(each)}")
   if line.not_compared().is_empty() { return flag else "" }
   left_out = "grades not compared: {line.not_compared().join(", ").lower_ascii()}"
