@@ -2,8 +2,6 @@
 
 ## Open questions about the spec
 
-- Should the chart say when a school has no grade in both years, as the table does? If its grades were
-  only spelled differently, it loses any flag, and nothing in the picture shows that.
 - Should an unknown column be refused? It's ignored, so with `merged_to` for `merged_into`, schools
   that merged are drawn as closed.
 

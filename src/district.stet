@@ -154,6 +154,11 @@ pub spec fn District.slopes(self) -> [Slope] {
 // Returns none for a school that opened or closed.
 pub fn Slope.change(self) -> Fraction? { (try @outcome.after).minus(try @outcome.before) }
 
+// Whether the line has both ends, but no grade in both years to check its mix by.
+pub fn Slope.is_mix_unchecked(self) -> Bool {
+  @outcome.before is not none and @outcome.after is not none and @outcome.same_mix is none
+}
+
 pub data SecondEnding { flag: mix.Flag, rate: Fraction, change: Fraction }
 
 // Where the line would end with the same mix, if that changes the story.

@@ -1,4 +1,4 @@
-// The few sentences under the chart that explain a flag.
+// The few sentences under the chart that explain a flag, or why a line couldn't have one.
 import ./attendance { Grade }
 import ./district { SecondEnding, Slope }
 import ./fraction { Fraction }
@@ -33,6 +33,17 @@ pub fn explain(slope: Slope, second: SecondEnding, earlier_year: Str) -> Text {
   }
 
   sentences.join(" ")
+}
+
+// Semicolons separate the names, since a school's may have a comma in it.
+pub fn explain_unchecked(names: [Text]) -> Text {
+  (these_have, their) = if names.size == 1 {
+    ("This line has", "its")
+  } else {
+    ("These lines have", "their")
+  }
+
+  "{these_have} no grade in both years, so {their} mix couldn't be checked: {names.join("; ")}."
 }
 
 fn movement(change: Fraction, rate: Fraction, fell: Str, rose: Str) -> Text {

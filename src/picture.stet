@@ -45,9 +45,13 @@ fn page(chart: Chart, source: District, title: Str) -> Html {
     invariant draws(sheet.parts, chart)
 
     spec earlier = sheet.parts
-    sheet.add_note(line, source.before)
+    sheet.add_flag_note(line, source.before)
     proof still_draws(earlier, sheet.parts, chart)
   }
+
+  spec flagged = sheet.parts
+  sheet.add_unchecked_note(chart.lines)
+  proof still_draws(flagged, sheet.parts, chart)
 
   spec parts = sheet.parts
   svg = sheet.document(title)
@@ -176,14 +180,29 @@ fn all_labels(chart: Chart, labels: [Label], side: Side) -> List<Html> {
   groups
 }
 
-fn Sheet.add_note(edit self, line: Line, earlier_year: Str) {
+fn Sheet.add_flag_note(edit self, line: Line, earlier_year: Str) {
   claim (old @parts).is_prefix_of(@parts)
 
   second = line.slope.second_ending() else return
-  @y += 16
   heading = "{line.slope.name}: {wording.headline(second.flag)}"
-  @add_paragraph(heading, size: 14, color: line.ink.color, is_bold: true)
-  @add_paragraph(note.explain(line.slope, second, earlier_year), color: "#333a42")
+  @add_note(heading, line.ink, note.explain(line.slope, second, earlier_year))
+}
+
+fn Sheet.add_unchecked_note(edit self, lines: [Line]) {
+  claim (old @parts).is_prefix_of(@parts)
+
+  names = lines.filter(line => line.slope.is_mix_unchecked()).map(line => line.slope.name)
+  if not names.is_empty() {
+    @add_note("Mix not checked", :school, note.explain_unchecked(names))
+  }
+}
+
+fn Sheet.add_note(edit self, heading: Str, ink: Ink, text: Str) {
+  claim (old @parts).is_prefix_of(@parts)
+
+  @y += 16
+  @add_paragraph(heading, size: 14, color: ink.color, is_bold: true)
+  @add_paragraph(text, color: "#333a42")
 }
 
 fn grid(chart: Chart) -> List<Html> {

@@ -36,7 +36,7 @@ fn note_cell(slope: Slope) -> Text {
   outcome = slope.outcome
   if outcome.before is none { return "opened" }
   if outcome.after is none { return "closed" }
-  if outcome.same_mix is none { return "no grade in both years" }
+  if slope.is_mix_unchecked() { return "no grade in both years" }
 
   var remarks = List<Text>()
   if outcome.flag is some(flag) { remarks.push(wording.headline(flag)) }
