@@ -54,6 +54,36 @@ test "a report reads the same however its headings are typed" (plan: Plan, seed:
   expect parse("{typed.join(",")}\n{rows}") == parse(text)
 }
 
+test "mergers are read or refused, however their heading goes on" (
+  plan: Plan,
+  ending: Text,
+  seed: u64,
+) {
+  text = Model(plan, seed).csv
+  var rng = random.new(seed)
+  gap = rng.choice(["", " ", "\n", "\u{a0}"]) else panic("there are some")
+  start =
+    "merge".char_list().map(c => "{if rng.below(2) == 0 { unicode.upper_char(c) } else { c }}")
+  for rest in ["", "d_to", "r", "d with", "s\n2025", " into", "d_into", "d into?", ending] {
+    heading = gap + start.join("") + rest
+    renamed = text.replace("merged into", "\"{heading.replace("\"", "\"\"")}\"")
+    parsed = parse(renamed) catch e {
+      expect e.message.contains(unicode.words(heading).join(" "))
+      expect e.message.contains("merged_into")
+      continue
+    }
+
+    expect parsed == parse(text)
+  }
+}
+
+test "any other column is ignored, and so is one about mergers that's beside merged_into" {
+  headings = each("Merge notes,Merged into", "merged_into,merged_to", "Emerged,Reason for merger")
+  rows = "A,2024,1,1,2,,\nA,2025,1,1,2,,"
+  expect parse("school,year,grade,attended,enrolled,{headings}\n{rows}")
+    == parse(header + rows.replace(",,", ""))
+}
+
 test "two headings may be alike, unless they're for a column that's used" {
   rows = "\nA,2024,1,1,2,,\nA,2025,1,1,2,,"
   expect parse("school,year,grade,attended,enrolled,Note 1,Note1" + rows).schools.size == 1
