@@ -2,8 +2,7 @@
 
 ## Open questions about the spec
 
-- Should an unknown column be refused? It's ignored, so with `merged_to` for `merged_into`, schools
-  that merged are drawn as closed.
+None.
 
 ## Rules that must always hold
 
@@ -42,8 +41,8 @@
 - The first spelling of a school or a grade is the one shown.
 - In a grade's name, letters and digits may be in any script, and a number is any run of digits. So
   7A is 7 a, K-05 is K-5 and 1.05 is 1.5, but 1 2 isn't 12. Total5 is a total, as Total 5 is.
-- Column names match whatever their case, spacing, hyphens and underscores, and other columns are
-  ignored. Semicolons, tabs or bars may separate the cells.
+- Column names match whatever their case, spacing, hyphens and underscores. Semicolons, tabs or bars
+  may separate the cells.
 - A report has exactly two years. Each starts with four digits, which say which is the earlier.
 - A row with no days enrolled means that the grade wasn't taught that year.
 - A report is refused if it repeats a school's grade in a year, or has a school with no days in either

@@ -101,12 +101,15 @@ fn at_line(line: Int, message: Str) -> InvalidReport {
 
 fn read_rows(text: Str) -> List<Row> {
   var reader = csv.named_reader(text, csv.guess_separator(text))
+  headings = reader.names
   reader.rename_columns(heading => column_for(heading))
   for column in required_columns {
     if not reader.names.has(column) {
       fail InvalidReport { message: "the first row has no column called {column}" }
     }
   }
+
+  if not reader.names.has("merged_into") { check_none_is_for_mergers(headings) }
 
   var rows = List<Row>()
   while reader.next() {
@@ -130,6 +133,14 @@ fn read_rows(text: Str) -> List<Row> {
   rows
 }
 
+// To ignore a misnamed column of mergers would draw each of them as a closure.
+fn check_none_is_for_mergers(headings: [Text]) {
+  heading = headings.first_where(each => unicode.name_key(each).starts_with("merge")) else return
+  fail InvalidReport {
+    message: "the first row has a column called {tidy(heading)}, but none called merged_into",
+  }
+}
+
 // A column that isn't used gets no name, so that two of those can't clash.
 fn column_for(heading: Str) -> Text {
   key = heading_key(heading)
@@ -140,10 +151,10 @@ fn heading_key(heading: Str) -> Text {
   unicode.words(unicode.name_key(heading)).join("").replace("_", "").replace("-", "")
 }
 
-// Returns the cell on one line, with single spaces between its words.
-fn tidy_cell(reader: csv.Reader, column: Str) -> Text {
-  unicode.words(reader.get(column) else "").join(" ")
-}
+// Returns the text on one line, with single spaces between its words.
+fn tidy(text: Str) -> Text { unicode.words(text).join(" ") }
+
+fn tidy_cell(reader: csv.Reader, column: Str) -> Text { tidy(reader.get(column) else "") }
 
 fn required_cell(reader: csv.Reader, column: Str) -> Text {
   cell = tidy_cell(reader, column)

@@ -272,7 +272,5 @@ test "no two different grades are taken for one" {
   }
 
   var rng = random.new(1), keys = Set<Text>()
-  for name in names {
-    expect keys.add(grade_key(unicode.words(typed(edit rng, name)).join(" ")))
-  }
+  for name in names { expect keys.add(grade_key(tidy(typed(edit rng, name)))) }
 }
