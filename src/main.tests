@@ -387,3 +387,14 @@ test "a column that only has those letters inside its heading is ignored" with s
     expect run_command("--table", input: text) == CommandResult { stdout: expected }
   })
 }
+
+test "years that start with the month are refused, so that a rise isn't drawn as a fall"
+    with scenarios {
+  with_tool(() => {
+    rows = "Elm,092024,1,900,1000\nElm,062025,1,950,1000\n"
+    expect run_command("--table", input: header + rows) == CommandResult {
+      exit_code: 1,
+      stderr: "slopes: line 2: year should start with 1900 to 2999, but is 092024\n",
+    }
+  })
+}
