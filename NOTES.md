@@ -43,7 +43,7 @@ None.
   7A is 7 a, K-05 is K-5 and 1.05 is 1.5, but 1 2 isn't 12. Total5 is a total, as Total 5 is.
 - Column names match whatever their case, spacing, hyphens and underscores. Semicolons, tabs or bars
   may separate the cells.
-- A report has exactly two years. Each starts with four digits, which say which is the earlier.
+- A report has exactly two years, whose first four digits have to differ.
 - A row with no days enrolled means that the grade wasn't taught that year.
 - A report is refused if it repeats a school's grade in a year, or has a school with no days in either
   year. So is one whose days enrolled add up to 2^63 or more.

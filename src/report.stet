@@ -196,6 +196,11 @@ fn two_years(rows: [Row]) -> (Text, Text) {
       fail at_line(row.line, "year should be like 2024 or 2024-25, but is {row.year}")
     }
 
+    // This keeps out dates that begin with the month, which would sort wrongly.
+    if not (row.year.bytes[..4].to_int() is some(1900..=2999)) {
+      fail at_line(row.line, "year should start with 1900 to 2999, but is {row.year}")
+    }
+
     years.push_unique(row.year)
     if years.size > 2 {
       fail at_line(row.line, "{row.year} is a third year, after {years[0]} and {years[1]}")
