@@ -19,6 +19,12 @@ test "$(grep -c 'class="slope"' large.svg)" = 10001
 test "$(grep -c 'School [0-9]*0: fell while every grade improved' large.svg)" = 1000
 test "$(tail -n 1 large.svg)" = '</svg>'
 
+# With other names for the later year's grades, one note has to name every line.
+sed 's/,2025,/,2025,Year /' large.csv > renamed.csv
+"$PROGRAM" renamed.csv -o renamed.svg
+test "$(grep -c 'Mix not checked' renamed.svg)" = 1
+test "$(sed -n '/Mix not checked/,$p' renamed.svg | grep -o '[ >][0-9][0-9]*;' | wc -l)" = 10000
+
 # These add up to the most that a report may hold.
 cat > huge.csv <<END
 school,year,grade,attended,enrolled
