@@ -316,3 +316,8 @@ test "no two different grades are taken for one" {
   var rng = random.new(1), keys = Set<Text>()
   for name in names { expect keys.add(grade_key(tidy(typed(edit rng, name)))) }
 }
+
+test "schools aren't matched as loosely as grades" {
+  (one, other) = each(("PS 09", "PS 9"), ("PS9", "PS 9"), ("De Witt", "DeWitt"))
+  expect parse(header + "{one},2024,1,1,2\n{other},2025,1,1,2").schools.size == 2
+}
