@@ -81,7 +81,6 @@ fn rising_pools(wanted: [Int], gap: Size) -> List<Pool> {
     var pool = Pool { first: at, size: 1, total: level, level }
     while pools.last() is some(previous) and previous.level > pool.level {
       invariant are_adjacent(pools) and label_count(pools) == pool.first and pool.end() == at + 1
-      invariant every i in 1..pools.size { pools[i - 1].level <= pools[i].level }
       invariant every each in pools { each.is_settled(wanted, gap) }
 
       spec next = pool

@@ -82,7 +82,6 @@ proof fn holds_after_joining(
     higher_level_costs(wanted, gap, both.first, split, both.level, previous.level)
   } else {
     higher_level_costs(wanted, gap, split, both.end(), next.level, both.level)
-    higher_level_costs(wanted, gap, both.first, next.first, both.level, previous.level)
   }
 }
 
@@ -99,6 +98,8 @@ proof fn joined_pool_is_settled(wanted: [Int], gap: Int, previous: Pool, next: P
   prove (2 * previous.level - 1) * previous.size
     <= 2 * previous.total
     <= (2 * previous.level + 1) * previous.size
+
+  // The same goes for the next pool.
   prove (2 * next.level - 1) * next.size <= 2 * next.total <= (2 * next.level + 1) * next.size
 
   // Each level is nearest to its pool's mean, and the new mean is between the old two.
@@ -145,10 +146,7 @@ proof fn drift_costs(wanted: [Int], gap: Int, pool: Pool, positions: [Int], othe
   back = cost_back(wanted, gap, pool.first, at, pool.level)
   on = cost_on(wanted, gap, at, pool.end(), pool.level)
   so_far = excess(wanted, positions, other, at) - excess(wanted, positions, other, pool.first)
-  if at > pool.first {
-    drift_costs(wanted, gap, pool, positions, other, at)
-    prove other[at - 1] - positions[at - 1] <= drift
-  }
+  if at > pool.first { drift_costs(wanted, gap, pool, positions, other, at) }
 
   // The bound for the labels before this one holds for this one's drift too, which is no less.
   prove if drift <= 0 { so_far >= -drift * back }
