@@ -135,7 +135,7 @@ fn read_rows(text: Str) -> List<Row> {
 
 // To ignore a misnamed column of mergers would draw each of them as a closure.
 fn check_none_is_for_mergers(headings: [Text]) {
-  heading = headings.first_where(each => unicode.name_key(each).starts_with("merge")) else return
+  heading = headings.first_where(each => tidy(each).lower_ascii().starts_with("merge")) else return
   fail InvalidReport {
     message: "the first row has a column called {tidy(heading)}, but none called merged_into",
   }

@@ -77,6 +77,12 @@ test "mergers are read or refused, however their heading goes on" (
   }
 }
 
+test "a heading still begins with merge if a combining accent comes next" {
+  expect parse("school,year,grade,attended,enrolled,Merge\u{301}\n") fails InvalidReport {
+    message: "the first row has a column called Merge\u{301}, but none called merged_into",
+  }
+}
+
 test "any other column is ignored, and so is one about mergers that's beside merged_into" {
   headings = each("Merge notes,Merged into", "merged_into,merged_to", "Emerged,Reason for merger")
   rows = "A,2024,1,1,2,,\nA,2025,1,1,2,,"
