@@ -21,6 +21,10 @@ None.
    changes no rate, ending or flag.
 9. Every grade with days on a line that has a same-mix ending is either compared or named in the table
    as not compared, and never both.
+10. With `--by`, every line is in exactly one group, and in each year the groups' days add up to the
+    report's.
+11. Grouping never changes a rate, an ending or a flag of any school, or of "All schools".
+12. Rules 5 and 6 hold in every panel, on that panel's own scale.
 
 ## Other rules
 
@@ -33,12 +37,13 @@ None.
   ending and no flag.
 - Grades that aren't compared are listed in the order and the spelling in which the school's rows
   first name them. A merged school takes its successor's rows first, and then each other school's in
-  the file's order. "All schools" takes every school's in the file's order.
+  the file's order. "All schools" and a group's total take each of their schools' in the file's order.
 - "As little movement as possible" is the least sum of squared distances between the labels and their
   line ends, which prefers several small moves to one large one.
 - A merged school's line starts at the summed counts of its predecessors, grade by grade. Each
   predecessor also keeps a dot at its own rate.
-- The first spelling of a school or a grade is the one shown.
+- The first spelling of a school, a grade or a group is the one shown. That goes for "Other" too, if
+  any row names it.
 - In a grade's name, letters and digits may be in any script, and a number is any run of digits. So
   7A is 7 a, K-05 is K-5 and 1.05 is 1.5, but 1 2 isn't 12. Total5 is a total, as Total 5 is.
 - Column names match whatever their case, spacing, hyphens and underscores. Semicolons, tabs or bars
@@ -61,5 +66,21 @@ None.
   two rates shown. A change that would round to nothing is shown as <0.1, with its sign.
 - The scale fits the data, covers at least one point, and needn't start at zero. The picture grows to
   hold every label.
+- The scale's numbers are drawn over the lines, each on a small white patch that a line passes behind.
+- `--by` exits with 2 for a column that's blank, or only hyphens and underscores, or is one of the six
+  that the report already uses, however it's spelled. It exits with 1 if no heading matches, or two do.
+- A report is refused if a school's rows name two groups in one year. A row with no days names its
+  group as any other does.
+- A merged line's group comes from its successor's rows alone. If those name none, it's in "Other",
+  whatever groups its predecessors were in.
+- Groups are in the order of their first lines in the ungrouped table, with "Other" last. One with no
+  line isn't shown, though a school may be said to have been in it.
+- A school whose earlier rows name no group is never said to have been in another. The chart's note
+  lists those that were in the file's order.
+- A group's total is marked as closed or new if the group has days in only one year.
+- In the "District" panel, the groups' totals are drawn as schools are elsewhere, so that "All schools"
+  stands out. Flagged lines take the colors afresh in each panel.
+- The key only warns that the scales differ if there are two or more panels.
+- With `--by`, the picture also grows to hold a year's name, or a word that's too long to wrap.
 - `-o` won't overwrite the report, whether it's named or redirected with `<`. It can't tell where a
   pipe's text came from. A run that fails leaves the old output as it was.
