@@ -138,6 +138,7 @@ fn marks(chart: Chart, source: District) -> List<Html> {
   right = all_labels(chart, chart.right, :right)
   parts.extend(curves)
   parts.extend(lines)
+  parts.extend(scale_numbers(chart))
   parts.extend(left)
   parts.extend(right)
   proof listing_includes(parts, curves)
@@ -206,14 +207,30 @@ fn Sheet.add_note(edit self, heading: Str, ink: Ink, text: Str) {
 }
 
 fn grid(chart: Chart) -> List<Html> {
-  chart.scale.ticks().map(tick => grid_line(chart, chart.scale.y(tick), wording.percent(tick)))
+  chart.scale.ticks().map(tick => grid_line(chart, chart.scale.y(tick)))
 }
 
-fn grid_line(chart: Chart, y: Pixels, rate: Str) -> Html {
+fn grid_line(chart: Chart, y: Pixels) -> Html {
   middle = part_way(chart.left_x, chart.right_x, 2)
   """
     <path class="grid" d="M{chart.left_x} {y}H{middle - 22}M{middle + 22} {y}H{chart.right_x}" stroke="#e6e9ed"/>
-    <text x="{middle}" y="{y + 3.5}" text-anchor="middle" font-size="10" fill="#858e98">{rate.replace(".0", "")}</text>
+
+    """
+}
+
+// These are drawn after the lines, each on a white patch, so that the lines pass behind them.
+fn scale_numbers(chart: Chart) -> List<Html> {
+  middle = part_way(chart.left_x, chart.right_x, 2)
+  chart.scale.ticks().map(tick => {
+    scale_number(middle, chart.scale.y(tick), wording.percent(tick).replace(".0", ""))
+  })
+}
+
+fn scale_number(x: Pixels, y: Pixels, number: Str) -> Html {
+  reach = font.width(number, 10).div(2, :up) + 1
+  """
+    <rect class="patch" x="{x - reach}" y="{y - 6}" width="{reach * 2}" height="12" rx="3" fill="#fff"/>
+    <text x="{x}" y="{y + 3.5}" text-anchor="middle" font-size="10" fill="#858e98">{number}</text>
 
     """
 }

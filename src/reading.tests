@@ -54,8 +54,10 @@ fn Grid.y(self, rate: Fraction) -> Int {
 }
 
 fn read_grid(all: [Element]) -> Grid {
-  ticks = positions(all, "grid")
-    .map(at => (tenths(all[at + 1].text.trim_suffix("%")), all[at].numbers("d")))
+  paths = positions(all, "grid").map(at => all[at].numbers("d"))
+  numbers = positions(all, "patch").map(at => all[at + 1])
+  expect numbers.map(number => number.number("y")) == paths.map(path => path[1] + 35)
+  ticks = List.filled_by(paths.size, i => (tenths(numbers[i].text.trim_suffix("%")), paths[i]))
   (low, path) = ticks[0]
   grid = Grid { low, high: ticks[ticks.size - 1].0, bottom: path[1], left: path[0], right: path[5] }
   expect ticks.all(
@@ -154,6 +156,28 @@ test "the chart shows the model's lines, labels and notes, and no others" (plan:
       .filter(each => each.tag.get("font-size") == "15")
       .map(each => "{each.number("x")} {each.text}")
     == ["{grid.left} 2024", "{grid.right} 2025"]
+}
+
+// Each of the scale's numbers has to be on a white patch, which no line is drawn over.
+fn check_numbers_are_readable(all: [Element]) {
+  lines = ["grid", "slope", "same-mix", "merger"].flat_map(class => positions(all, class))
+  expect positions(all, "patch").size == positions(all, "grid").size
+  for at in positions(all, "patch") {
+    (patch, number) = (all[at], all[at + 1])
+    expect lines.all(line => line < at) and patch.tag.get("fill") == "#fff"
+
+    reach = font.width(number.text, 10).units / 2
+    expect patch.number("x") < number.number("x") - reach
+    expect number.number("x") + reach < patch.number("x") + patch.number("width")
+
+    // A digit is less than 8 pixels tall.
+    expect patch.number("y") < number.number("y") - 80
+    expect number.number("y") < patch.number("y") + patch.number("height")
+  }
+}
+
+test "no line runs through the scale's numbers" (plan: Plan, seed: u64) {
+  check_numbers_are_readable(chart_for(Model(plan, seed)))
 }
 
 // Returns the words under each note's heading, with their rows joined.
