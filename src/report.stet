@@ -6,8 +6,15 @@ import unicode
 import ./attendance { Days, Grade, Year, days_attended, days_enrolled }
 import ./totals
 
-// `successor` is the position in the report of the school that this one merged into.
-pub data School { name: Text, grades: List<Grade>, successor: Int? = none }
+// `successor` is the position in the report of the school that this one merged into. Its groups
+// are those that its rows name in each year, as the file first spells them.
+pub data School {
+  name: Text,
+  grades: List<Grade>,
+  successor: Int? = none,
+  earlier_group: Text? = none,
+  later_group: Text? = none,
+}
 
 // The schools are in the order that the file first names them.
 pub type Report {
@@ -31,14 +38,31 @@ pub spec fn are_mergers_sound(schools: [School]) -> Bool {
 
 pub data InvalidReport { message: Text }
 
-data Row { line: Int, school: Text, year: Text, grade: Text, days: Days, merged_into: Text }
+data Row {
+  line: Int,
+  school: Text,
+  year: Text,
+  grade: Text,
+  days: Days,
+  merged_into: Text,
+  group: Text?,
+}
 
 const required_columns: List<Text> = ["school", "year", "grade", "attended", "enrolled"]
 const columns: List<Text> = required_columns + ["merged_into"]
 
-pub fn parse(contents: [u8]) -> Report {
+// Whether schools can be grouped by this column, which they can't if it has another use.
+pub fn can_group_by(column: Str) -> Bool {
+  not heading_key(column).is_empty() and column_for(column, none).is_empty()
+}
+
+// Without a `group_column`, no school has a group.
+pub fn parse(contents: [u8], group_column: Str? = none) -> Report {
   text = contents.utf8() else fail InvalidReport { message: "the report isn't UTF-8 text" }
-  rows = read_rows(text) catch csv.ParseError(e) { fail InvalidReport { message: "{e}" } }
+  rows = read_rows(text, group_column) catch csv.ParseError(e) {
+    fail InvalidReport { message: "{e}" }
+  }
+
   check_total_fits(rows)
   check_no_school_is_a_total(rows)
   (before, after) = two_years(rows)
@@ -99,19 +123,21 @@ fn at_line(line: Int, message: Str) -> InvalidReport {
   InvalidReport { message: "line {line}: {message}" }
 }
 
-fn read_rows(text: Str) -> List<Row> {
+fn read_rows(text: Str, group_column: Str?) -> List<Row> {
   var reader = csv.named_reader(text, csv.guess_separator(text))
   headings = reader.names
-  reader.rename_columns(heading => column_for(heading))
+  reader.rename_columns(heading => column_for(heading, group_column))
   for column in required_columns {
-    if not reader.names.has(column) {
-      fail InvalidReport { message: "the first row has no column called {column}" }
-    }
+    if not reader.names.has(column) { fail no_column_called(column) }
+  }
+
+  if group_column is some(column) and not reader.names.has("group") {
+    fail no_column_called(column)
   }
 
   if not reader.names.has("merged_into") { check_none_is_for_mergers(headings) }
 
-  var rows = List<Row>()
+  var rows = List<Row>(), group_names = Map<Text, Text>()
   while reader.next() {
     if reader.row.all(cell => cell.is_blank()) { continue }
     attended = count_in(reader, "attended")
@@ -127,10 +153,22 @@ fn read_rows(text: Str) -> List<Row> {
       grade: required_cell(reader, "grade"),
       days: Days { attended, enrolled },
       merged_into: tidy_cell(reader, "merged_into"),
+      group: group_in(reader, edit group_names),
     })
   }
 
   rows
+}
+
+fn no_column_called(column: Str) -> InvalidReport {
+  InvalidReport { message: "the first row has no column called {column}" }
+}
+
+// `first_spellings` has the name of each group that the rows above have named.
+fn group_in(reader: csv.Reader, edit first_spellings: Map<Text, Text>) -> Text? {
+  name = tidy(try reader.get("group"))
+  if name.is_empty() { return none }
+  first_spellings.get_or_insert(unicode.name_key(name), name)
 }
 
 // To ignore a misnamed column of mergers would draw each of them as a closure.
@@ -142,8 +180,9 @@ fn check_none_is_for_mergers(headings: [Text]) {
 }
 
 // A column that isn't used gets no name, so that two of those can't clash.
-fn column_for(heading: Str) -> Text {
+fn column_for(heading: Str, group_column: Str?) -> Text {
   key = heading_key(heading)
+  if group_column is some(column) and heading_key(column) == key { return "group" }
   columns.first_where(column => heading_key(column) == key) else ""
 }
 
@@ -304,7 +343,28 @@ fn gather_school(rows: [Row], earlier_year: Str) -> School {
     fail at_line(rows[0].line, "{name} has no days enrolled in either year")
   }
 
-  School { name, grades: grades.values() }
+  School {
+    name,
+    grades: grades.values(),
+    earlier_group: group_named(rows, :before, earlier_year),
+    later_group: group_named(rows, :after, earlier_year),
+  }
+}
+
+// `rows` are all the rows of one school.
+fn group_named(rows: [Row], year: Year, earlier_year: Str) -> Text? {
+  var named: Text? = none
+  for row in rows {
+    group = row.group else continue
+    if (row.year == earlier_year) != (year is :before) { continue }
+    if named is some(other) and other != group {
+      fail at_line(row.line, "{rows[0].school} is in both {other} and {group} in {row.year}")
+    }
+
+    named = group
+  }
+
+  named
 }
 
 fn School.has_later_days(self) -> Bool {

@@ -1,6 +1,6 @@
 import random
 import ./model { Model, Plan }
-import ./samples { grade, header, header_with_mergers }
+import ./samples { grade, header, header_with_levels, header_with_mergers }
 
 test "rows are gathered by school and grade, in whatever order they come" {
   parsed = parse(header + "Oak,2025,9,3,4\nElm,2024,K,5,6\nOak,2024,9,1,2\nOak,2025,10,7,8\n")
@@ -326,4 +326,62 @@ test "no two different grades are taken for one" {
 test "schools aren't matched as loosely as grades" {
   (one, other) = each(("PS 09", "PS 9"), ("PS9", "PS 9"), ("De Witt", "DeWitt"))
   expect parse(header + "{one},2024,1,1,2\n{other},2025,1,1,2").schools.size == 2
+}
+
+fn groups_in(rows: Str) -> List<(Text?, Text?)> {
+  schools = parse(header_with_levels + rows, "level").schools
+  schools.map(school => (school.earlier_group, school.later_group))
+}
+
+test "one row is enough to name a school's group in a year, as the file first spells it" {
+  rows = """
+    A,2024,1,1,2,,\u{a0}
+    B,2025,1,1,2,, junior   HIGH
+    A,2024,2,1,2,,Junior High
+    A,2024,3,1,2,,
+    A,2025,1,1,2,,K-8
+    A,2025,2,1,2,,k-8
+    """
+  expect groups_in(rows) == [("junior HIGH", "K-8"), (none, "junior HIGH")]
+}
+
+test "groups aren't matched as loosely as grades" {
+  expect groups_in("A,2024,1,1,2,,Ward 01\nA,2025,1,1,2,,Ward1") == [("Ward 01", "Ward1")]
+}
+
+test "a school can't be in two groups in one year, even by a row with no days" {
+  year = each(2024, 2025)
+  rows = "A,2024,1,1,2,,\nA,2025,1,1,2,,\nA,{year},2,1,2,,High\na,{year},3,0,0,,Middle"
+  expect groups_in(rows) fails InvalidReport {
+    message: "line 5: A is in both High and Middle in {year}",
+  }
+
+  expect parse(header_with_levels + rows).schools.size == 1
+}
+
+test "the column of groups is found however it and its heading are typed" (seed: u64) {
+  var rng = random.new(seed)
+  heading = retyped(edit rng, "school type")
+  text = "Group,{heading},{header}X,High,A,2024,1,1,2\nY,,A,2025,1,1,2"
+  column = retyped(edit rng, "school type").replace("\"", "")
+  expect can_group_by(column) and parse(text, column).schools[0].earlier_group == "High"
+  expect parse(text, "group").schools[0].earlier_group == "X"
+  expect parse(text).schools[0].earlier_group is none
+}
+
+test "there has to be just one such column" {
+  expect parse(header_with_levels, "Region") fails InvalidReport {
+    message: "the first row has no column called Region",
+  }
+
+  expect parse("LEVEL," + header_with_levels, "level") fails InvalidReport {
+    message: "two columns have the same name, on line 1",
+  }
+}
+
+test "a column that's blank or has another use can't group schools" (seed: u64) {
+  var rng = random.new(seed)
+  for column in ["", "school", "year", "grade", "attended", "enrolled", "merged into"] {
+    expect not can_group_by(retyped(edit rng, column).replace("\"", ""))
+  }
 }

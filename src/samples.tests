@@ -50,3 +50,5 @@ pub const mergers = """
 pub fn district_with_mergers(rows: Str) -> District {
   District(report.parse(header_with_mergers + rows), Fraction(5, 1000))
 }
+
+pub const header_with_levels = "school,year,grade,attended,enrolled,merged into,level\n"
