@@ -16,6 +16,7 @@ pub data Slope {
   grades: List<Grade>,
   outcome: Outcome,
   predecessors: List<Predecessor> = [],
+  group: Text? = none,
 }
 
 // `overall` is none if it would only repeat the one school's slope.
@@ -124,7 +125,7 @@ pub fn District.new(source: Report, min_gap: Fraction) -> District {
     if school.successor is not none { continue }
     schools.push(
       if taken_in[at].is_empty() {
-        slope(school.name, school.grades, min_gap)
+        Slope { ..slope(school.name, school.grades, min_gap), group: school.group() }
       } else {
         merged_slope(school, taken_in[at], min_gap)
       }
@@ -181,7 +182,7 @@ fn slope(name: Str, grades: [Grade], min_gap: Fraction) -> Slope {
   Slope { name, grades, outcome: mix.outcome(grades, min_gap) }
 }
 
-fn pooled_slope(name: Str, schools: [School], min_gap: Fraction) -> Slope {
+pub fn pooled_slope(name: Str, schools: [School], min_gap: Fraction) -> Slope {
   slope(name, pooled(schools.flat_map(school => school.grades)), min_gap)
 }
 
@@ -196,7 +197,7 @@ fn merged_slope(successor: School, taken_in: [School], min_gap: Fraction) -> Slo
     Predecessor { name: school.name, rate: try attendance.overall_rate(school.grades, :before) }
   })
 
-  Slope { ..pooled_slope(successor.name, members, min_gap), predecessors }
+  Slope { ..pooled_slope(successor.name, members, min_gap), predecessors, group: successor.group() }
 }
 
 // The days of one grade, however its entries spell it.

@@ -4,13 +4,17 @@ import random
 import ./attendance { Grade }
 import ./fraction { Fraction }
 import ./mix { Outcome }
-import ./samples { grade, header_with_mergers }
+import ./samples { grade, header_with_levels, header_with_mergers }
 
 type Few = Int where 0 <= it <= 9
 pub data SmallYear { present: Few, absent: Few }
 pub data SmallGrade { before: SmallYear, after: SmallYear }
 pub type Fate = stays | renames_grades | opens | closes | merges(Few)
-pub data SmallSchool { grades: [SmallGrade; 3], fate: Fate }
+pub type SmallGroup = lower | middle | upper | other
+
+// A school's rows name these groups, in the earlier year and in the later.
+pub data SmallSchool { grades: [SmallGrade; 3], fate: Fate, groups: [SmallGroup?; 2] }
+
 pub type Plan = List<SmallSchool> where 1 <= it.size <= 7
 
 // `starts` has the name and the rate of each school that was open in the earlier year, if this line
@@ -24,7 +28,17 @@ pub data ModelLine {
 
 pub data Model { csv: Text, lines: List<ModelLine> }
 
-data ModelRow { school: Int, level: Int, grade_name: Text, text: Text }
+// `moved` pairs each of its schools that was in another group with that group.
+pub data ModelGroup {
+  name: Text,
+  lines: List<ModelLine>,
+  total: ModelLine,
+  moved: List<(Text, Text)>,
+}
+
+pub data GroupedModel { csv: Text, groups: List<ModelGroup>, overall: ModelLine? }
+
+data ModelRow { school: Int, year: Int, level: Int, grade_name: Text, text: Text }
 
 // The names of the grades that have days enrolled in exactly one year.
 pub fn ModelLine.not_compared(self) -> List<Text> {
@@ -125,7 +139,7 @@ fn grade_name(edit rng: random.Rng, level: Int) -> Text {
 
 // The seed orders the rows, and spells the names and the grades in different ways. So compare
 // what's shown in lower case.
-pub fn Model.new(plan: [SmallSchool], seed: u64) -> Model {
+fn rows_of(plan: [SmallSchool], seed: u64) -> List<ModelRow> {
   var rng = random.new(seed), rows = List<ModelRow>()
   for at, school in plan {
     for level in 0..6 {
@@ -136,15 +150,69 @@ pub fn Model.new(plan: [SmallSchool], seed: u64) -> Model {
         is_marked = (level == 0 and year == 2024) or rng.below(3) == 0
         into = if is_marked and successor(plan, at) is some(other) { "S{other}" } else { "" }
         typed = grade_name(edit rng, level)
-        text = "{name},{year},{typed},{attended},{enrolled},{into}\n"
-        rows.push(ModelRow { school: at, level, grade_name: typed, text })
+        text = "{name},{year},{typed},{attended},{enrolled},{into}"
+        rows.push(ModelRow { school: at, year, level, grade_name: typed, text })
       }
     }
   }
 
   rng.shuffle(edit rows)
+  rows
+}
+
+pub fn Model.new(plan: [SmallSchool], seed: u64) -> Model {
+  rows = rows_of(plan, seed)
   Model {
-    csv: header_with_mergers + rows.map(row => row.text).join(""),
+    csv: header_with_mergers + rows.map(row => "{row.text}\n").join(""),
     lines: lines_of(plan, rows),
   }
+}
+
+// The group of the line that this school is part of.
+fn home(plan: [SmallSchool], at: Int) -> SmallGroup {
+  [earlier, later] = plan[successor(plan, at) else at].groups
+  (later else earlier) else :other
+}
+
+// The same report, with a column called level. Only some of a school's rows fill it in.
+pub fn GroupedModel.new(plan: [SmallSchool], seed: u64) -> GroupedModel {
+  rows = rows_of(plan, seed)
+  var rng = random.new(seed), csv = copy header_with_levels, in_order = List<Int>()
+  var spellings = Map<SmallGroup, Text>()
+  for row in rows {
+    var cell = ""
+    if plan[row.school].groups[row.year - 2024] is some(group)
+        and (row.level == 0 or rng.below(3) == 0) {
+      cell = if rng.below(2) == 0 { group.name } else { group.name.upper_ascii() }
+      if not spellings.has(group) { spellings[group] = cell }
+    }
+
+    csv.add("{row.text},{" ".repeat(rng.below(2))}{cell}\n")
+    in_order.push_unique(row.school)
+  }
+
+  if not spellings.has(:other) { spellings[:other] = "Other" }
+  var shown = List<SmallGroup>()
+  for at in in_order {
+    if successor(plan, at) is none and home(plan, at) != :other {
+      shown.push_unique(home(plan, at))
+    }
+  }
+
+  if in_order.any(at => home(plan, at) == :other) { shown.push(:other) }
+  lines = lines_of(plan, rows)
+  groups = shown.map(group => {
+    name = spellings.get(group) else panic("a row names it")
+    members = in_order.filter(at => home(plan, at) == group)
+    ModelGroup {
+      name,
+      lines: lines.filter(line => members.any(at => line.name == "s{at}")),
+      total: line_of("{group.name} total", members, plan, rows),
+      moved: members
+        .filter(at => plan[at].groups[0] != group)
+        .filter_map(at => ("s{at}", copy try spellings.get(try plan[at].groups[0]))),
+    }
+  })
+
+  GroupedModel { csv, groups, overall: lines.first_where(line => line.name == "all schools") }
 }

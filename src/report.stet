@@ -25,6 +25,8 @@ pub type Report {
   claim every school in @schools { school.is_open(:before) or school.is_open(:after) }
   claim are_mergers_sound(@schools)
 
+pub fn School.group(self) -> Text? { @later_group else @earlier_group }
+
 pub spec fn School.is_open(self, year: Year) -> Bool { days_enrolled(@grades, year) > 0 }
 
 // A school that merged is gone by the later year, and its successor isn't. So there are no chains.

@@ -2,6 +2,7 @@
 import ./attendance { Days, Grade }
 import ./district { District }
 import ./fraction { Fraction }
+import ./groups { Group }
 import ./report
 
 // Each year is (days attended, days enrolled).
@@ -52,3 +53,12 @@ pub fn district_with_mergers(rows: Str) -> District {
 }
 
 pub const header_with_levels = "school,year,grade,attended,enrolled,merged into,level\n"
+
+pub data Grouped { whole: District, groups: List<Group> }
+
+// Reads a whole report, and groups it by its column called level.
+pub fn grouped(text: Str) -> Grouped {
+  source = report.parse(text, "level")
+  whole = District(source, Fraction(5, 1000))
+  Grouped { groups: groups.groups_of(source, whole, Fraction(5, 1000)), whole }
+}
