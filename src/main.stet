@@ -4,6 +4,7 @@ import io
 import system
 import ./district { District }
 import ./fraction { Fraction }
+import ./groups
 import ./picture
 import ./report
 import ./summary
@@ -11,19 +12,24 @@ import ./summary
 type Hundredths = Decimal(2)
 type Points = Hundredths where 0 <= it <= 100, "should be from 0 to 100"
 
+type Column = Text
+  where report.can_group_by(it),
+    "should name a column other than school, year, grade, attended, enrolled and merged_into"
+
 // Draws a slope chart of schools' attendance in two years, as SVG. FILE is a CSV with the columns
 // school, year, grade, attended and enrolled, and merged_into if any school merged. Without it,
 // this reads standard input.
 data Options {
   file: cli.FileOrDash?,
   title: Text?,           // the chart's heading
+  by: Column?,            // group the schools by this column of the report, such as level
   table: Bool,            // write the figures as text instead of a chart
   out: cli.File?,         // save to this file instead of printing
   min_gap: Points = 0.5,  // how far apart a school's two endings have to be for a flag
 }
 
 Options is cli.Cli {
-  file as "FILE", out as "-o --out", min_gap as "--min-gap POINTS"
+  file as "FILE", by as "--by COLUMN", out as "-o --out", min_gap as "--min-gap POINTS"
 }
 
 // Fails if saving to `output` would replace the report, whether that's named or redirected.
@@ -48,10 +54,20 @@ fn run(options: Options) {
   input: Path? = if options.file is some(file) { file.path() } else { none }
   output = options.out?.path()
   contents = read_report(input, output)
-  source = District(report.parse(contents), Fraction(options.min_gap.units, 10_000))
-  title = options.title else "Attendance by school, {source.before} to {source.after}"
-  text = if options.table { summary.as_table(source) } else { picture.as_svg(source, title) }
+  text = render(report.parse(contents, options.by), options)
   io.save_or_print(output, add => add(text))
+}
+
+fn render(source: report.Report, options: Options) -> Text {
+  min_gap = Fraction(options.min_gap.units, 10_000)
+  whole = District(source, min_gap)
+  title = options.title else "Attendance by school, {whole.before} to {whole.after}"
+  if options.by is none {
+    return if options.table { summary.as_table(whole) } else { picture.as_svg(whole, title) }
+  }
+
+  sorted = groups.groups_of(source, whole, min_gap)
+  if options.table { summary.as_grouped_table(whole, sorted) } else { picture.as_svg(whole, title) }
 }
 
 fn main() -> u8 {

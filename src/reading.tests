@@ -4,10 +4,10 @@ import html
 import ./district { District }
 import ./font
 import ./fraction { Fraction }
-import ./model { Model, ModelLine, Plan }
+import ./model { GroupedModel, Model, ModelLine, Plan }
 import ./picture
 import ./report
-import ./samples { district_of, oak_and_elm }
+import ./samples { district_of, grouped, oak_and_elm }
 import ./summary
 import ./wording { headline, percent, signed_points }
 
@@ -309,27 +309,54 @@ fn table_note(line: ModelLine) -> Text {
   if flag is some(words) { "{words}; {left_out}" } else { left_out }
 }
 
-test "the table has the model's figures and notes, and no others" (plan: Plan, seed: u64) {
-  made_up = Model(plan, seed)
-  var expected = List<Text>()
-  for line in made_up.lines {
-    outcome = line.outcome
-    [before, after, same_mix] = [outcome.before, outcome.after, outcome.same_mix].map(
-      rate => rate.map(value => percent(value)) else "-"
-    ) else panic("there are three")
-    change = if (outcome.before, outcome.after) is (some(from), some(to)) {
-      signed_points(to.minus(from))
-    } else {
-      "-"
-    }
-
-    expected.push("{line.name} {before} {after} {change} {same_mix} {table_note(line)}".trim())
-    for (name, rate) in line.starts { expected.push("from {name} {percent(rate)}") }
+// `moved` pairs each school that was in another group with that group.
+fn table_rows(line: ModelLine, moved: [(Text, Text)] = []) -> List<Text> {
+  outcome = line.outcome
+  [before, after, same_mix] = [outcome.before, outcome.after, outcome.same_mix].map(
+    rate => rate.map(value => percent(value)) else "-"
+  ) else panic("there are three")
+  change = if (outcome.before, outcome.after) is (some(from), some(to)) {
+    signed_points(to.minus(from))
+  } else {
+    "-"
   }
 
-  rows = summary.as_table(district_for(made_up))
-    .lower_ascii()
-    .lines()
-    .map(row => row.words().list().join(" "))
-  expect rows[1..].sorted() == expected.sorted()
+  var rows: List<Text> = [
+    "{line.name} {before} {after} {change} {same_mix} {table_note(line)}".trim(),
+  ]
+  for (name, rate) in line.starts { rows.push("from {name} {percent(rate)}") }
+  for (school, group) in moved {
+    if line.starts.find_where(start => start.0 == school) is some(at) {
+      rows[at + 1].add(" was in {group}")
+    } else if school == line.name {
+      rows[0].add("{if table_note(line).is_empty() { "" } else { ";" }} was in {group}")
+    }
+  }
+
+  rows
+}
+
+// Returns the rows below the headings, in lower case and with single spaces.
+fn read_table(text: Str) -> List<Text> {
+  text.lower_ascii().lines()[1..].map(row => row.words().list().join(" "))
+}
+
+test "the table has the model's figures and notes, and no others" (plan: Plan, seed: u64) {
+  made_up = Model(plan, seed)
+  expect read_table(summary.as_table(district_for(made_up))).sorted()
+    == made_up.lines.flat_map(line => table_rows(line)).sorted()
+}
+
+test "the grouped table has the model's rows, in its order" (plan: Plan, seed: u64) {
+  made_up = GroupedModel(plan, seed)
+  var expected = List<Text>()
+  for group in made_up.groups {
+    var rows = group.lines.flat_map(line => table_rows(line, group.moved))
+    if group.lines.size > 1 { rows.append(table_rows(group.total)) }
+    expected.append(rows.map(row => "{group.name} {row}".lower_ascii()))
+  }
+
+  if made_up.overall is some(line) { expected.append(table_rows(line)) }
+  sorted = grouped(made_up.csv)
+  expect read_table(summary.as_grouped_table(sorted.whole, sorted.groups)) == expected
 }

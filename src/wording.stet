@@ -23,6 +23,8 @@ fn one_place(share: Fraction) -> Text {
 
 pub fn grade_names(grades: [Grade]) -> Text { grades.map(grade => grade.name).join(", ") }
 
+pub fn was_in(group: Str) -> Text { "was in {group}" }
+
 pub table headline(flag: Flag) -> Str {
   :fell_while_grades_rose => "fell while every grade improved"
   :rose_while_grades_fell => "rose while every grade fell"
