@@ -67,7 +67,8 @@ fn render(source: report.Report, options: Options) -> Text {
   }
 
   sorted = groups.groups_of(source, whole, min_gap)
-  if options.table { summary.as_grouped_table(whole, sorted) } else { picture.as_svg(whole, title) }
+  if options.table { return summary.as_grouped_table(whole, sorted) }
+  picture.as_grouped_svg(whole, sorted, title)
 }
 
 fn main() -> u8 {

@@ -541,3 +541,15 @@ test "a missing column is the report's mistake, and one with another use is the 
     }
   })
 }
+
+test "the grouped chart is one picture, with a heading for each panel" with scenarios {
+  with_tool(() => {
+    expect run_command("--by school_type --title Northside -o out.svg", input: by_type)
+      == CommandResult {}
+    saved = read_file("out.svg") else panic("it was saved")
+    expect saved.count("<svg ") == 1 and saved.contains("<title>Northside</title>")
+    for heading in ["District", "Elementary", "Alternative"] {
+      expect saved.count(">{heading}<") == 1
+    }
+  })
+}

@@ -216,3 +216,23 @@ pub fn GroupedModel.new(plan: [SmallSchool], seed: u64) -> GroupedModel {
 
   GroupedModel { csv, groups, overall: lines.first_where(line => line.name == "all schools") }
 }
+
+pub data ModelPanel { heading: Text, lines: List<ModelLine> }
+
+pub fn GroupedModel.panels(self) -> List<ModelPanel> {
+  var panels = List<ModelPanel>()
+  if @groups.size >= 2 {
+    all = @overall else panic("two groups have two lines")
+    panels.push(ModelPanel {
+      heading: "district",
+      lines: @groups.map(group => group.total) + [all],
+    })
+  }
+
+  for group in @groups {
+    lines = if group.lines.size >= 2 { group.lines + [group.total] } else { group.lines }
+    panels.push(ModelPanel { heading: group.name.lower_ascii(), lines })
+  }
+
+  panels
+}

@@ -5,8 +5,10 @@ import markup
 import ./district { District }
 import ./font
 import ./fraction { Fraction }
+import ./groups { Group }
 import ./layout { Chart, End, Ink, Label, Line, margin }
 import ./note
+import ./panel { Panel }
 import ./scale { Pixels }
 import ./wording
 
@@ -20,43 +22,77 @@ data Point { x: Pixels, y: Pixels }
 // Parts of the picture, which are added from the top down. `y` is the top of the free space.
 type Sheet { width: Pixels, y: Pixels = margin, parts: List<Html> = [] }
 
-pub fn as_svg(source: District, title: Str) -> Text { page(Chart(source), source, title).xml() }
+pub fn as_svg(source: District, title: Str) -> Text {
+  page([Panel { chart: Chart(source) }], source, title).xml()
+}
 
-fn page(chart: Chart, source: District, title: Str) -> Html {
-  claim draws([result], chart)
+pub fn as_grouped_svg(source: District, groups: [Group], title: Str) -> Text {
+  page(panel.panels_of(source, groups), source, title).xml()
+}
 
-  var sheet = Sheet { width: max(chart.width, min_width) }
+// The panels' charts are all as wide as each other.
+fn page(panels: [Panel], source: District, title: Str) -> Html {
+  claim every each in panels { draws([result], each.chart) }
+
+  var sheet = Sheet { width: max(panels[0].chart.width, min_width) }
   sheet.add_paragraph(title, size: 22, color: Ink.district.color, is_bold: true)
-  sheet.add_paragraph(
+  sheet.add_key(panels)
+  for each in panels { sheet.add_panel(each, source) }
+  sheet.document(title)
+}
+
+fn Sheet.add_key(edit self, panels: [Panel]) {
+  @add_paragraph(
     "Days attended as a share of days enrolled. Changes are in percentage points, worked out before rounding."
   )
-  if chart.lines.any(line => line.slope.outcome.flag is not none) {
-    sheet.add_paragraph("A dashed line ends where attendance would be with the same mix of grades.")
+  if panels.any(each => each.chart.lines.any(line => line.slope.outcome.flag is not none)) {
+    @add_paragraph("A dashed line ends where attendance would be with the same mix of grades.")
   }
 
-  if chart.lines.any(line => line.slope.predecessors.size > 1) {
-    sheet.add_paragraph(
+  if panels.any(each => each.chart.lines.any(line => line.slope.predecessors.size > 1)) {
+    @add_paragraph(
       "Dotted curves join schools that merged. Their line starts from their combined days."
     )
   }
 
-  sheet.add_chart(chart, source)
-  for line in chart.lines {
-    invariant draws(sheet.parts, chart)
+  if panels.size > 1 {
+    @add_paragraph(
+      "The scales differ from panel to panel, so compare panels by their numbers and not by their slopes."
+    )
+  }
+}
 
-    spec earlier = sheet.parts
-    sheet.add_flag_note(line, source.before)
-    proof still_draws(earlier, sheet.parts, chart)
+fn Sheet.add_panel(edit self, shown: Panel, source: District) {
+  claim (old @parts).is_prefix_of(@parts)
+  claim draws(@parts, shown.chart)
+
+  chart = shown.chart
+  if shown.heading is some(heading) { @add_heading(heading) }
+  @add_chart(chart, source)
+  for line in chart.lines {
+    invariant draws(@parts, chart)
+
+    spec earlier = @parts
+    @add_flag_note(line, source.before)
+    proof still_draws(earlier, @parts, chart)
   }
 
-  spec flagged = sheet.parts
-  sheet.add_unchecked_note(chart.lines)
-  proof still_draws(flagged, sheet.parts, chart)
+  spec flagged = @parts
+  @add_unchecked_note(chart.lines)
+  proof still_draws(flagged, @parts, chart)
+}
 
-  spec parts = sheet.parts
-  svg = sheet.document(title)
-  proof still_draws(parts, [svg], chart)
-  svg
+// A rule across the page separates a panel from what's above it.
+fn Sheet.add_heading(edit self, heading: Str) {
+  claim (old @parts).is_prefix_of(@parts)
+
+  @y += 24
+  @parts.push("""
+    <path class="panel" d="M{margin} {@y}H{@width - margin}" stroke="#aab2bb"/>
+
+    """)
+  @y += 16
+  @add_paragraph(heading, size: 18, color: Ink.district.color, is_bold: true)
 }
 
 fn Sheet.document(take self, title: Str) -> Html {
@@ -108,6 +144,7 @@ fn Sheet.add_paragraph(
 }
 
 fn Sheet.add_chart(edit self, chart: Chart, source: District) {
+  claim (old @parts).is_prefix_of(@parts)
   claim draws(@parts, chart)
 
   parts = marks(chart, source)

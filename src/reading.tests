@@ -7,7 +7,7 @@ import ./fraction { Fraction }
 import ./model { GroupedModel, Model, ModelLine, Plan }
 import ./picture
 import ./report
-import ./samples { district_of, grouped, oak_and_elm }
+import ./samples { district_of, grouped, header_with_levels, oak_and_elm }
 import ./summary
 import ./wording { headline, percent, signed_points }
 
@@ -137,13 +137,11 @@ fn chart_for(made_up: Model) -> List<Element> {
   elements(picture.as_svg(district_for(made_up), "Title"))
 }
 
-test "the chart shows the model's lines, labels and notes, and no others" (plan: Plan, seed: u64) {
-  made_up = Model(plan, seed)
-  all = chart_for(made_up)
+fn check_shows_just(all: [Element], lines: [ModelLine]) {
   grid = read_grid(all)
   var expected = Shown {}
-  for line in made_up.lines { expected.add(line, grid) }
-  if made_up.lines.any(line => line.is_unchecked()) { expected.headings.push("mix not checked") }
+  for line in lines { expected.add(line, grid) }
+  if lines.any(line => line.is_unchecked()) { expected.headings.push("mix not checked") }
   expect read_lines(all, "slope") == expected.lines.sorted()
   expect read_lines(all, "same-mix") == expected.dashes.sorted()
   expect read_labels(all, "left", grid) == expected.left.sorted()
@@ -156,6 +154,11 @@ test "the chart shows the model's lines, labels and notes, and no others" (plan:
       .filter(each => each.tag.get("font-size") == "15")
       .map(each => "{each.number("x")} {each.text}")
     == ["{grid.left} 2024", "{grid.right} 2025"]
+}
+
+test "the chart shows the model's lines, labels and notes, and no others" (plan: Plan, seed: u64) {
+  made_up = Model(plan, seed)
+  check_shows_just(chart_for(made_up), made_up.lines)
 }
 
 // Each of the scale's numbers has to be on a white patch, which no line is drawn over.
@@ -199,10 +202,9 @@ fn listed_in(note: Str, start: Str, end: Str) -> List<Text> {
   rest.cut_text(end).0.split_text(", ").map(name => "{name}")
 }
 
-test "a flag's note says just what its ending leaves out and assumes" (plan: Plan, seed: u64) {
-  made_up = Model(plan, seed)
-  notes = read_notes(chart_for(made_up))
-  for line in made_up.lines {
+fn check_flags_notes(all: [Element], lines: [ModelLine]) {
+  notes = read_notes(all)
+  for line in lines {
     flag = line.outcome.flag else continue
     note = notes.get("{line.name}: {headline(flag)}") else panic("a flagged line has a note")
     expect listed_in(note, "grades not compared: ", ".")
@@ -216,6 +218,11 @@ test "a flag's note says just what its ending leaves out and assumes" (plan: Pla
     expect note.contains("stopped at 100%") == (ending.compare(Fraction(1, 1)) > 0)
     expect note.contains("stopped at 0%") == (ending.sign() < 0)
   }
+}
+
+test "a flag's note says just what its ending leaves out and assumes" (plan: Plan, seed: u64) {
+  made_up = Model(plan, seed)
+  check_flags_notes(chart_for(made_up), made_up.lines)
 }
 
 test "a note says when a school's mix couldn't be checked" {
@@ -252,15 +259,10 @@ test "it stays inside the picture, however many names it has and however long th
   }
 }
 
-test "each predecessor has one curve, which ends on its own successor's line" (
-  plan: Plan,
-  seed: u64,
-) {
-  made_up = Model(plan, seed)
-  all = chart_for(made_up)
+fn check_curves(all: [Element], lines: [ModelLine]) {
   grid = read_grid(all)
   var expected = List<List<Int>>()
-  for line in made_up.lines.filter(each => each.starts.size > 1) {
+  for line in lines.filter(each => each.starts.size > 1) {
     (some(before), some(after)) =
       (line.outcome.before, line.outcome.after) else panic("a merger has both years")
     join_x = grid.left + Fraction(grid.right - grid.left, 3).rounded(:half_up)
@@ -272,9 +274,21 @@ test "each predecessor has one curve, which ends on its own successor's line" (
   expect curves.map(path => path[..2] + path[6..]).sorted() == expected.sorted()
 }
 
-// The chart's words have to be inside the picture, between the heading and the notes.
+test "each predecessor has one curve, which ends on its own successor's line" (
+  plan: Plan,
+  seed: u64,
+) {
+  made_up = Model(plan, seed)
+  check_curves(chart_for(made_up), made_up.lines)
+}
+
 fn check_nothing_is_cut_off(all: [Element]) {
   [_, _, width, height] = all[0].numbers("viewBox") else panic("a view has four numbers")
+  check_fits(all, width, height)
+}
+
+// The chart's words have to be between the heading and the notes, and the notes above `height`.
+fn check_fits(all: [Element], width: Int, height: Int) {
   start =
     all.find_where(each => each.tag.get("transform") is not none) else panic("there's a chart")
   end = all.find_where(each => each.tag.get("font-size") == "14") else all.size
@@ -359,4 +373,91 @@ test "the grouped table has the model's rows, in its order" (plan: Plan, seed: u
   if made_up.overall is some(line) { expected.append(table_rows(line)) }
   sorted = grouped(made_up.csv)
   expect read_table(summary.as_grouped_table(sorted.whole, sorted.groups)) == expected
+}
+
+fn grouped_chart(text: Str) -> List<Element> {
+  sorted = grouped(text)
+  elements(picture.as_grouped_svg(sorted.whole, sorted.groups, "Title"))
+}
+
+// Each panel begins with a rule and its heading.
+fn read_panels(all: [Element]) -> List<List<Element>> {
+  starts = positions(all, "panel")
+  List.filled_by(starts.size, i => copy all[starts[i]..(starts.get(i + 1) else all.size)])
+}
+
+test "each panel is a whole chart of just its own lines" (plan: Plan, seed: u64) {
+  made_up = GroupedModel(plan, seed)
+  expected = made_up.panels()
+  panels = read_panels(grouped_chart(made_up.csv))
+  expect panels.map(panel => panel[1].text) == expected.map(panel => panel.heading)
+  for at, panel in panels {
+    lines = expected[at].lines
+    check_shows_just(panel, lines)
+    check_curves(panel, lines)
+    check_flags_notes(panel, lines)
+    check_numbers_are_readable(panel)
+    expect unchecked_names(panel)
+      == lines.filter(line => line.is_unchecked()).map(line => line.name)
+
+    // The scale reaches less than a step past the dots, unless it has to cover a whole point.
+    grid = read_grid(panel)
+    step = grid.bottom / (positions(panel, "grid").size - 1)
+    dots = panel.filter(each => each.tag.name == "circle").map(dot => dot.number("cy"))
+    expect grid.high - grid.low == 10
+      or (dots.any(y => y <= step) and dots.any(y => y >= grid.bottom - step))
+  }
+}
+
+test "the title and the key come once, and the key covers every panel" (plan: Plan, seed: u64) {
+  all = grouped_chart(GroupedModel(plan, seed).csv)
+  first = positions(all, "panel")[0]
+  for (words, is_wanted) in [
+    ("days attended as a share", true),
+    ("a dashed line ends", not positions(all, "same-mix").is_empty()),
+    ("dotted curves join", not positions(all, "merger").is_empty()),
+    ("the scales differ", positions(all, "panel").size > 1),
+  ] {
+    expect all[..first].count(each => each.text.starts_with(words)) == if is_wanted { 1 } else { 0 }
+    expect not all[first..].any(each => each.text.starts_with(words))
+  }
+
+  expect all.count(each => each.tag.get("font-size") == "22") == 1
+}
+
+// Each panel has to be between its own rule and the next, with its axes under the first panel's.
+fn check_panels_are_stacked(all: [Element]) {
+  [_, _, width, height] = all[0].numbers("viewBox") else panic("a view has four numbers")
+  panels = read_panels(all)
+  edges = panels.map(panel => panel[0].numbers("d")[1]) + [height]
+  expect all[positions(all, "panel")[0] - 1].number("y") + 170 <= edges[0]
+
+  var axes = Set<(Int, Int)>()
+  for at, panel in panels {
+    expect edges[at] + 180 <= panel[1].number("y")
+    check_fits(panel, width, edges[at + 1] - 170)
+
+    shift =
+      panel.first_where(each => each.tag.get("transform") is not none) else panic("there's a chart")
+    [indent, top] = shift.numbers("transform") else panic("a shift has two numbers")
+    grid = read_grid(panel)
+    expect edges[at] < top and top + grid.bottom < edges[at + 1]
+    axes.add((indent + grid.left, indent + grid.right))
+  }
+
+  expect axes.size == 1
+}
+
+test "the panels don't touch, and their axes line up" (plan: Plan, seed: u64) {
+  check_panels_are_stacked(grouped_chart(GroupedModel(plan, seed).csv))
+}
+
+test "even when crowds push their labels past both ends of a panel's scale" {
+  var rows = copy header_with_levels
+  for school in 0..90 {
+    (before, after) = if school % 2 == 0 { (10, 0) } else { (0, 10) }
+    rows.add("S{school},2024,1,{before},10,,G{school % 2}\nS{school},2025,1,{after},10,,\n")
+  }
+
+  check_panels_are_stacked(grouped_chart(rows))
 }
