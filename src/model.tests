@@ -217,7 +217,7 @@ pub fn GroupedModel.new(plan: [SmallSchool], seed: u64) -> GroupedModel {
   GroupedModel { csv, groups, overall: lines.first_where(line => line.name == "all schools") }
 }
 
-pub data ModelPanel { heading: Text, lines: List<ModelLine> }
+pub data ModelPanel { heading: Text, lines: List<ModelLine>, moved: List<(Text, Text)> = [] }
 
 pub fn GroupedModel.panels(self) -> List<ModelPanel> {
   var panels = List<ModelPanel>()
@@ -231,7 +231,7 @@ pub fn GroupedModel.panels(self) -> List<ModelPanel> {
 
   for group in @groups {
     lines = if group.lines.size >= 2 { group.lines + [group.total] } else { group.lines }
-    panels.push(ModelPanel { heading: group.name.lower_ascii(), lines })
+    panels.push(ModelPanel { heading: group.name.lower_ascii(), lines, moved: group.moved })
   }
 
   panels

@@ -1,4 +1,5 @@
-// The few sentences under the chart that explain a flag, or why a line couldn't have one.
+// The few sentences under the chart that explain a flag, why a line couldn't have one, or which
+// schools changed group.
 import ./attendance { Grade }
 import ./district { SecondEnding, Slope }
 import ./fraction { Fraction }
@@ -44,6 +45,12 @@ pub fn explain_unchecked(names: [Text]) -> Text {
   }
 
   "{these_have} no grade in both years, so {their} mix couldn't be checked: {names.join("; ")}."
+}
+
+pub fn explain_moves(moved: Map<Text, Text>, earlier_year: Str) -> Text {
+  moves = moved.map((school, group) => "{school} {wording.was_in(group)}")
+  their = if moves.size == 1 { "Its" } else { "Their" }
+  "{moves.join("; ")}. {their} days from {earlier_year} are counted in this group."
 }
 
 fn movement(change: Fraction, rate: Fraction, fell: Str, rose: Str) -> Text {

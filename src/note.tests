@@ -47,3 +47,10 @@ test "a note says when the ending was stopped at 100% or 0%, but not when it jus
   expect first_note(low).ends_with("That would put it below 0%, so it was stopped at 0%.")
   expect first_note(low.replace(",5,", ",10,")).ends_with("moved as the others did.")
 }
+
+test "a note says which group each school was in, and where its earlier days are counted" {
+  expect explain_moves(Map.of_pairs([("Elm", "K-8")]), "2024")
+    == "Elm was in K-8. Its days from 2024 are counted in this group."
+  expect explain_moves(Map.of_pairs([("Elm", "K-8"), ("Fir", "Middle")]), "2024")
+    == "Elm was in K-8; Fir was in Middle. Their days from 2024 are counted in this group."
+}

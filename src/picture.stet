@@ -79,6 +79,10 @@ fn Sheet.add_panel(edit self, shown: Panel, source: District) {
 
   spec flagged = @parts
   @add_unchecked_note(chart.lines)
+  if not shown.moved.is_empty() {
+    @add_note("Changed group", :school, note.explain_moves(shown.moved, source.before))
+  }
+
   proof still_draws(flagged, @parts, chart)
 }
 

@@ -137,11 +137,12 @@ fn chart_for(made_up: Model) -> List<Element> {
   elements(picture.as_svg(district_for(made_up), "Title"))
 }
 
-fn check_shows_just(all: [Element], lines: [ModelLine]) {
+fn check_shows_just(all: [Element], lines: [ModelLine], has_moves: Bool = false) {
   grid = read_grid(all)
   var expected = Shown {}
   for line in lines { expected.add(line, grid) }
   if lines.any(line => line.is_unchecked()) { expected.headings.push("mix not checked") }
+  if has_moves { expected.headings.push("changed group") }
   expect read_lines(all, "slope") == expected.lines.sorted()
   expect read_lines(all, "same-mix") == expected.dashes.sorted()
   expect read_labels(all, "left", grid) == expected.left.sorted()
@@ -393,7 +394,7 @@ test "each panel is a whole chart of just its own lines" (plan: Plan, seed: u64)
   expect panels.map(panel => panel[1].text) == expected.map(panel => panel.heading)
   for at, panel in panels {
     lines = expected[at].lines
-    check_shows_just(panel, lines)
+    check_shows_just(panel, lines, has_moves: not expected[at].moved.is_empty())
     check_curves(panel, lines)
     check_flags_notes(panel, lines)
     check_numbers_are_readable(panel)
@@ -406,6 +407,16 @@ test "each panel is a whole chart of just its own lines" (plan: Plan, seed: u64)
     dots = panel.filter(each => each.tag.name == "circle").map(dot => dot.number("cy"))
     expect grid.high - grid.low == 10
       or (dots.any(y => y <= step) and dots.any(y => y >= grid.bottom - step))
+  }
+}
+
+test "a panel's note names just its schools that were in another group" (plan: Plan, seed: u64) {
+  made_up = GroupedModel(plan, seed)
+  expected = made_up.panels()
+  for at, panel in read_panels(grouped_chart(made_up.csv)) {
+    note = read_notes(panel).get("changed group") else ""
+    moves = expected[at].moved.map(((school, group)) => "{school} was in {group.lower_ascii()}")
+    expect note.cut('.').0 == moves.join("; ")
   }
 }
 
