@@ -10,6 +10,7 @@ import ./wording
 
 pub const margin: Pixels = 32
 pub const label_size = 13
+pub const year_size = 15
 pub const rate_width: Pixels = 50
 pub const change_width: Pixels = 54
 const min_scale_height: Pixels = 480

@@ -1,8 +1,8 @@
 // Splits a grouped district into charts that go one below another.
 import ./district { District }
+import ./font
 import ./groups { Group }
-import ./layout { Chart }
-import ./scale { Pixels }
+import ./layout { Chart, margin }
 
 // `moved` is its group's. An ungrouped chart is one panel with no heading.
 pub data Panel { chart: Chart, heading: Text? = none, moved: Map<Text, Text> = Map() }
@@ -10,7 +10,7 @@ pub data Panel { chart: Chart, heading: Text? = none, moved: Map<Text, Text> = M
 pub fn panels_of(whole: District, groups: [Group]) -> List<Panel> {
   var panels = groups.map(group => group_panel(whole, group))
   if groups.size > 1 { panels.insert(0, district_panel(whole, groups)) }
-  lined_up(panels)
+  lined_up(panels, whole)
 }
 
 fn group_panel(whole: District, group: Group) -> Panel {
@@ -37,8 +37,11 @@ fn district_panel(whole: District, groups: [Group]) -> Panel {
 }
 
 // Gives every chart the most room that any of them needs before, between and after its axes.
-fn lined_up(take panels: List<Panel>) -> List<Panel> {
-  var left: Pixels = 0, between: Pixels = 0, right: Pixels = 0
+fn lined_up(take panels: List<Panel>, whole: District) -> List<Panel> {
+  // Each year's name is centered over its axis.
+  earlier = font.width(whole.before, layout.year_size).div(2, :up)
+  later = font.width(whole.after, layout.year_size).div(2, :up)
+  var left = margin + earlier, between = earlier + margin + later, right = later + margin
   for panel in panels {
     chart = panel.chart
     left = max(left, chart.left_x)

@@ -20,7 +20,7 @@ type Side = left | right
 data Point { x: Pixels, y: Pixels }
 
 // Parts of the picture, which are added from the top down. `y` is the top of the free space.
-type Sheet { width: Pixels, y: Pixels = margin, parts: List<Html> = [] }
+type Sheet { width: Pixels, widest_row: Pixels = 0, y: Pixels = margin, parts: List<Html> = [] }
 
 pub fn as_svg(source: District, title: Str) -> Text {
   page([Panel { chart: Chart(source) }], source, title).xml()
@@ -38,6 +38,12 @@ fn page(panels: [Panel], source: District, title: Str) -> Html {
   sheet.add_paragraph(title, size: 22, color: Ink.district.color, is_bold: true)
   sheet.add_key(panels)
   for each in panels { sheet.add_panel(each, source) }
+
+  // A word may be too long to wrap, and nothing in a group's panel may leave the picture.
+  if panels[0].heading is not none {
+    sheet.width = max(sheet.width, sheet.widest_row + margin * 2)
+  }
+
   sheet.document(title)
 }
 
@@ -144,6 +150,7 @@ fn Sheet.add_paragraph(
 
       """)
     @y += Pixels.units(size * 15)
+    @widest_row = max(@widest_row, font.width(row, size))
   }
 }
 
@@ -279,7 +286,7 @@ fn scale_number(x: Pixels, y: Pixels, number: Str) -> Html {
 fn axis(chart: Chart, x: Pixels, year: Str) -> Html {
   """
     <path d="M{x} 0V{chart.scale.height}" stroke="#aab2bb"/>
-    <text x="{x}" y="{chart.top - 22}" text-anchor="middle" font-size="15" font-weight="700" fill="{Ink.district.color}">{year}</text>
+    <text x="{x}" y="{chart.top - 22}" text-anchor="middle" font-size="{layout.year_size}" font-weight="700" fill="{Ink.district.color}">{year}</text>
 
     """
 }

@@ -472,3 +472,26 @@ test "even when crowds push their labels past both ends of a panel's scale" {
 
   check_panels_are_stacked(grouped_chart(rows))
 }
+
+test "nothing leaves a grouped picture, however long a group's, a grade's or a year's name is" {
+  // Oak is flagged, so its note names grade Nursery.
+  rows = header_with_levels + """
+    Oak,2024-25,6,760,800,,Middle
+    Oak,2024-25,Nursery,160,200,,
+    Oak,2025-26,6,192,200,,High
+    """
+  name = each("Middle", "High", "Nursery", "-25", "-26")
+  all = grouped_chart(rows.replace(name, each("m", "学", "oak hill ").repeat(150)))
+  check_panels_are_stacked(all)
+
+  width = all[0].numbers("viewBox")[2]
+  var years = List<(Int, Int)>()
+  for row in all.filter(each => each.tag.name == "text" and each.tag.get("font-size") is not none) {
+    length = font.width(row.text, row.number("font-size") / 10).units
+    from = row.number("x") - if row.tag.get("text-anchor") == "middle" { length / 2 } else { 0 }
+    expect 0 < from and from + length < width
+    if row.tag.get("font-size") == "15" { years.push((from, from + length)) }
+  }
+
+  expect years[0].1 < years[1].0
+}
