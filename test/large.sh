@@ -25,6 +25,20 @@ sed 's/,2025,/,2025,Year /' large.csv > renamed.csv
 test "$(grep -c 'Mix not checked' renamed.svg)" = 1
 test "$(sed -n '/Mix not checked/,$p' renamed.svg | grep -o '[ >][0-9][0-9]*;' | wc -l)" = 10000
 
+# The schools change level between the years, and each has a site of its own.
+awk -F '[ ,]' '
+  NR == 1 { print $0 ",level,site"; next }
+  { print $0 ",Level " ($2 + $3) % 4 ",Site " $2 }
+' large.csv > grouped.csv
+"$PROGRAM" grouped.csv --by level --table > levels.txt
+test "$(grep -c 'was in Level' levels.txt)" = 10000
+"$PROGRAM" grouped.csv --by level -o levels.svg
+test "$(grep -c 'class="panel"' levels.svg)" = 5
+test "$(grep -c 'class="slope"' levels.svg)" = 10009
+"$PROGRAM" grouped.csv --by site -o sites.svg
+test "$(grep -c 'class="panel"' sites.svg)" = 10001
+test "$(grep -c 'class="slope"' sites.svg)" = 20001
+
 # These add up to the most that a report may hold.
 cat > huge.csv <<END
 school,year,grade,attended,enrolled
@@ -35,3 +49,6 @@ Oak,2025,9,3300000000000000000,4000000000000000000
 END
 "$PROGRAM" huge.csv -o huge.svg
 grep -q 'Oak: fell while every grade improved' huge.svg
+sed '1s/$/,level/; 2,$s/$/,High/; s/^Oak\(,20..,9\)/Elm\1/' huge.csv > huge_group.csv
+"$PROGRAM" huge_group.csv --by level -o huge.svg
+grep -q 'High total: fell while every grade improved' huge.svg
