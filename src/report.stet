@@ -40,14 +40,12 @@ pub spec fn are_mergers_sound(schools: [School]) -> Bool {
 
 pub data InvalidReport { message: Text }
 
-data Row {
-  line: Int,
-  school: Text,
-  year: Text,
-  grade: Text,
-  days: Days,
-  merged_into: Text,
-  group: Text?,
+data Row { line: Int, school: Text, year: Text, grade: Text, days: Days, merged_into: Text }
+
+// The groups that the rows have named. `by_school` is keyed by a school's key and a year.
+type NamedGroups {
+  first_spellings: Map<Text, Text> = Map(),
+  by_school: Map<(Text, Text), Text> = Map(),
 }
 
 const required_columns: List<Text> = ["school", "year", "grade", "attended", "enrolled"]
@@ -61,17 +59,23 @@ pub fn can_group_by(column: Str) -> Bool {
 // Without a `group_column`, no school has a group.
 pub fn parse(contents: [u8], group_column: Str? = none) -> Report {
   text = contents.utf8() else fail InvalidReport { message: "the report isn't UTF-8 text" }
-  rows = read_rows(text, group_column) catch csv.ParseError(e) {
+  var groups = NamedGroups {}
+  rows = read_rows(text, group_column, edit groups) catch csv.ParseError(e) {
     fail InvalidReport { message: "{e}" }
   }
 
   check_total_fits(rows)
   check_no_school_is_a_total(rows)
   (before, after) = two_years(rows)
-  Report { before, after, schools: gather_schools(rows, before, after) }
+  Report { before, after, schools: gather_schools(rows, before, after, groups) }
 }
 
-fn gather_schools(rows: [Row], earlier_year: Str, later_year: Str) -> List<School> {
+fn gather_schools(
+  rows: [Row],
+  earlier_year: Str,
+  later_year: Str,
+  named: NamedGroups,
+) -> List<School> {
   // Every school that a row names is listed once, with just its own rows' days and mergers.
   claim if succeeds { result.all_distinct(school => school.key()) }
   claim if succeeds {
@@ -105,7 +109,11 @@ fn gather_schools(rows: [Row], earlier_year: Str, later_year: Str) -> List<Schoo
     }
 
     positions[key] = schools.size
-    schools.push(gather_school(school_rows, earlier_year))
+    schools.push(School {
+      ..gather_school(school_rows, earlier_year),
+      earlier_group: named.by_school.get((key, earlier_year)),
+      later_group: named.by_school.get((key, later_year)),
+    })
   }
 
   spec unmerged = schools
@@ -125,7 +133,7 @@ fn at_line(line: Int, message: Str) -> InvalidReport {
   InvalidReport { message: "line {line}: {message}" }
 }
 
-fn read_rows(text: Str, group_column: Str?) -> List<Row> {
+fn read_rows(text: Str, group_column: Str?, edit groups: NamedGroups) -> List<Row> {
   var reader = csv.named_reader(text, csv.guess_separator(text))
   headings = reader.names
   reader.rename_columns(heading => column_for(heading, group_column))
@@ -139,7 +147,7 @@ fn read_rows(text: Str, group_column: Str?) -> List<Row> {
 
   if not reader.names.has("merged_into") { check_none_is_for_mergers(headings) }
 
-  var rows = List<Row>(), group_names = Map<Text, Text>()
+  var rows = List<Row>()
   while reader.next() {
     if reader.row.all(cell => cell.is_blank()) { continue }
     attended = count_in(reader, "attended")
@@ -148,15 +156,17 @@ fn read_rows(text: Str, group_column: Str?) -> List<Row> {
       fail at_line(reader.line, "{attended} days attended is more than {enrolled} days enrolled")
     }
 
-    rows.push(Row {
+    row = Row {
       line: reader.line,
       school: required_cell(reader, "school"),
       year: required_cell(reader, "year"),
       grade: required_cell(reader, "grade"),
       days: Days { attended, enrolled },
       merged_into: tidy_cell(reader, "merged_into"),
-      group: group_in(reader, edit group_names),
-    })
+    }
+
+    if group_column is not none { groups.add(row, tidy_cell(reader, "group")) }
+    rows.push(row)
   }
 
   rows
@@ -166,11 +176,14 @@ fn no_column_called(column: Str) -> InvalidReport {
   InvalidReport { message: "the first row has no column called {column}" }
 }
 
-// `first_spellings` has the name of each group that the rows above have named.
-fn group_in(reader: csv.Reader, edit first_spellings: Map<Text, Text>) -> Text? {
-  name = tidy(try reader.get("group"))
-  if name.is_empty() { return none }
-  first_spellings.get_or_insert(unicode.name_key(name), name)
+// `name` is the row's tidy cell in the column of groups.
+fn NamedGroups.add(edit self, row: Row, name: Str) {
+  if name.is_empty() { return }
+  group = @first_spellings.get_or_insert(unicode.name_key(name), name)
+  first = @by_school.get_or_insert((unicode.name_key(row.school), row.year), group)
+  if first != group {
+    fail at_line(row.line, "{row.school} is in both {first} and {group} in {row.year}")
+  }
 }
 
 // To ignore a misnamed column of mergers would draw each of them as a closure.
@@ -345,28 +358,7 @@ fn gather_school(rows: [Row], earlier_year: Str) -> School {
     fail at_line(rows[0].line, "{name} has no days enrolled in either year")
   }
 
-  School {
-    name,
-    grades: grades.values(),
-    earlier_group: group_named(rows, :before, earlier_year),
-    later_group: group_named(rows, :after, earlier_year),
-  }
-}
-
-// `rows` are all the rows of one school.
-fn group_named(rows: [Row], year: Year, earlier_year: Str) -> Text? {
-  var named: Text? = none
-  for row in rows {
-    group = row.group else continue
-    if (row.year == earlier_year) != (year is :before) { continue }
-    if named is some(other) and other != group {
-      fail at_line(row.line, "{rows[0].school} is in both {other} and {group} in {row.year}")
-    }
-
-    named = group
-  }
-
-  named
+  School { name, grades: grades.values() }
 }
 
 fn School.has_later_days(self) -> Bool {

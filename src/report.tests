@@ -353,7 +353,7 @@ test "a school can't be in two groups in one year, even by a row with no days" {
   year = each(2024, 2025)
   rows = "A,2024,1,1,2,,\nA,2025,1,1,2,,\nA,{year},2,1,2,,High\na,{year},3,0,0,,Middle"
   expect groups_in(rows) fails InvalidReport {
-    message: "line 5: A is in both High and Middle in {year}",
+    message: "line 5: a is in both High and Middle in {year}",
   }
 
   expect parse(header_with_levels + rows).schools.size == 1
