@@ -57,6 +57,7 @@ pub spec fn Slope.is_for(self, school: School, taken_in: [School], min_gap: Frac
   opaque
   members = [school] + taken_in
   @name == school.name
+    and @group == (school.later_group else school.earlier_group)
     and @is_worked_out(min_gap)
     and if taken_in.size == 0 {
       @grades == school.grades and @predecessors.size == 0

@@ -37,14 +37,29 @@ fn page(panels: [Panel], source: District, title: Str) -> Html {
   var sheet = Sheet { width: max(panels[0].chart.width, min_width) }
   sheet.add_paragraph(title, size: 22, color: Ink.district.color, is_bold: true)
   sheet.add_key(panels)
-  for each in panels { sheet.add_panel(each, source) }
+  for done, shown in panels {
+    invariant every each in panels[..done] { draws(sheet.parts, each.chart) }
+
+    spec earlier = sheet.parts
+    sheet.add_panel(shown, source)
+    proof listing_includes(sheet.parts, earlier)
+    prove every each in panels[..done] { draws(sheet.parts, each.chart) } by {
+      still_draws(earlier, sheet.parts, each.chart)
+    }
+  }
 
   // A word may be too long to wrap, and nothing in a group's panel may leave the picture.
   if panels[0].heading is not none {
     sheet.width = max(sheet.width, sheet.widest_row + margin * 2)
   }
 
-  sheet.document(title)
+  spec parts = sheet.parts
+  svg = sheet.document(title)
+  prove every each in panels { draws([svg], each.chart) } by {
+    still_draws(parts, [svg], each.chart)
+  }
+
+  svg
 }
 
 fn Sheet.add_key(edit self, panels: [Panel]) {

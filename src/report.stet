@@ -109,8 +109,11 @@ fn gather_schools(
     }
 
     positions[key] = schools.size
+    gathered = gather_school(school_rows, earlier_year)
+    prove gathered.key() == key
+    proof own_rows_gather(gathered, school_rows, rows, key, earlier_year)
     schools.push(School {
-      ..gather_school(school_rows, earlier_year),
+      ..gathered,
       earlier_group: named.by_school.get((key, earlier_year)),
       later_group: named.by_school.get((key, later_year)),
     })

@@ -33,6 +33,14 @@ spec fn is_gathered(name: Text, grades: [Grade], rows: [Row], earlier_year: Str)
   ) and grades.all_distinct(grade => grade_key(grade.name))
 }
 
+proof fn own_rows_gather(school: School, own: [Row], rows: [Row], key: Text, earlier_year: Str) {
+  require school.key() == key
+  require identical(own, rows.filter(row => unicode.name_key(row.school) == key))
+  require hold_just(school.grades, own, earlier_year)
+  require school.grades.all_distinct(grade => grade_key(grade.name))
+  claim is_gathered(school.name, school.grades, rows, earlier_year)
+}
+
 // Whether `row` says that `school` merged into `other`.
 spec fn Row.merges(self, school: School, other: School) -> Bool {
   not @merged_into.is_empty()
