@@ -66,6 +66,12 @@ pub spec fn Slope.is_for(self, school: School, taken_in: [School], min_gap: Frac
     }
 }
 
+// Whether this adds up just these schools, grade by grade, as "All schools" does the district's.
+pub spec fn Slope.is_total_of(self, schools: [School], min_gap: Fraction) -> Bool {
+  opaque
+  is_pooled(@grades, grades_of(schools)) and @is_worked_out(min_gap) and @predecessors.size == 0
+}
+
 // Whether `slopes` has one for each school that didn't merge, in the same order.
 pub spec fn are_slopes_for(slopes: [Slope], schools: [School], min_gap: Fraction) -> Bool {
   slopes.size == survivors(schools).size and every i, at in survivors(schools) {
@@ -184,6 +190,8 @@ fn slope(name: Str, grades: [Grade], min_gap: Fraction) -> Slope {
 }
 
 pub fn pooled_slope(name: Str, schools: [School], min_gap: Fraction) -> Slope {
+  claim result.name == name and result.is_total_of(schools, min_gap)
+
   slope(name, pooled(schools.flat_map(school => school.grades)), min_gap)
 }
 

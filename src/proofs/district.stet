@@ -1,7 +1,7 @@
 // Why a district's slopes have every school and every day.
 part of district
 
-proof fn flattening_keeps_days(schools: [School], year: Year) {
+pub proof fn flattening_keeps_days(schools: [School], year: Year) {
   claim days_attended(grades_of(schools), year)
     == schools.sum(school => days_attended(school.grades, year))
   claim days_enrolled(grades_of(schools), year)
