@@ -113,6 +113,22 @@ pub spec fn is_arranged(side: [Label], scale: Scale) -> Bool {
     and column.moves_least(side.map(label => label.place))
 }
 
+// All that's claimed of a new chart below, for later steps to pass on.
+pub spec fn Chart.is_for(self, slopes: [Slope]) -> Bool {
+  opaque
+  is_permutation(@lines.map(line => line.slope), slopes)
+    and (every line in @lines {
+      line.starts_in(ends_of(@left)) and line.finishes_in(ends_of(@right))
+    })
+    and @left.size == @lines.sum(line => line.start_count())
+    and @right.size == @lines.sum(line => line.finish_count())
+    and is_arranged(@left, @scale)
+    and is_arranged(@right, @scale)
+    and every label in @left + @right {
+      0 <= label.place.end_y <= @scale.height and @top <= label.place.text_y <= @bottom
+    }
+}
+
 pub fn Chart.new(source: District) -> Chart {
   claim is_permutation(result.lines.map(line => line.slope), source.slopes())
 

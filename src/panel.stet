@@ -1,5 +1,5 @@
 // Splits a grouped district into charts that go one below another.
-import ./district { District }
+import ./district { District, Slope }
 import ./font
 import ./groups { Group }
 import ./layout { Chart, margin }
@@ -7,13 +7,39 @@ import ./layout { Chart, margin }
 // `moved` is its group's. An ungrouped chart is one panel with no heading.
 pub data Panel { chart: Chart, heading: Text? = none, moved: Map<Text, Text> = Map() }
 
+spec fn group_slopes(group: Group) -> [Slope] {
+  if group.lines.size >= 2 { group.lines + [group.total] } else { group.lines }
+}
+
+spec fn district_slopes(whole: District, groups: [Group]) -> [Slope] {
+  totals = groups.map(group => group.total)
+  if whole.overall is some(all) { totals + [all] } else { totals }
+}
+
+spec fn are_lined_up(panels: [Panel]) -> Bool {
+  every each in panels {
+    each.chart.left_x == panels[0].chart.left_x and each.chart.right_x == panels[0].chart.right_x
+  }
+}
+
 pub fn panels_of(whole: District, groups: [Group]) -> List<Panel> {
+  claim result.size == groups.size + if groups.size >= 2 { 1 } else { 0 }
+  claim if groups.size >= 2 { result[0].chart.is_for(district_slopes(whole, groups)) }
+  claim every i, group in groups {
+    spec own = result[if groups.size >= 2 { i + 1 } else { i }]
+    own.heading == group.name and own.chart.is_for(group_slopes(group))
+  }
+
+  claim are_lined_up(result)
+
   var panels = groups.map(group => group_panel(whole, group))
   if groups.size > 1 { panels.insert(0, district_panel(whole, groups)) }
   lined_up(panels, whole)
 }
 
 fn group_panel(whole: District, group: Group) -> Panel {
+  claim result.heading == group.name and result.chart.is_for(group_slopes(group))
+
   drawn = District {
     before: whole.before,
     after: whole.after,
@@ -26,6 +52,8 @@ fn group_panel(whole: District, group: Group) -> Panel {
 
 // The totals take the schools' place.
 fn district_panel(whole: District, groups: [Group]) -> Panel {
+  claim result.chart.is_for(district_slopes(whole, groups))
+
   drawn = District {
     before: whole.before,
     after: whole.after,
@@ -38,6 +66,13 @@ fn district_panel(whole: District, groups: [Group]) -> Panel {
 
 // Gives every chart the most room that any of them needs before, between and after its axes.
 fn lined_up(take panels: List<Panel>, whole: District) -> List<Panel> {
+  claim result.size == (old panels).size and are_lined_up(result)
+  claim every i, each in old panels {
+    result[i].heading == each.heading and every slopes: List<Slope> {
+      if each.chart.is_for(slopes) { result[i].chart.is_for(slopes) }
+    }
+  }
+
   // Each year's name is centered over its axis.
   earlier = font.width(whole.before, layout.year_size).div(2, :up)
   later = font.width(whole.after, layout.year_size).div(2, :up)
