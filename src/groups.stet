@@ -64,7 +64,6 @@ pub fn groups_of(source: Report, whole: District, min_gap: Fraction) -> List<Gro
     unsorted,
     group => group.is_for(whole.schools, source.schools, other, min_gap),
   )
-  proof permutation_distinct(groups, unsorted, group => group.name)
   prove every line in whole.schools { groups.count(group => group.lines.has(line)) == 1 } by {
     line_is_in_one_group(line, groups, whole.schools, source.schools, other, min_gap)
   }

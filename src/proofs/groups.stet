@@ -23,9 +23,6 @@ proof fn line_is_in_one_group(
   claim groups.count(group => group.lines.has(line)) == 1
 
   one_group_is_called(line.group else other, groups, 1)
-  prove every group in groups {
-    group.lines.has(line) == (group.name == (line.group else other))
-  }
 }
 
 proof fn adds_up_by_group(
@@ -45,6 +42,8 @@ proof fn adds_up_by_group(
   if schools.last() is some(last) {
     rest = schools[..schools.size - 1]
     adds_up_by_group(groups, rest, home, amount)
+
+    // The last school adds its amount to exactly one group.
     one_group_is_called(home(last), groups, amount(last))
     prove every group in groups {
       schools.filter(school => home(school) == group.name).sum(amount)
@@ -71,7 +70,6 @@ proof fn school_goes_with_a_line(
   prove range_list(0, schools.size)[home] == home
   if district.survivors(schools).find(home) is some(i) {
     unfold lines[i].is_for(schools[home], district.merged_into(schools, home), min_gap)
-    prove (lines[i].group else other) == counted_in(schools[at], schools, other)
   }
 }
 
