@@ -2,7 +2,9 @@
 
 ## Open questions about the spec
 
-None.
+- What should `--scale` do when a rate is outside it? The ticket doesn't say, and rules 6 and 7 rule out
+  moving that line's end or leaving it off. So the scale is widened, as the rules below describe. The
+  other choice is to refuse the run, which would make sure that two charts with one `--scale` match.
 
 ## Rules that must always hold
 
@@ -24,7 +26,10 @@ None.
 10. With `--by`, every line is in exactly one group, and in each year the groups' days add up to the
     report's.
 11. Grouping never changes a rate, an ending or a flag of any school, or of "All schools".
-12. Rules 5 and 6 hold in every panel, on that panel's own scale.
+12. Rules 5 and 6 hold in every panel, on the scale that it shows, with or without `--scale`.
+13. With `--scale`, equal changes have equal slopes in every panel, to within rounding to a tenth of a
+    pixel.
+14. `--scale` never changes a rate, an ending or a flag.
 
 ## Other rules
 
@@ -64,8 +69,14 @@ None.
 - Labels with equal values are in the file's order, with "All schools" and then flagged schools last.
 - Figures are rounded to a tenth of a point, each by itself, so a change may differ by 0.1 from the
   two rates shown. A change that would round to nothing is shown as <0.1, with its sign.
-- The scale fits the data, covers at least one point, and needn't start at zero. The picture grows to
-  hold every label.
+- Without `--scale`, the scale fits the data, covers at least one point, and needn't start at zero. The
+  picture grows to hold every label.
+- If a dot would be off the scale that `--scale` asks for, that end moves out to the first whole
+  percentage that holds it, in every panel, and the key says so. That goes by exact rates, and counts
+  predecessors and the second endings that are drawn.
+- Both ends of a scale are numbered. A round number that's less than half a step from an end is left
+  out, so 9-100 is numbered 9, 20, 30 and so on.
+- `--scale` allows zeros at the start of a number, as in 085-100, but no spaces, signs or % marks.
 - The scale's numbers are drawn over the lines, each on a small white patch that a line passes behind.
 - `--by` exits with 2 for a column that's blank, or only hyphens and underscores, or is one of the six
   that the report already uses, however it's spelled. It exits with 1 if no heading matches, or two do.
@@ -80,7 +91,8 @@ None.
 - A group's total is marked as closed or new if the group has days in only one year.
 - In the "District" panel, the groups' totals are drawn as schools are elsewhere, so that "All schools"
   stands out. Flagged lines take the colors afresh in each panel.
-- The key only warns that the scales differ if there are two or more panels.
+- If there are two or more panels, the key warns that their scales differ, or with `--scale`, says that
+  they share one. With one panel it says neither.
 - With `--by`, the picture also grows to hold a year's name, or a word that's too long to wrap.
 - `-o` won't overwrite the report, whether it's named or redirected with `<`. It can't tell where a
   pipe's text came from. A run that fails leaves the old output as it was.
