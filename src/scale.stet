@@ -7,6 +7,11 @@ pub type Pixels = Decimal(1)
 // downward.
 pub data Scale { low: Int, high: Int, step: Int, height: Pixels } where low < high, step > 0
 
+type Percent = Int where 0 <= it <= 100
+
+// The ends that a user asks a scale to have.
+pub data Span { low: Percent, high: Percent } where low < high
+
 // Each divides 100%, so a scale that ends on a tick never goes past it.
 const steps = [1, 2, 5, 10, 20, 50, 100]
 const max_intervals = 10
@@ -44,9 +49,25 @@ pub fn Scale.covering(rates: [Fraction], height: Pixels) -> Scale {
     highest = lowest + 10
   }
 
-  step = steps.first_where(each => highest.ceil_div(each) - lowest / each <= max_intervals)
-    else panic("the last step covers every rate")
+  step = step_for(lowest, highest)
   Scale { low: lowest / step * step, high: highest.round_up(step), step, height }
+}
+
+// Returns the scale that's asked for. If one of `rates` is beyond an end, that end moves out to the
+// first whole percentage that holds them all, since a line has to end on the scale.
+pub fn Scale.spanning(asked: Span, rates: [Fraction], height: Pixels) -> Scale {
+  var low: Int = asked.low, high: Int = asked.high
+  for rate in rates {
+    low = min(low, rate.times(100).rounded(:floor))
+    high = max(high, rate.times(100).rounded(:ceiling))
+  }
+
+  Scale { low: low * 10, high: high * 10, step: step_for(low * 10, high * 10), height }
+}
+
+fn step_for(low: Int, high: Int) -> Int {
+  steps.first_where(each => high.ceil_div(each) - low / each <= max_intervals)
+    else panic("the last step covers every rate")
 }
 
 // Whether `y` is the nearest tenth of a pixel to where `rate` is on the scale.
@@ -64,6 +85,13 @@ pub fn Scale.y(self, rate: Fraction) -> Pixels {
   Pixels.units(from_top.times(@height.units).divided_by(@high - @low).rounded(:half_up))
 }
 
+// Both ends, and the multiples of the step between them, except any that would crowd an end.
 pub fn Scale.ticks(self) -> List<Fraction> {
-  List.filled_by((@high - @low) / @step + 1, i => Fraction(@low + i * @step, 1000))
+  var ticks: List<Fraction> = [Fraction(@low, 1000)]
+  for tick in @low.round_up(@step)..@high by @step {
+    if 2 * min(tick - @low, @high - tick) >= @step { ticks.push(Fraction(tick, 1000)) }
+  }
+
+  ticks.push(Fraction(@high, 1000))
+  ticks
 }

@@ -33,3 +33,52 @@ test "every rate is on the scale, which stays within 0% to 100%" (
     expect rates.all(rate => 0 <= scale.y(rate) <= 500)
   }
 }
+
+// The rate is in hundredths of a point.
+fn ends_when_asked(low: Percent, high: Percent, rate: Int) -> (Int, Int) {
+  scale = Scale.spanning(Span { low, high }, [Fraction(9, 10), Fraction(rate, 10_000)], 500)
+  (scale.low, scale.high)
+}
+
+test ends_when_asked {
+  0, 100, 9000   => (0, 1000)
+  87, 98, 8700   => (870, 980)
+  87, 98, 9800   => (870, 980)
+  87, 98, 8699   => (860, 980)
+  87, 98, 9801   => (870, 990)
+  87, 98, 0      => (0, 980)
+  87, 98, 10_000 => (870, 1000)
+  10, 20, 9000   => (100, 900)
+  95, 96, 9650   => (900, 970)
+}
+
+// These are in tenths of a point.
+fn ticks_when_asked(low: Percent, high: Percent) -> List<Int> {
+  Scale.spanning(Span { low, high }, [], 500).ticks().map(tick => tick.times(1000).rounded(:floor))
+}
+
+test ticks_when_asked {
+  87, 98  => [870, 880, 900, 920, 940, 960, 980]
+  85, 100 => [850, 860, 880, 900, 920, 940, 960, 980, 1000]
+  9, 100  => [90, 200, 300, 400, 500, 600, 700, 800, 900, 1000]
+  69, 96  => [690, 750, 800, 850, 900, 960]
+  97, 100 => [970, 975, 980, 985, 990, 995, 1000]
+}
+
+test "every scale that can be asked for has ticks at its ends, and round ones well apart between" {
+  for low in 0..100 {
+    for high in low + 1..=100 {
+      ticks = ticks_when_asked(low, high)
+      last = ticks.size - 1
+      expect ticks[0] == low * 10 and ticks[last] == high * 10 and 3 <= last <= 10
+
+      step = ticks[2] - ticks[1]
+      expect [1, 2, 5, 10, 20, 50, 100].has(step)
+      expect ticks[1..last].all(tick => tick % step == 0)
+      for i in 0..last {
+        gap = ticks[i + 1] - ticks[i]
+        expect gap * 20 >= (high - low) * 10 and gap * 2 < step * 3
+      }
+    }
+  }
+}
