@@ -152,6 +152,20 @@ pub fn Chart.new(source: District) -> Chart {
   finishes = finishes_of(lines)
   height = max(min_scale_height, height_per_label * max(starts.size, finishes.size))
   scale = Scale.covering((starts + finishes).map(end => end.rate), height)
+  laid_out(lines, starts, finishes, scale)
+}
+
+// The rates that have a dot, which a scale has to hold.
+pub fn Chart.rates(self) -> List<Fraction> { (@left + @right).map(label => label.end.rate) }
+
+// Returns the same lines and labels, arranged afresh on another scale.
+pub fn Chart.on_scale(take self, scale: Scale) -> Chart {
+  starts = @left.map(label => label.end)
+  finishes = @right.map(label => label.end)
+  laid_out(take @lines, starts, finishes, scale)
+}
+
+fn laid_out(take lines: List<Line>, starts: [End], finishes: [End], scale: Scale) -> Chart {
   left = labels(starts, scale)
   right = labels(finishes, scale)
   prove every line in lines {
@@ -163,7 +177,7 @@ pub fn Chart.new(source: District) -> Chart {
 
   prove every end in starts + finishes { scale.covers(end.rate) }
 
-  var top: Pixels = 0, bottom = height, leader_width = min_leader_width
+  var top: Pixels = 0, bottom = scale.height, leader_width = min_leader_width
   for label in left + right {
     top = min(top, label.place.text_y)
     bottom = max(bottom, label.place.text_y)
@@ -174,7 +188,7 @@ pub fn Chart.new(source: District) -> Chart {
   }
 
   left_x = margin + widest_name(starts) + rate_width + leader_width
-  right_x = left_x + max(min_plot_width, height.div(2, :up))
+  right_x = left_x + max(min_plot_width, scale.height.div(2, :up))
   width = right_x + leader_width + rate_width + change_width + widest_name(finishes) + margin
   Chart { scale, lines, left, right, left_x, right_x, leader_width, width, top, bottom }
 }

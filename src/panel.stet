@@ -1,8 +1,9 @@
-// Splits a grouped district into charts that go one below another.
+// Turns a district into the charts that go one below another, which are several if it's grouped.
 import ./district { District, Slope }
 import ./font
 import ./groups { Group }
 import ./layout { Chart, margin }
+import ./scale { Scale, Span }
 
 // `moved` is its group's. An ungrouped chart is one panel with no heading.
 pub data Panel { chart: Chart, heading: Text? = none, moved: Map<Text, Text> = Map() }
@@ -22,7 +23,7 @@ spec fn are_lined_up(panels: [Panel]) -> Bool {
   }
 }
 
-pub fn panels_of(whole: District, groups: [Group]) -> List<Panel> {
+pub fn panels_of(whole: District, groups: [Group], asked: Span? = none) -> List<Panel> {
   claim result.size == groups.size + if groups.size >= 2 { 1 } else { 0 }
   claim if groups.size >= 2 { result[0].chart.is_for(district_slopes(whole, groups)) }
   claim every i, group in groups {
@@ -34,7 +35,13 @@ pub fn panels_of(whole: District, groups: [Group]) -> List<Panel> {
 
   var panels = groups.map(group => group_panel(whole, group))
   if groups.size > 1 { panels.insert(0, district_panel(whole, groups)) }
+  if asked is some(span) { panels = on_one_scale(panels, span) }
   lined_up(panels, whole)
+}
+
+pub fn ungrouped(whole: District, asked: Span?) -> List<Panel> {
+  panels: List<Panel> = [Panel { chart: Chart(whole) }]
+  if asked is some(span) { on_one_scale(panels, span) } else { panels }
 }
 
 fn group_panel(whole: District, group: Group) -> Panel {
@@ -62,6 +69,14 @@ fn district_panel(whole: District, groups: [Group]) -> Panel {
   }
 
   Panel { chart: Chart(drawn), heading: "District" }
+}
+
+// Puts every chart on the scale that's asked for, which is as tall as the tallest of their own.
+fn on_one_scale(take panels: List<Panel>, asked: Span) -> List<Panel> {
+  height = panels.map(panel => panel.chart.scale.height).max() else panic("there's a panel")
+  scale = Scale.spanning(asked, panels.flat_map(panel => panel.chart.rates()), height)
+  for edit panel in panels { panel.chart = panel.chart.on_scale(scale) }
+  panels
 }
 
 // Gives every chart the most room that any of them needs before, between and after its axes.

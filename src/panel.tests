@@ -1,8 +1,8 @@
-import ./samples { grouped, header_with_levels }
+import ./samples { district_of, district_with_mergers, grouped, header_with_levels, oak_and_elm }
 
-fn panels_for(rows: Str) -> List<Panel> {
+fn panels_for(rows: Str, asked: Span? = none) -> List<Panel> {
   sorted = grouped(header_with_levels + rows)
-  panels_of(sorted.whole, sorted.groups)
+  panels_of(sorted.whole, sorted.groups, asked)
 }
 
 // Returns the heading, and then each line's name and color.
@@ -51,4 +51,58 @@ test "the axes line up, with room for one panel's long name and another's crowd"
   for chart in charts {
     expect (chart.left_x, chart.right_x, chart.width) == (first.left_x, first.right_x, first.width)
   }
+}
+
+fn ends_of_scales(panels: [Panel]) -> List<(Int, Int)> {
+  panels.map(panel => (panel.chart.scale.low, panel.chart.scale.high))
+}
+
+test "every panel has the scale that's asked for, however little of it the lines use" {
+  expect ends_of_scales(panels_for(elm_and_oak + pathways, Span { low: 3, high: 99 }))
+    == [(30, 990), (30, 990), (30, 990)]
+}
+
+test "a school that's off that scale widens it in every panel" {
+  expect ends_of_scales(panels_for(elm_and_oak + pathways, Span { low: 85, high: 100 }))
+    == [(680, 1000), (680, 1000), (680, 1000)]
+}
+
+test "so does a predecessor, or a second ending, but only if it's drawn" {
+  asked = Span { low: 84, high: 93 }
+
+  // Grove's line runs from 87.5% to 90%.
+  merged =
+    district_with_mergers("Ash,2024,1,80,100,Grove\nBay,2024,1,95,100,Grove\nGrove,2025,1,9,10,")
+  expect ends_of_scales(ungrouped(merged, asked)) == [(800, 950)]
+
+  // Oak's runs from 92% to 84.8%, and its second ending is 93.2%.
+  flagged = district_of(oak_and_elm.cut_text("Elm").0)
+  expect ends_of_scales(ungrouped(flagged, asked)) == [(840, 940)]
+
+  // This one's runs from 85% to 92%, and its same-mix ending of 94% doesn't change the story.
+  plain = district_of("Fir,2024,1,85,100\nFir,2025,1,94,100\nFir,2025,2,918,1000")
+  expect ends_of_scales(ungrouped(plain, asked)) == [(840, 930)]
+}
+
+test "the shared scale is as tall as the tallest panel's own, whichever that is" {
+  // One group of 40 schools is taller than the district's panel, and 40 groups of one are shorter.
+  group_count = each(1, 40)
+  var rows = pathways + "\n"
+  for school in 0..40 {
+    rows.add("S{school},2024,1,9,10,,G{school % group_count}\nS{school},2025,1,8,10,,\n")
+  }
+
+  own = panels_for(rows).map(panel => panel.chart.scale.height)
+  expect own.has(480) and own.max() == if group_count == 1 { 1066 } else { 1092 }
+  for panel in panels_for(rows, Span { low: 60, high: 100 }) {
+    expect panel.chart.scale.height == own.max()
+  }
+}
+
+test "labels that tie keep their order on a scale that's asked for" {
+  // Oak is flagged, and every school starts at 92%.
+  rows =
+    oak_and_elm.cut_text("Elm").0 + "B,2024,6,92,100\nB,2025,6,9,10\nA,2024,6,92,100\nA,2025,6,9,10"
+  chart = ungrouped(district_of(rows), Span { low: 0, high: 100 })[0].chart
+  expect chart.left.map(label => label.end.name) == ["B", "A", "All schools", "Oak"]
 }
