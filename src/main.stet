@@ -7,6 +7,7 @@ import ./fraction { Fraction }
 import ./groups
 import ./picture
 import ./report
+import ./scale { Span }
 import ./summary
 
 type Hundredths = Decimal(2)
@@ -23,13 +24,18 @@ data Options {
   file: cli.FileOrDash?,
   title: Text?,           // the chart's heading
   by: Column?,            // group the schools by this column of the report, such as level
+  scale: Span?,           // draw the scale between these percentages, such as 85-100
   table: Bool,            // write the figures as text instead of a chart
   out: cli.File?,         // save to this file instead of printing
   min_gap: Points = 0.5,  // how far apart a school's two endings have to be for a flag
 }
 
 Options is cli.Cli {
-  file as "FILE", by as "--by COLUMN", out as "-o --out", min_gap as "--min-gap POINTS"
+  file as "FILE",
+  by as "--by COLUMN",
+  scale as "--scale LOW-HIGH",
+  out as "-o --out",
+  min_gap as "--min-gap POINTS"
 }
 
 // Fails if saving to `output` would replace the report, whether that's named or redirected.
@@ -63,12 +69,13 @@ fn render(source: report.Report, options: Options) -> Text {
   whole = District(source, min_gap)
   title = options.title else "Attendance by school, {whole.before} to {whole.after}"
   if options.by is none {
-    return if options.table { summary.as_table(whole) } else { picture.as_svg(whole, title) }
+    if options.table { return summary.as_table(whole) }
+    return picture.as_svg(whole, title, options.scale)
   }
 
   sorted = groups.groups_of(source, whole, min_gap)
   if options.table { return summary.as_grouped_table(whole, sorted) }
-  picture.as_grouped_svg(whole, sorted, title)
+  picture.as_grouped_svg(whole, sorted, title, options.scale)
 }
 
 fn main() -> u8 {

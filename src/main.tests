@@ -1,4 +1,5 @@
 // These tests run the real main on a simulated machine.
+import html
 import server/scenarios { CommandResult, check_all_or_nothing, read_file, run_command }
 import ./samples { header, header_with_levels, header_with_mergers, oak_and_elm }
 
@@ -551,5 +552,85 @@ test "the grouped chart is one picture, with a heading for each panel" with scen
     for heading in ["District", "Elementary", "Alternative"] {
       expect saved.count(">{heading}<") == 1
     }
+  })
+}
+
+const two_schools = header_with_levels + """
+  Elm,2024,1,950,1000,,Elementary
+  Elm,2025,1,960,1000,,Elementary
+  Oak,2024,1,2700,3000,,Elementary
+  Oak,2025,1,2760,3000,,Elementary
+
+  """
+const two_levels = two_schools + "Harbor,2024,9,1760,2000,,High\nHarbor,2025,9,1800,2000,,High\n"
+
+// Saves a chart, and returns how far down its scale each solid line starts and ends.
+fn saved_lines(options: Str, input: Str) -> List<Text> {
+  expect run_command("{options} -o out.svg", input: input) == CommandResult {}
+  saved = read_file("out.svg") else panic("it was saved")
+  var lines = List<Text>()
+  for token in html.tokens(saved) {
+    if token is :start(tag) and tag.get("class") == "slope" {
+      lines.push("{tag.get("y1") else ""} to {tag.get("y2") else ""}")
+    }
+  }
+
+  lines
+}
+
+test "the chart is drawn on the scale that's asked for" with scenarios {
+  with_tool(() => {
+    expect saved_lines("--scale 80-100", two_schools)
+      == ["120.0 to 96.0", "240.0 to 192.0", "210.0 to 168.0"]
+  })
+}
+
+test "so is every panel, where equal changes have equal slopes" with scenarios {
+  with_tool(() => {
+    district: List<Text> = ["262.5 to 210.0", "360.0 to 300.0", "295.0 to 240.0"]
+    elementary: List<Text> = ["150.0 to 120.0", "300.0 to 240.0", "262.5 to 210.0"]
+    high: List<Text> = ["360.0 to 300.0"]
+    expect saved_lines("--by level --scale 84-100", two_levels) == district + elementary + high
+  })
+}
+
+test "a scale makes no difference to the table, even if a school is off it" with scenarios {
+  with_tool(() => {
+    plain = """
+      School        2024   2025  Change  Same mix  Note
+      Elm          95.0%  96.0%    +1.0     96.0%
+      Oak          90.0%  92.0%    +2.0     92.0%
+      All schools  91.3%  93.0%    +1.8     93.0%
+
+      """
+    by_level = """
+      Group       School             2024   2025  Change  Same mix  Note
+      Elementary  Elm               95.0%  96.0%    +1.0     96.0%
+      Elementary  Oak               90.0%  92.0%    +2.0     92.0%
+      Elementary  Elementary total  91.3%  93.0%    +1.8     93.0%
+      High        Harbor            88.0%  90.0%    +2.0     90.0%
+                  All schools       90.2%  92.0%    +1.8     92.0%
+
+      """
+    for span in ["0-100", "87-98", "0-1", "085-0100"] {
+      expect run_command("--scale {span} --table", input: two_schools)
+        == CommandResult { stdout: plain }
+      expect run_command("--by level --scale {span} --table", input: two_levels)
+        == CommandResult { stdout: by_level }
+    }
+  })
+}
+
+test "a scale in any other form is refused, with or without --table" with scenarios {
+  with_tool(() => {
+    for span in ["100-80", "90-90", "80-101", "87.5-100", "-5-100", "85-", ""] {
+      for rest in ["", " --table"] {
+        result = run_command("in.csv --scale={span} -o old{rest}")
+        expect result.exit_code == 2 and result.stdout == ""
+        expect result.stderr.contains("--scale") and result.stderr.contains("such as 85-100")
+      }
+    }
+
+    expect read_file("old") == "old"
   })
 }

@@ -9,7 +9,7 @@ import ./groups { Group }
 import ./layout { Chart, End, Ink, Label, Line, margin }
 import ./note
 import ./panel { Panel }
-import ./scale { Pixels }
+import ./scale { Pixels, Span }
 import ./wording
 
 const quiet_color = "#66707b"
@@ -22,21 +22,21 @@ data Point { x: Pixels, y: Pixels }
 // Parts of the picture, which are added from the top down. `y` is the top of the free space.
 type Sheet { width: Pixels, widest_row: Pixels = 0, y: Pixels = margin, parts: List<Html> = [] }
 
-pub fn as_svg(source: District, title: Str) -> Text {
-  page([Panel { chart: Chart(source) }], source, title).xml()
+pub fn as_svg(source: District, title: Str, asked: Span? = none) -> Text {
+  page(panel.ungrouped(source, asked), source, title, asked).xml()
 }
 
-pub fn as_grouped_svg(source: District, groups: [Group], title: Str) -> Text {
-  page(panel.panels_of(source, groups), source, title).xml()
+pub fn as_grouped_svg(source: District, groups: [Group], title: Str, asked: Span? = none) -> Text {
+  page(panel.panels_of(source, groups, asked), source, title, asked).xml()
 }
 
 // The panels' charts are all as wide as each other.
-fn page(panels: [Panel], source: District, title: Str) -> Html {
+fn page(panels: [Panel], source: District, title: Str, asked: Span?) -> Html {
   claim every each in panels { draws([result], each.chart) }
 
   var sheet = Sheet { width: max(panels[0].chart.width, min_width) }
   sheet.add_paragraph(title, size: 22, color: Ink.district.color, is_bold: true)
-  sheet.add_key(panels)
+  sheet.add_key(panels, asked)
   for done, shown in panels {
     invariant every each in panels[..done] { draws(sheet.parts, each.chart) }
 
@@ -62,7 +62,7 @@ fn page(panels: [Panel], source: District, title: Str) -> Html {
   svg
 }
 
-fn Sheet.add_key(edit self, panels: [Panel]) {
+fn Sheet.add_key(edit self, panels: [Panel], asked: Span?) {
   @add_paragraph(
     "Days attended as a share of days enrolled. Changes are in percentage points, worked out before rounding."
   )
@@ -78,7 +78,11 @@ fn Sheet.add_key(edit self, panels: [Panel]) {
 
   if panels.size > 1 {
     @add_paragraph(
-      "The scales differ from panel to panel, so compare panels by their numbers and not by their slopes."
+      if asked is none {
+        "The scales differ from panel to panel, so compare panels by their numbers and not by their slopes."
+      } else {
+        "The panels share one scale, so equal changes have equal slopes."
+      }
     )
   }
 }

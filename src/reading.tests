@@ -8,6 +8,7 @@ import ./model { GroupedModel, Model, ModelLine, Plan }
 import ./picture
 import ./report
 import ./samples { district_of, grouped, header_with_levels, oak_and_elm }
+import ./scale { Span }
 import ./summary
 import ./wording { headline, percent, signed_points }
 
@@ -376,9 +377,9 @@ test "the grouped table has the model's rows, in its order" (plan: Plan, seed: u
   expect read_table(summary.as_grouped_table(sorted.whole, sorted.groups)) == expected
 }
 
-fn grouped_chart(text: Str) -> List<Element> {
+fn grouped_chart(text: Str, asked: Span? = none) -> List<Element> {
   sorted = grouped(text)
-  elements(picture.as_grouped_svg(sorted.whole, sorted.groups, "Title"))
+  elements(picture.as_grouped_svg(sorted.whole, sorted.groups, "Title", asked))
 }
 
 // Each panel begins with a rule and its heading.
@@ -420,14 +421,20 @@ test "a panel's note names just its schools that were in another group" (plan: P
   }
 }
 
-test "the title and the key come once, and the key covers every panel" (plan: Plan, seed: u64) {
-  all = grouped_chart(GroupedModel(plan, seed).csv)
+test "the title and the key come once, and the key covers every panel" (
+  plan: Plan,
+  seed: u64,
+  span: Span,
+) {
+  asked: Span? = each(none, span)
+  all = grouped_chart(GroupedModel(plan, seed).csv, asked)
   first = positions(all, "panel")[0]
   for (words, is_wanted) in [
     ("days attended as a share", true),
     ("a dashed line ends", not positions(all, "same-mix").is_empty()),
     ("dotted curves join", not positions(all, "merger").is_empty()),
-    ("the scales differ", positions(all, "panel").size > 1),
+    ("the scales differ", positions(all, "panel").size > 1 and asked is none),
+    ("the panels share one scale", positions(all, "panel").size > 1 and asked is not none),
   ] {
     expect all[..first].count(each => each.text.starts_with(words)) == if is_wanted { 1 } else { 0 }
     expect not all[first..].any(each => each.text.starts_with(words))
@@ -494,4 +501,68 @@ test "nothing leaves a grouped picture, however long a group's, a grade's or a y
   }
 
   expect years[0].1 < years[1].0
+}
+
+// The rates that the model says have a dot.
+fn drawn_rates(line: ModelLine) -> List<Fraction> {
+  outcome = line.outcome
+  second: Fraction? = if outcome.flag is none { none } else { outcome.same_mix }
+  [outcome.before, outcome.after, second].filter_map(rate => rate) + line.starts.map(each => each.1)
+}
+
+// Returns the ends that the scale should have, in tenths of a point.
+fn ends_for(asked: Span, lines: [ModelLine]) -> (Int, Int) {
+  rates = lines.flat_map(line => drawn_rates(line))
+  var low: Int = asked.low, high: Int = asked.high
+  while rates.any(rate => rate.compare(Fraction(low, 100)) < 0) { low -= 1 }
+  while rates.any(rate => rate.compare(Fraction(high, 100)) > 0) { high += 1 }
+  (low * 10, high * 10)
+}
+
+fn check_chart_on_scale(all: [Element], lines: [ModelLine], ends: (Int, Int), has_moves: Bool) {
+  grid = read_grid(all)
+  expect (grid.low, grid.high) == ends
+  check_shows_just(all, lines, has_moves)
+  check_curves(all, lines)
+  check_flags_notes(all, lines)
+  check_numbers_are_readable(all)
+
+  // No two numbers touch.
+  patches = positions(all, "patch").map(at => all[at])
+  for i in 1..patches.size {
+    expect patches[i].number("y") + patches[i].number("height") < patches[i - 1].number("y")
+  }
+}
+
+test "on a scale that's asked for, the chart still shows just the model's lines, labels and notes" (
+  plan: Plan,
+  seed: u64,
+  asked: Span,
+) {
+  made_up = Model(plan, seed)
+  all = elements(picture.as_svg(district_for(made_up), "Title", asked))
+  check_chart_on_scale(all, made_up.lines, ends_for(asked, made_up.lines), has_moves: false)
+  check_nothing_is_cut_off(all)
+  expect read_grid(all).bottom == read_grid(chart_for(made_up)).bottom
+  expect not all.any(each => each.text.contains("share one scale"))
+}
+
+test "and so does each panel, with the same grid as all the others" (
+  plan: Plan,
+  seed: u64,
+  asked: Span,
+) {
+  made_up = GroupedModel(plan, seed)
+  expected = made_up.panels()
+  ends = ends_for(asked, expected.flat_map(panel => panel.lines))
+  tallest = read_panels(grouped_chart(made_up.csv)).map(panel => read_grid(panel).bottom).max()
+
+  all = grouped_chart(made_up.csv, asked)
+  check_panels_are_stacked(all)
+  panels = read_panels(all)
+  expect panels.map(panel => panel[1].text) == expected.map(panel => panel.heading)
+  for at, panel in panels {
+    check_chart_on_scale(panel, expected[at].lines, ends, not expected[at].moved.is_empty())
+    expect read_grid(panel) == read_grid(panels[0]) and read_grid(panel).bottom == tallest
+  }
 }

@@ -12,6 +12,23 @@ type Percent = Int where 0 <= it <= 100
 // The ends that a user asks a scale to have.
 pub data Span { low: Percent, high: Percent } where low < high
 
+pub Span is Shown {
+  fn text(self) -> Text { "{@low}-{@high}" }
+}
+
+pub Span is FromText {
+  misfit = "should be two whole percentages from 0 to 100, the lower first, such as 85-100"
+
+  fn read(text: Str) -> Span? {
+    (before, after) = text.cut('-')
+    low = try read_percent(before)
+    high = try read_percent(try after)
+    if low < high { Span { low, high } } else { none }
+  }
+}
+
+fn read_percent(digits: Str) -> Percent? { Percent.of(try digits.parse_digits(10)) }
+
 // Each divides 100%, so a scale that ends on a tick never goes past it.
 const steps = [1, 2, 5, 10, 20, 50, 100]
 const max_intervals = 10

@@ -82,3 +82,17 @@ test "every scale that can be asked for has ticks at its ends, and round ones we
     }
   }
 }
+
+test "a span is read back from its text" (span: Span) {
+  expect Span.read("{span.low}-{span.high}") == span and Span.read("{span}") == span
+}
+
+test "a span is just digits, a hyphen and digits" {
+  for text in [
+    "85", "-100", "85--100", "0--0", "85-90-100", "85-100-", "+85-100", "85-+100", " 85-100",
+    "85 - 100", "85-100\n", "85%-100%", "85.0-100", "1e1-100", "8_5-100", "85–100", "٨٥-١٠٠",
+    "0-18446744073709551716",
+  ] {
+    expect Span.read(text) is none
+  }
+}
