@@ -594,6 +594,16 @@ test "so is every panel, where equal changes have equal slopes" with scenarios {
   })
 }
 
+test "a scale that a line would leave is widened, and the key says so" with scenarios {
+  with_tool(() => {
+    expect saved_lines("--scale 93-100", two_schools)
+      == ["240.0 to 192.0", "480.0 to 384.0", "420.0 to 336.0"]
+    expect read_file("out.svg") is some(saved)
+      and saved.contains("It runs from 90% to 100%, and not from 93% to 100% as asked.")
+    expect not run_command("--scale 90-96", input: two_schools).stdout.contains("widened")
+  })
+}
+
 test "a scale makes no difference to the table, even if a school is off it" with scenarios {
   with_tool(() => {
     plain = """

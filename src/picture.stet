@@ -85,6 +85,14 @@ fn Sheet.add_key(edit self, panels: [Panel], asked: Span?) {
       }
     )
   }
+
+  shown = panels[0].chart.scale
+  if asked is some(span) and (shown.low, shown.high) != (span.low * 10, span.high * 10) {
+    @add_paragraph(
+      "The scale was widened to hold every rate. It runs from {shown.low / 10}% to "
+        + "{shown.high / 10}%, and not from {span.low}% to {span.high}% as asked."
+    )
+  }
 }
 
 fn Sheet.add_panel(edit self, shown: Panel, source: District) {

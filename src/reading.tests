@@ -566,3 +566,22 @@ test "and so does each panel, with the same grid as all the others" (
     expect read_grid(panel) == read_grid(panels[0]) and read_grid(panel).bottom == tallest
   }
 }
+
+test "the key says just when the scale was widened, and how far" (
+  plan: Plan,
+  seed: u64,
+  span: Span,
+) {
+  made_up = GroupedModel(plan, seed)
+  ends = ends_for(span, made_up.panels().flat_map(panel => panel.lines))
+  (low, high) = (ends.0 / 10, ends.1 / 10)
+  remark = "the scale was widened to hold every rate. it runs from {low}% to {high}%, "
+    + "and not from {span.low}% to {span.high}% as asked."
+  all = grouped_chart(made_up.csv, span)
+  key = all[..positions(all, "panel")[0]].map(each => each.text).join(" ")
+  expect key.contains(remark) == (low < span.low or high > span.high)
+
+  // The ends that it names would have done.
+  asked: Span? = each(none, Span { low, high })
+  expect not grouped_chart(made_up.csv, asked).any(each => each.text.contains("widened"))
+}
