@@ -39,6 +39,12 @@ test "$(grep -c 'class="slope"' levels.svg)" = 10009
 test "$(grep -c 'class="panel"' sites.svg)" = 10001
 test "$(grep -c 'class="slope"' sites.svg)" = 20001
 
+# On one scale, each site's two axes are as tall as those of the district's panel.
+"$PROGRAM" --scale 81-99 grouped.csv --by site -o sites.svg
+test "$(grep -c 'class="slope"' sites.svg)" = 20001
+test "$(grep -c '>81%<' sites.svg)" = 10001
+test "$(grep -o ' 0V[0-9.]*"' sites.svg | uniq -c | awk '{ print $1 }')" = 20002
+
 # These add up to the most that a report may hold.
 cat > huge.csv <<END
 school,year,grade,attended,enrolled
@@ -51,4 +57,6 @@ END
 grep -q 'Oak: fell while every grade improved' huge.svg
 sed '1s/$/,level/; 2,$s/$/,High/; s/^Oak\(,20..,9\)/Elm\1/' huge.csv > huge_group.csv
 "$PROGRAM" huge_group.csv --by level -o huge.svg
+grep -q 'High total: fell while every grade improved' huge.svg
+"$PROGRAM" huge_group.csv --by level --scale 0-100 -o huge.svg
 grep -q 'High total: fell while every grade improved' huge.svg
