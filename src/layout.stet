@@ -152,30 +152,60 @@ pub fn Chart.new(source: District) -> Chart {
   finishes = finishes_of(lines)
   height = max(min_scale_height, height_per_label * max(starts.size, finishes.size))
   scale = Scale.covering((starts + finishes).map(end => end.rate), height)
+  prove every end in starts + finishes { scale.covers(end.rate) }
   laid_out(lines, starts, finishes, scale)
 }
 
 // The rates that have a dot, which a scale has to hold.
-pub fn Chart.rates(self) -> List<Fraction> { (@left + @right).map(label => label.end.rate) }
+pub fn Chart.rates(self) -> List<Fraction> {
+  claim every label in @left + @right { result.has(label.end.rate) }
+
+  (@left + @right).map(label => label.end.rate)
+}
 
 // Returns the same lines and labels, arranged afresh on another scale.
 pub fn Chart.on_scale(take self, scale: Scale) -> Chart {
+  proved require every label in @left + @right { scale.covers(label.end.rate) }
+  claim result.scale == scale
+  claim every slopes: List<Slope> {
+    if (old self).is_for(slopes) and scale.height >= (old self).scale.height {
+      result.is_for(slopes)
+    }
+  }
+
   starts = @left.map(label => label.end)
   finishes = @right.map(label => label.end)
   laid_out(take @lines, starts, finishes, scale)
 }
 
 fn laid_out(take lines: List<Line>, starts: [End], finishes: [End], scale: Scale) -> Chart {
+  claim result.scale == scale and identical(result.lines, old lines)
+  claim result.left.size == starts.size and result.right.size == finishes.size
+  claim every line in result.lines {
+    if line.starts_in(starts) and line.finishes_in(finishes) {
+      line.starts_in(ends_of(result.left)) and line.finishes_in(ends_of(result.right))
+    }
+  }
+
+  claim is_arranged(result.left, scale) and is_arranged(result.right, scale)
+  claim every label in result.left + result.right {
+    result.top <= label.place.text_y <= result.bottom
+  }
+
+  claim if scale.height >= 0 and every end in starts + finishes { scale.covers(end.rate) } {
+    every label in result.left + result.right { 0 <= label.place.end_y <= scale.height }
+  }
+
   left = labels(starts, scale)
   right = labels(finishes, scale)
   prove every line in lines {
-    line.starts_in(ends_of(left)) and line.finishes_in(ends_of(right))
+    if line.starts_in(starts) and line.finishes_in(finishes) {
+      line.starts_in(ends_of(left)) and line.finishes_in(ends_of(right))
+    }
   } by {
     more_ends_will_do(line, starts, ends_of(left))
     more_ends_will_do(line, finishes, ends_of(right))
   }
-
-  prove every end in starts + finishes { scale.covers(end.rate) }
 
   var top: Pixels = 0, bottom = scale.height, leader_width = min_leader_width
   for label in left + right {

@@ -23,6 +23,10 @@ spec fn are_lined_up(panels: [Panel]) -> Bool {
   }
 }
 
+spec fn share_a_scale(panels: [Panel]) -> Bool {
+  every each in panels { each.chart.scale == panels[0].chart.scale }
+}
+
 pub fn panels_of(whole: District, groups: [Group], asked: Span? = none) -> List<Panel> {
   claim result.size == groups.size + if groups.size >= 2 { 1 } else { 0 }
   claim if groups.size >= 2 { result[0].chart.is_for(district_slopes(whole, groups)) }
@@ -32,6 +36,7 @@ pub fn panels_of(whole: District, groups: [Group], asked: Span? = none) -> List<
   }
 
   claim are_lined_up(result)
+  claim if asked is not none { share_a_scale(result) }
 
   var panels = groups.map(group => group_panel(whole, group))
   if groups.size > 1 { panels.insert(0, district_panel(whole, groups)) }
@@ -40,6 +45,8 @@ pub fn panels_of(whole: District, groups: [Group], asked: Span? = none) -> List<
 }
 
 pub fn ungrouped(whole: District, asked: Span?) -> List<Panel> {
+  claim result.size == 1 and result[0].chart.is_for(whole.slopes())
+
   panels: List<Panel> = [Panel { chart: Chart(whole) }]
   if asked is some(span) { on_one_scale(panels, span) } else { panels }
 }
@@ -73,6 +80,13 @@ fn district_panel(whole: District, groups: [Group]) -> Panel {
 
 // Puts every chart on the scale that's asked for, which is as tall as the tallest of their own.
 fn on_one_scale(take panels: List<Panel>, asked: Span) -> List<Panel> {
+  claim result.size == (old panels).size and share_a_scale(result)
+  claim every i, each in old panels {
+    result[i].heading == each.heading and every slopes: List<Slope> {
+      if each.chart.is_for(slopes) { result[i].chart.is_for(slopes) }
+    }
+  }
+
   height = panels.map(panel => panel.chart.scale.height).max() else panic("there's a panel")
   scale = Scale.spanning(asked, panels.flat_map(panel => panel.chart.rates()), height)
   for edit panel in panels { panel.chart = panel.chart.on_scale(scale) }
@@ -82,6 +96,7 @@ fn on_one_scale(take panels: List<Panel>, asked: Span) -> List<Panel> {
 // Gives every chart the most room that any of them needs before, between and after its axes.
 fn lined_up(take panels: List<Panel>, whole: District) -> List<Panel> {
   claim result.size == (old panels).size and are_lined_up(result)
+  claim if share_a_scale(old panels) { share_a_scale(result) }
   claim every i, each in old panels {
     result[i].heading == each.heading and every slopes: List<Slope> {
       if each.chart.is_for(slopes) { result[i].chart.is_for(slopes) }

@@ -70,11 +70,32 @@ pub fn Scale.covering(rates: [Fraction], height: Pixels) -> Scale {
   Scale { low: lowest / step * step, high: highest.round_up(step), step, height }
 }
 
+// Whether this holds all of `rates`, and each of its ends is either the one that was asked for, or
+// the first whole percentage beyond that which would do.
+pub spec fn Scale.answers(self, asked: Span, rates: [Fraction]) -> Bool {
+  (every rate in rates { @covers(rate) })
+    and @low % 10 == 0
+    and @high % 10 == 0
+    and @low <= asked.low * 10
+    and @high >= asked.high * 10
+    and (@low == asked.low * 10 or any rate in rates { not is_between(rate, @low + 10, @high) })
+    and (@high == asked.high * 10 or any rate in rates { not is_between(rate, @low, @high - 10) })
+}
+
 // Returns the scale that's asked for. If one of `rates` is beyond an end, that end moves out to the
 // first whole percentage that holds them all, since a line has to end on the scale.
 pub fn Scale.spanning(asked: Span, rates: [Fraction], height: Pixels) -> Scale {
+  claim result.height == height and result.answers(asked, rates)
+
   var low: Int = asked.low, high: Int = asked.high
-  for rate in rates {
+  for done, rate in rates {
+    invariant low <= asked.low and high >= asked.high
+    invariant every each in rates[..done] { is_between(each, low * 10, high * 10) }
+    invariant low == asked.low
+      or any each in rates[..done] { 100 * each.numerator() < (low + 1) * each.denominator() }
+    invariant high == asked.high
+      or any each in rates[..done] { 100 * each.numerator() > (high - 1) * each.denominator() }
+
     low = min(low, rate.times(100).rounded(:floor))
     high = max(high, rate.times(100).rounded(:ceiling))
   }
