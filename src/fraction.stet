@@ -93,6 +93,10 @@ pub fn Fraction.rounded(self, rounding: Round) -> Int {
     -@denominator() <= 2 * (result * @denominator() - @numerator()) <= @denominator()
   }
 
+  claim if rounding is :half_up and @numerator() >= 0 {
+    -@denominator() < 2 * (result * @denominator() - @numerator())
+  }
+
   whole = @top.div_rounded(@bottom, rounding) else panic("a denominator is never zero")
   whole.to_int() else panic("only small fractions are rounded")
 }

@@ -166,7 +166,7 @@ pub fn Chart.rates(self) -> List<Fraction> {
 // Returns the same lines and labels, arranged afresh on another scale.
 pub fn Chart.on_scale(take self, scale: Scale) -> Chart {
   proved require every label in @left + @right { scale.covers(label.end.rate) }
-  claim result.scale == scale
+  claim result.scale == scale and identical(result.lines, (old self).lines)
   claim every slopes: List<Slope> {
     if (old self).is_for(slopes) and scale.height >= (old self).scale.height {
       result.is_for(slopes)

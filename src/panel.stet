@@ -81,6 +81,8 @@ fn district_panel(whole: District, groups: [Group]) -> Panel {
 // Puts every chart on the scale that's asked for, which is as tall as the tallest of their own.
 fn on_one_scale(take panels: List<Panel>, asked: Span) -> List<Panel> {
   claim result.size == (old panels).size and share_a_scale(result)
+  claim result[0].chart.scale.answers(asked, (old panels).flat_map(each => each.chart.rates()))
+  claim result[0].chart.scale.height == (old panels).map(each => each.chart.scale.height).max()
   claim every i, each in old panels {
     result[i].heading == each.heading and every slopes: List<Slope> {
       if each.chart.is_for(slopes) { result[i].chart.is_for(slopes) }

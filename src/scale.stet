@@ -1,4 +1,6 @@
 // The vertical scale, which both years share.
+part proofs/scale
+
 import ./fraction { Fraction }
 
 pub type Pixels = Decimal(1)
@@ -115,12 +117,34 @@ pub spec fn Scale.is_position_of(self, rate: Fraction, y: Pixels) -> Bool {
   -span <= 2 * (y.units * span - from_top) <= span
 }
 
+// The same for a rate of `share` in `whole`, where a tie has to go to the position further down.
+pub spec fn Scale.rounds_to(self, share: Int, whole: Int, y: Pixels) -> Bool {
+  span = (@high - @low) * whole
+  -span < 2 * (y.units * span - (@high * whole - 1000 * share) * @height.units) <= span
+}
+
 pub fn Scale.y(self, rate: Fraction) -> Pixels {
   claim @is_position_of(rate, result)
   claim if @covers(rate) and @height >= 0 { 0 <= result <= @height }
+  claim if @covers(rate) and @height >= 0 {
+    @rounds_to(rate.numerator(), rate.denominator(), result)
+  }
 
   from_top = Fraction(@high, 1).minus(rate.times(1000))
   Pixels.units(from_top.times(@height.units).divided_by(@high - @low).rounded(:half_up))
+}
+
+// Whether two lines, each from one rate to another, climb the same distance to within a tenth of a
+// pixel. It's only here for its claim, that lines with equal changes do.
+pub fn Scale.climbs_equally(self, one: (Fraction, Fraction), other: (Fraction, Fraction)) -> Bool {
+  proved require @height >= 0
+  proved require @covers(one.0), @covers(one.1), @covers(other.0), @covers(other.1)
+  proved require one.1.exact().minus(one.0.exact()).equals(other.1.exact().minus(other.0.exact()))
+  claim result
+
+  (a, b, c, d) = (@y(one.0), @y(one.1), @y(other.0), @y(other.1))
+  proof equal_changes_round_alike(self, (one.0, a), (one.1, b), (other.0, c), (other.1, d))
+  ((a - b) - (c - d)).abs() <= 0.1
 }
 
 // Both ends, and the multiples of the step between them, except any that would crowd an end.
