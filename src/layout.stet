@@ -159,6 +159,9 @@ pub fn Chart.new(source: District) -> Chart {
 // The rates that have a dot, which a scale has to hold.
 pub fn Chart.rates(self) -> List<Fraction> {
   claim every label in @left + @right { result.has(label.end.rate) }
+  claim every rate in result {
+    any label in @left + @right { label.end.rate == rate }
+  }
 
   (@left + @right).map(label => label.end.rate)
 }

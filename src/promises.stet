@@ -4,7 +4,9 @@ import ./district { District }
 import ./fraction { Fraction }
 import ./layout { Chart, End, Line }
 import ./mix
+import ./panel
 import ./report { Report, School }
+import ./scale { Span }
 
 spec fn names(ends: [End], school: School) -> Bool {
   any end in ends {
@@ -17,7 +19,7 @@ spec fn has_label(chart: Chart, school: School) -> Bool {
 }
 
 // Takes the same two steps as main and the picture do. It's only here for its claims.
-pub fn chart_of(source: Report, min_gap: Fraction) -> Chart {
+pub fn chart_of(source: Report, min_gap: Fraction, asked: Span?) -> Chart {
   claim every school in source.schools { has_label(result, school) }
 
   // This covers merged schools and the whole district too.
@@ -28,7 +30,7 @@ pub fn chart_of(source: Report, min_gap: Fraction) -> Chart {
   }
 
   schools = District(source, min_gap)
-  chart = Chart(schools)
+  chart = panel.ungrouped(schools, asked)[0].chart
   proof every_slope_has_a_line(schools, chart.lines)
   prove every school in source.schools {
     every line in chart.lines {
