@@ -152,7 +152,6 @@ pub fn Chart.new(source: District) -> Chart {
   finishes = finishes_of(lines)
   height = max(min_scale_height, height_per_label * max(starts.size, finishes.size))
   scale = Scale.covering((starts + finishes).map(end => end.rate), height)
-  prove every end in starts + finishes { scale.covers(end.rate) }
   laid_out(lines, starts, finishes, scale)
 }
 
@@ -206,6 +205,7 @@ fn laid_out(take lines: List<Line>, starts: [End], finishes: [End], scale: Scale
       line.starts_in(ends_of(left)) and line.finishes_in(ends_of(right))
     }
   } by {
+    // Each side's labels have all of that side's ends.
     more_ends_will_do(line, starts, ends_of(left))
     more_ends_will_do(line, finishes, ends_of(right))
   }

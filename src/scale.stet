@@ -69,6 +69,9 @@ pub fn Scale.covering(rates: [Fraction], height: Pixels) -> Scale {
   }
 
   step = step_for(lowest, highest)
+
+  // 100% is a multiple of every step, so rounding up can't pass it.
+  prove if highest <= 1000 { highest.round_up(step) <= 1000 } by { cases step }
   Scale { low: lowest / step * step, high: highest.round_up(step), step, height }
 }
 
@@ -106,6 +109,8 @@ pub fn Scale.spanning(asked: Span, rates: [Fraction], height: Pixels) -> Scale {
 }
 
 fn step_for(low: Int, high: Int) -> Int {
+  claim steps.has(result)
+
   steps.first_where(each => high.ceil_div(each) - low / each <= max_intervals)
     else panic("the last step covers every rate")
 }
