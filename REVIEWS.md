@@ -72,3 +72,76 @@ with 0, and could hurt a user.
 - **`cat report.csv | tmp/main -o report.csv` replaces the report** with the chart.
 - **Without `--by`, long text collides or is cut off.** Two years' names of 60 characters print over each
   other, and a title that's one word of 120 letters runs off the edge.
+
+## 2027-01-09, second review, at 0c671fd
+
+Three more bugs, numbered on from those above. Each needs unusual input, and none is in the arithmetic.
+The code hasn't changed since the first review, so its three are still open.
+
+**Tried,** on the built program, where the first review didn't look:
+- The flags' notes. The figures in 1,056 of them, in 300 random charts, agreed with a separate exact model.
+- The same charts measured in Chromium: no text overlapped or left the picture. Charts with Cyrillic,
+  Hebrew and Arabic names were looked at.
+- 5,000 CSVs with each separator, quotes, line breaks in cells, blank rows, CRLF and byte-order marks.
+- Grades respelled with the capitals of 1,482 letters. Only the Turkish ı of bug 2 failed.
+- 15 forms of `--min-gap`, odd paths and redirections, two runs saving to one file, and runs that were
+  killed. The saved chart was always whole.
+- 780,000 rows, 50,000 groups on one scale, and notes that name 100,000 schools. Each took 2 s or less.
+
+### Bugs, worst first
+
+Bugs 4 and 6 start from Oak's report above, saved as report.csv.
+
+**4. `-o` can overwrite a report that's redirected with `<`.** The report is lost.
+- Input: put the line `Northside attendance` above the report's headings, and use it as the title:
+
+      { read -r title; tmp/main --title "$title" -o report.csv; } < report.csv
+
+- Right answer: exit 2 with "--out would overwrite the report". NOTES.md says that `-o` "won't overwrite
+  the report, whether it's named or redirected with `<`", and excepts only pipes.
+- It exited with 0, and report.csv was replaced by the SVG. So it was by
+  `tmp/main -o report.csv <> report.csv`, with no title line.
+
+**5. Names that are written right to left scramble a note and the table.**
+- Input: two schools that moved into one group, all with Hebrew names. In Latin letters, Oren moved from
+  Hativa, and Tamar from Tichon.
+
+      school,year,grade,attended,enrolled,level
+      אורן,2024,1,900,1000,חטיבה
+      אורן,2025,1,950,1000,יסודי
+      תמר,2024,1,880,1000,תיכון
+      תמר,2025,1,870,1000,יסודי
+
+- Right answer: with `--by level`, the chart's note reads "Oren was in Hativa; Tamar was in Tichon", as it
+  would with Latin names. In `--table`, each figure is under its own heading.
+- In Chromium, the note reads "Oren was in Tamar ;Hativa was in Tichon" from left to right, so a school and
+  a group have changed places. The table, saved and opened there, shows Oren's row backwards, as
+  `95.0%  5.0+  95.0%  90.0%  Oren`, with the change under 2024 and the earlier rate under "Change". In
+  both files the characters are in the right order, so this shows only when they're displayed.
+
+**6. A short report with semicolons, tabs or bars is refused if an unused cell has commas and a line break.**
+- Input: Oak's report with semicolons, and a column `contacts` with this quoted cell in each row:
+
+      school;year;grade;attended;enrolled;contacts
+      Oak;2024;6;760;800;"Smith, J
+      Jones, K"
+
+- Right answer: Oak's usual table, which the same report gives with commas. NOTES.md allows these
+  separators, and README.md says that other columns are ignored.
+- It exited with 1 and "the first row has no column called school", which is untrue. A report of 16 such
+  rows is refused too, and one of 18 is read.
+
+### For the owner to decide
+
+These are new, and aren't counted as bugs. Each was tried, and exits with 0.
+
+- **Ditto marks in an unused column drop rows without a word.** Give Oak's report a `notes` column with
+  `estimated`, `"`, `"` and a blank. CSV takes all that's between the two marks as one cell, so the third
+  row is lost, and the fall of 7.2 points is shown as 10.0. Should a cell that holds a row be refused?
+- **Two schools with one name are added together if their grades differ,** even if an `id` column tells
+  them apart. A Lincoln with grade 5 (950 of 1000 days, then 960 of 1000) and a Lincoln with grade 9 (850
+  of 1000, then 2580 of 3000) each rose 1.0. They're shown as one that "fell while every grade improved".
+- **A group called "District" gives two panels with that heading,** as when a `type` column has District
+  and Charter. "District total" then leaves out the charters, but reads like the whole district's.
+- **`Gr.6` and `Gr. 6` are two grades, and so are the Greek `Τάξη 6` and its usual capitals `ΤΑΞΗ 6`.**
+  With one spelling in each year, Oak loses its flag, though the table says "no grade in both years".
