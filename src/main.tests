@@ -644,3 +644,56 @@ test "a scale in any other form is refused, with or without --table" with scenar
     expect read_file("old") == "old"
   })
 }
+
+const row_in_a_cell =
+  "slopes: line 3: a quoted cell spans lines and could hide a row, so look for a stray quote\n"
+
+test "ditto marks are refused, so that the row between them isn't lost" with scenarios {
+  with_tool(() => {
+    notes = """
+      school,year,grade,attended,enrolled,notes
+      Oak,2024,6,760,800,estimated
+      Oak,2024,9,160,200,"
+      Oak,2025,6,192,200,"
+      Oak,2025,9,656,800,
+      """
+    sources = """
+      school;source;year;grade;attended;enrolled
+      Oak;register;2024;6;760;800
+      Oak;";2024;9;160;200
+      Oak;";2025;6;192;200
+      Oak;register;2025;9;656;800
+      """
+    for text in [notes, sources] {
+      expect run_command("--table", input: text)
+        == CommandResult { exit_code: 1, stderr: row_in_a_cell }
+    }
+  })
+}
+
+test "other cells may span lines or hold separators, and names may begin as totals do"
+    with scenarios {
+  with_tool(() => {
+    text = """
+      school,year,grade,attended,enrolled,contacts
+      Allé,2024,All–day K,900,1000,"Smith, J
+      Jones, K
+      Lee, M, head"
+      Allé,2024,1,950,1000,"a, b, c, d, e, f"
+      Allé,2025,All–day K,920,1000,
+      Allé,2025,1,960,1000,
+      Oak,2024,6,760,800,
+      Oak,2024,9,160,200,
+      Oak,2025,6,192,200,
+      Oak,2025,9,656,800,
+      """
+    expected = """
+      School        2024   2025  Change  Same mix  Note
+      Allé         92.5%  94.0%    +1.5     94.0%
+      Oak          92.0%  84.8%    −7.2     93.2%  fell while every grade improved
+      All schools  92.3%  90.9%    −1.4     93.7%  fell while every grade improved
+
+      """
+    expect run_command("--table", input: text) == CommandResult { stdout: expected }
+  })
+}
