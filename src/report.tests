@@ -385,3 +385,80 @@ test "a column that's blank or has another use can't group schools" (seed: u64) 
     expect not can_group_by(retyped(edit rng, column).replace("\"", ""))
   }
 }
+
+table Delimiter | text: Str {
+  comma         | ","
+  semicolon     | ";"
+  tab           | "\t"
+  bar           | "|"
+}
+
+// Puts an unused column at each of `places` in turn. `cell` is given a row's position, where the
+// headings' is 0, and the column's position in `places`.
+fn with_unused(text: Str, places: [Int], delimiter: Delimiter, cell: fn(Int, Int) -> Text) -> Text {
+  var rows = ""
+  for at, line in text.lines() {
+    var cells = line.split(',').map(each => "{each}")
+    for column, place in places { cells.insert(place, cell(at, column)) }
+    rows.add("{cells.join(delimiter.text)}\n")
+  }
+
+  rows
+}
+
+fn is_whole_or_refused(marked: Str, plain: Str) -> Bool {
+  parsed = parse(marked) catch _ { return true }
+  parsed == parse(plain)
+}
+
+test "no row is lost to ditto marks, wherever they are" (
+  plan: Plan,
+  delimiter: Delimiter,
+  seed: u64,
+) {
+  text = Model(plan, seed).csv
+  var rng = random.new(seed)
+  places = List.filled_by(1 + rng.below(4), i => rng.below(7 + i))
+  first = rng.below(text.lines().size)
+  marked = with_unused(text, places, delimiter, (row, column) => {
+    if first <= row < first + 3 and rng.below(2) == 0 { "\"" } else { "note {column}" }
+  })
+
+  expect is_whole_or_refused(marked, text)
+}
+
+const four_rows = header + "A,2024,1,1,2\nA,2025,1,3,4\nA,2024,2,5,6\nA,2025,2,7,8"
+
+test "no row is lost to any pattern of ditto marks in three columns" {
+  places = each([5, 6, 7], [0, 1, 2], [0, 3, 7])
+  for pattern in 0..1 << 12 {
+    marked = with_unused(four_rows, places, :comma, (row, column) => {
+      if ((pattern >> (row * 3 + column)) & 1) == 1 { "\"" } else { "note {column}" }
+    })
+
+    expect is_whole_or_refused(marked, four_rows)
+  }
+}
+
+test "a cell is refused just if it has a line break and as many separators as the headings" {
+  delimiter = each(Delimiter.all)
+  line_break = each("", "\n", "\r\n", "\r")
+  for (place, at) in [(0, 0), (5, 0), (0, 2), (3, 1), (5, 4)] {
+    for count in 0..9 {
+      long = "\"a{line_break}b{" {delimiter.text} c".repeat(count)}\""
+
+      // Another cell's separators don't count toward it, and a blank line comes first.
+      text = "\n" + with_unused(four_rows, [place, 6], delimiter, (row, column) => {
+        if row != at { "" } else if column == 0 { long } else { "\"d{delimiter.text}e\"" }
+      })
+
+      if line_break != "" and count >= 6 {
+        expect parse(text) fails InvalidReport {
+          message: "line {at + 2}: a quoted cell spans lines and could hide a row, so look for a stray quote",
+        }
+      } else {
+        expect parse(text) == parse(four_rows)
+      }
+    }
+  }
+}
