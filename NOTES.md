@@ -5,6 +5,9 @@
 - What should `--scale` do when a rate is outside it? The ticket doesn't say, and rules 6 and 7 rule out
   moving that line's end or leaving it off. So the scale is widened, as the rules below describe. The
   other choice is to refuse the run, which would make sure that two charts with one `--scale` match.
+- Should the cells between ditto marks count together? Marks in three columns can split a row's
+  separators between two cells, so that neither has as many as the headings, and the row is lost. Rules
+  7 and 15 forbid that, so such a report is refused, though the ticket lets other cells span lines.
 
 ## Rules that must always hold
 
@@ -30,6 +33,7 @@
 13. With `--scale`, equal changes have equal slopes in every panel, to within rounding to a tenth of a
     pixel.
 14. `--scale` never changes a rate, an ending or a flag.
+15. In a report that's accepted, no row is lost inside another row's cell.
 
 ## Other rules
 
@@ -53,6 +57,8 @@
   7A is 7 a, K-05 is K-5 and 1.05 is 1.5, but 1 2 isn't 12. Total5 is a total, as Total 5 is.
 - Column names match whatever their case, spacing, hyphens and underscores. Semicolons, tabs or bars
   may separate the cells.
+- A quoted cell that could hide a row is refused with the line where its own row begins. That goes for
+  a heading too, and a CR by itself counts as a line break.
 - A report has exactly two years, whose first four digits have to differ.
 - A row with no days enrolled means that the grade wasn't taught that year.
 - A report is refused if it repeats a school's grade in a year, or has a school with no days in either

@@ -4,6 +4,7 @@ part proofs/report
 import csv
 import unicode
 import ./attendance { Days, Grade, Year, days_attended, days_enrolled }
+import ./quotes
 import ./totals
 
 // `successor` is the position in the report of the school that this one merged into. Its groups
@@ -137,8 +138,10 @@ fn at_line(line: Int, message: Str) -> InvalidReport {
 }
 
 fn read_rows(text: Str, group_column: Str?, edit groups: NamedGroups) -> List<Row> {
-  var reader = csv.named_reader(text, csv.guess_separator(text))
+  separator = csv.guess_separator(text)
+  var reader = csv.named_reader(text, separator)
   headings = reader.names
+  check_hides_no_row(headings, reader, separator)
   reader.rename_columns(heading => column_for(heading, group_column))
   for column in required_columns {
     if not reader.names.has(column) { fail no_column_called(column) }
@@ -151,7 +154,7 @@ fn read_rows(text: Str, group_column: Str?, edit groups: NamedGroups) -> List<Ro
   if not reader.names.has("merged_into") { check_none_is_for_mergers(headings) }
 
   var rows = List<Row>()
-  while reader.next() {
+  while next_row(edit reader, separator) {
     if reader.row.all(cell => cell.is_blank()) { continue }
     attended = count_in(reader, "attended")
     enrolled = count_in(reader, "enrolled")
@@ -173,6 +176,27 @@ fn read_rows(text: Str, group_column: Str?, edit groups: NamedGroups) -> List<Ro
   }
 
   rows
+}
+
+fn next_row(edit reader: csv.Reader, separator: csv.Separator) -> Bool {
+  has_row = reader.next() catch e {
+    // Stray quotes in two different columns also leave the wrong number of cells.
+    if e.kind is :wrong_cell_count { check_hides_no_row(reader.row, reader, separator) }
+    fail e
+  }
+
+  if has_row { check_hides_no_row(reader.row, reader, separator) }
+  has_row
+}
+
+// `cells` are what `reader` has just read.
+fn check_hides_no_row(cells: [Text], reader: csv.Reader, separator: csv.Separator) {
+  if quotes.could_hide_a_row(cells, separator, reader.names.size) {
+    fail at_line(
+      reader.line,
+      "a quoted cell spans lines and could hide a row, so look for a stray quote",
+    )
+  }
 }
 
 fn no_column_called(column: Str) -> InvalidReport {

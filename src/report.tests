@@ -440,6 +440,22 @@ test "no row is lost to any pattern of ditto marks in three columns" {
   }
 }
 
+fn refusal_with_notes(rows: Str) -> Text {
+  _ = parse("school,year,grade,attended,enrolled,x,y,z\n{rows}") catch e { return e.message }
+  "accepted"
+}
+
+test "ditto marks that aren't in one column are blamed too" {
+  // In the first, two cells share the lost row's separators. The others have too few or many cells.
+  rows = each(
+    `A,2024,1,1,2,a,",c` + "\n" + `A,2025,1,1,2,",","`,
+    `A,2024,1,1,2,",b,c` + "\n" + `A,2025,1,1,2,a,b,"`,
+    `A,2024,1,1,2,a,b,"` + "\nA,2024,2,1,2,a,b,c\n" + `A,2025,1,1,2,",b,c`,
+  )
+  expect refusal_with_notes("{rows}\nA,2025,2,1,2,a,b,c")
+    == "line 2: a quoted cell spans lines and could hide a row, so look for a stray quote"
+}
+
 test "a cell is refused just if it has a line break and as many separators as the headings" {
   delimiter = each(Delimiter.all)
   line_break = each("", "\n", "\r\n", "\r")

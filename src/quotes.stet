@@ -1,0 +1,25 @@
+// Tells whether a row's quotes may have taken in another row. CSV reads all that's between two
+// quotes as one cell, even if they were meant as ditto marks.
+
+const line_breaks = ascii_set("\r\n")
+
+pub fn could_hide_a_row(cells: [Text], separator: u8, column_count: Int) -> Bool {
+  if not cells.any(cell => spans_lines(cell)) { return false }
+
+  // Ditto marks in several columns can share a row's separators among several cells.
+  dittoed = cells.filter(cell => is_between_ditto_marks(cell, separator)).join("")
+  has_room_for_a_row(dittoed, separator, column_count)
+    or cells.any(cell => has_room_for_a_row(cell, separator, column_count))
+}
+
+fn spans_lines(cell: Str) -> Bool { cell.find_in(line_breaks) is not none }
+
+fn has_room_for_a_row(cell: Str, separator: u8, column_count: Int) -> Bool {
+  spans_lines(cell) and cell.bytes.count(byte => byte == separator) >= column_count - 1
+}
+
+// A ditto mark is all that its own cell has, so a separator or a line break is on each side of it.
+fn is_between_ditto_marks(cell: Str, separator: u8) -> Bool {
+  (some(first), some(last)) = (cell.bytes.first(), cell.bytes.last()) else return false
+  [first, last].all(byte => byte == separator or line_breaks.has(byte))
+}
