@@ -697,3 +697,18 @@ test "other cells may span lines or hold separators, and names may begin as tota
     expect run_command("--table", input: text) == CommandResult { stdout: expected }
   })
 }
+
+test "a total is refused when a dash, a curly quote or a footnote mark touches the word"
+    with scenarios {
+  with_tool(() => {
+    for name in ["Total—Oak", "School–total", "Total†", "Total¹", "“Total”", "All†"] {
+      expect refusal_with("Oak,2024,{name},920,1000\nOak,2025,{name},848,1000")
+        == "slopes: line 8: a total beside Oak's grades would count its days twice\n"
+    }
+
+    for name in ["Northside—Total", "District total†", "District total¹"] {
+      expect refusal_with("{name},2024,6,760,800\n{name},2025,6,192,200")
+        == "slopes: line 8: {name} looks like a total, which would count days twice\n"
+    }
+  })
+}
