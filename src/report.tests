@@ -220,7 +220,15 @@ fn total_name(edit rng: random.Rng, whole: Str, parts: Str) -> Text {
     "Overall",
   ]
   name = forms[rng.below(forms.size)]
-  spellings: List<Text> = [name, name.upper_ascii(), "{name}:", "** {name} **"]
+  mark = rng.choice(["-", "—", "’", "†", "¹", "★", "。"]) else panic("there are some")
+  spellings: List<Text> = [
+    name,
+    name.upper_ascii(),
+    "{name}:",
+    "** {name} **",
+    "{name}{mark}",
+    name.replace(" ", mark),
+  ]
   spellings[rng.below(spellings.size)]
 }
 
