@@ -34,6 +34,7 @@
     pixel.
 14. `--scale` never changes a rate, an ending or a flag.
 15. In a report that's accepted, no row is lost inside another row's cell.
+16. Swapping one punctuation mark for another never changes whether a name is a total.
 
 ## Other rules
 
@@ -66,6 +67,8 @@
 - A report is refused if it has a total beside a school's other grades, or beside other schools. That's
   a grade with the word Total or Subtotal in its name, a school whose name ends in one, or a name such
   as All, Overall, All grades or All schools. All Saints and All-day K aren't totals.
+- In telling a total, a word is a run of letters and digits of any script, with their accents. Anything
+  else parts words, including ½, ① and invisible characters.
 - A school that merged has no days in the later year, and its one successor has some. A successor
   that was already open is one of its own predecessors, so its change and its flag are measured from
   the combined counts too. A school with just one predecessor is drawn as one line with two names.
