@@ -1,6 +1,6 @@
 // These tests run the real main on a simulated machine.
 import html
-import server/scenarios { CommandResult, check_all_or_nothing, read_file, run_command }
+import server/scenarios { CommandResult, check_all_or_nothing, read_file, run_command, write_file }
 import ./samples { header, header_with_levels, header_with_mergers, oak_and_elm }
 
 const sample = header + oak_and_elm
@@ -710,5 +710,18 @@ test "a total is refused when a dash, a curly quote or a footnote mark touches t
       expect refusal_with("{name},2024,6,760,800\n{name},2025,6,192,200")
         == "slopes: line 8: {name} looks like a total, which would count days twice\n"
     }
+  })
+}
+
+const would_overwrite = CommandResult {
+  exit_code: 2,
+  stderr: "slopes: --out would overwrite the report (see --help)\n",
+}
+
+test "-o won't replace a report whose title line was read before the rest" with scenarios {
+  with_tool(() => {
+    write_file("report.csv", "Northside attendance\n{sample}")
+    expect run_command("-o report.csv", input: sample) == would_overwrite
+    expect read_file("report.csv") == "Northside attendance\n{sample}"
   })
 }
