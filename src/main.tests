@@ -1,6 +1,7 @@
 // These tests run the real main on a simulated machine.
 import html
 import server/scenarios { CommandResult, check_all_or_nothing, read_file, run_command, write_file }
+import ./model { Model, Plan }
 import ./samples { header, header_with_levels, header_with_mergers, oak_and_elm }
 
 const sample = header + oak_and_elm
@@ -723,5 +724,38 @@ test "-o won't replace a report whose title line was read before the rest" with 
     write_file("report.csv", "Northside attendance\n{sample}")
     expect run_command("-o report.csv", input: sample) == would_overwrite
     expect read_file("report.csv") == "Northside attendance\n{sample}"
+  })
+}
+
+test "-o replaces any file but one that ends with the report on standard input" (
+  plan: Plan,
+  seed: u64,
+  title: Text,
+  place: Size,
+) with scenarios {
+  with_tool(() => {
+    text = Model(plan, seed).csv
+    table = run_command("--table", input: text).stdout
+    for kept in [text, "{title}{text}"] {
+      write_file("out", kept)
+      expect run_command("--table -o out", input: text) == would_overwrite
+      expect run_command("- -o out", input: text) == would_overwrite
+      expect read_file("out") == kept
+    }
+
+    var altered = copy text.bytes
+    altered[place % text.size] = '?'
+    for other in [altered, copy text.bytes[1..], concat([text, "\n"]), concat([table]), []] {
+      write_file("out", other)
+      expect run_command("--table -o out", input: text) == CommandResult {}
+      expect read_file("out") == table
+    }
+  })
+}
+
+test "a report with a mistake is refused for that, whatever the output ends with" with scenarios {
+  with_tool(() => {
+    for text in ["", "old"] { expect run_command("-o old", input: text).exit_code == 1 }
+    expect read_file("old") == "old"
   })
 }

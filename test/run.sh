@@ -28,7 +28,8 @@ END
 expect_exit 0 "$PROGRAM" in.csv --table
 expect_text out 'fell while every grade improved'
 
-# However the report is given, and by whatever name, -o may replace any file but that one.
+# However the report is given, and by whatever name, -o won't replace it. Nor will it replace a
+# copy of a report that came on standard input.
 cp in.csv kept.csv
 ln -s in.csv link.csv
 ln in.csv hard.csv
@@ -41,12 +42,47 @@ for operand in '' - /dev/stdin in.csv link.csv hard.csv; do
   done
 
   cp in.csv copy.csv
+  case $operand in
+    *.csv)
+      expect_exit 0 "$PROGRAM" $operand -o copy.csv < in.csv
+      cmp copy.csv chart.svg ;;
+    *)
+      expect_exit 2 "$PROGRAM" $operand -o copy.csv < in.csv
+      cmp copy.csv kept.csv ;;
+  esac
+
+  sed 's/Oak/Elm/' in.csv > other.csv
   rm -f new.svg
-  for name in copy.csv new.svg; do
+  for name in other.csv new.svg; do
     expect_exit 0 "$PROGRAM" $operand -o "$name" < in.csv
     cmp "$name" chart.svg
   done
 done
+
+# Each of these hides from the program which file the report is in.
+{ echo 'Northside attendance'; cat in.csv; } > titled.csv
+cp titled.csv kept_titled.csv
+for operand in '' - /dev/stdin; do
+  for command in \
+    '{ read -r title; "$0" $1 --title "$title" -o titled.csv; } < titled.csv' \
+    'tail -n +2 titled.csv | "$0" $1 -o titled.csv' \
+    '"$0" $1 -o in.csv <> in.csv' \
+    'cat in.csv | "$0" $1 -o in.csv' \
+    'cat in.csv | "$0" $1 --table -o link.csv' \
+    'cat in.csv | "$0" /dev/fd/3 -o in.csv 3<&0 < /dev/null'
+  do
+    expect_exit 2 sh -c "$command" "$PROGRAM" "$operand"
+    expect_text err 'would overwrite the report'
+    cmp in.csv kept.csv
+    cmp titled.csv kept_titled.csv
+  done
+done
+
+# An output that's a stream is just written, even if it leads to a file.
+cat in.csv | "$PROGRAM" -o /dev/stdout | cmp - chart.svg
+cp chart.svg twice.svg
+cat in.csv | "$PROGRAM" -o /dev/stdout >> twice.svg
+cat chart.svg chart.svg | cmp - twice.svg
 
 expect_exit 2 "$PROGRAM" missing
 expect_text err 'no such file or folder'
