@@ -103,5 +103,7 @@
 - If there are two or more panels, the key warns that their scales differ, or with `--scale`, says that
   they share one. With one panel it says neither.
 - With `--by`, the picture also grows to hold a year's name, or a word that's too long to wrap.
-- `-o` won't overwrite the report, whether it's named or redirected with `<`. It can't tell where a
-  pipe's text came from. A run that fails leaves the old output as it was.
+- `-o` won't overwrite the report, by any name or link. `/dev/stdin` counts as standard input, and so
+  does a pipe that's named as the report, as in `<(cat report.csv)`. A report from those that has a
+  mistake exits with 1, and an output that can't be read isn't compared with it.
+- A run that fails leaves the old output as it was.

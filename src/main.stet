@@ -52,15 +52,40 @@ fn read_report(input: Path?, output: Path?) -> List<u8> {
 
 fn refuse_to_overwrite(source: io.Stat, output: Path?) {
   if output is some(path) and io.stat(path) is some(target) and target.is_same_file(source) {
-    fail cli.invalid("slopes", "--out would overwrite the report")
+    fail would_overwrite_report()
   }
+}
+
+fn would_overwrite_report() -> cli.Error {
+  cli.invalid("slopes", "--out would overwrite the report")
+}
+
+// Whether the report comes on standard input or through a pipe, and so could be from any file.
+fn is_streamed(input: Path?) -> Bool {
+  path = input else return true
+  "{path}" is "/dev/stdin" | "/dev/fd/0" or not is_ordinary_file(path)
+}
+
+fn is_ordinary_file(path: Path) -> Bool { io.stat(path)?.kind is some(:file) }
+
+// A file that can't be read isn't where `contents` were read from.
+fn file_ends_with(path: Path, contents: [u8]) -> Bool {
+  if not is_ordinary_file(path) { return false }
+  file = io.open(path) catch io.Error { reason: :denied, .. } { return false }
+  start = file.size() - contents.size
+  start >= 0 and file.read_exact(start, contents.size) is some(ending) and ending == contents
 }
 
 fn run(options: Options) {
   input: Path? = if options.file is some(file) { file.path() } else { none }
   output = options.out?.path()
   contents = read_report(input, output)
-  text = render(report.parse(contents, options.by), options)
+  source = report.parse(contents, options.by)
+  if output is some(path) and is_streamed(input) and file_ends_with(path, contents) {
+    fail would_overwrite_report()
+  }
+
+  text = render(source, options)
   io.save_or_print(output, add => add(text))
 }
 
