@@ -759,3 +759,26 @@ test "a report with a mistake is refused for that, whatever the output ends with
     expect read_file("old") == "old"
   })
 }
+
+test "Turkish capitals don't split a school, a grade, a group or a column" with scenarios {
+  with_tool(() => {
+    text = """
+      school,year,grade,attended,enrolled,merged_into,İLÇE
+      Işık,2024,6. Sınıf,760,800,,Çiğli
+      Işık,2024,9. Sınıf,160,200,,Çiğli
+      IŞIK,2025,6. SINIF,192,200,,ÇİĞLİ
+      IŞIK,2025,9. SINIF,656,800,,ÇİĞLİ
+      İzmir,2024,6. sınıf,900,1000,,çiğli
+      İZMİR,2025,6. SINIF,930,1000,,ÇİĞLİ
+      """
+    expected = """
+      Group  School        2024   2025  Change  Same mix  Note
+      Çiğli  Işık         92.0%  84.8%    −7.2     93.2%  fell while every grade improved
+      Çiğli  İzmir        90.0%  93.0%    +3.0     93.0%
+      Çiğli  Çiğli total  91.0%  88.9%    −2.1     92.4%  fell while every grade improved
+             All schools  91.0%  88.9%    −2.1     92.4%  fell while every grade improved
+
+      """
+    expect run_command("--by ilçe --table", input: text) == CommandResult { stdout: expected }
+  })
+}
