@@ -486,3 +486,58 @@ test "a cell is refused just if it has a line break and as many separators as th
     }
   }
 }
+
+// Whether the second name is taken for the first as a school, a successor, a grade, a group and a
+// column, and the first spelling is the one that's kept.
+fn is_one_name(first: Str, second: Str) -> Bool {
+  text = """
+    school,year,grade,attended,enrolled,merged_into,{first}
+    {first},2024,{first},1,2,,{first}
+    {second},2025,{second},3,4,,{second}
+    Old,2024,1,1,2,{second},
+    """
+  parsed = parse(text, second) catch _ { return false }
+  expected = School {
+    name: first,
+    grades: [grade(first, (1, 2), (3, 4))],
+    earlier_group: first,
+    later_group: first,
+  }
+
+  parsed.schools.size == 2 and parsed.schools[0] == expected and parsed.schools[1].successor == 0
+}
+
+test "a name is the same one in any case, whatever its letters" {
+  for code in 0..0x2_0000 {
+    c = Char.of(u32(code)) else continue
+    if not unicode.is_upper(c) and not unicode.is_lower(c) { continue }
+    name = "x{c}x"
+    turkish_upper = unicode.upper(name.replace("i", "İ"))
+    turkish_lower = unicode.lower(name.replace("I", "ı").replace("İ", "i"))
+    for other in [unicode.upper(name), unicode.lower(name), turkish_upper, turkish_lower] {
+      expect (name, other, is_one_name(name, other)) == (name, other, true)
+    }
+  }
+}
+
+const ways_to_write_i: List<Text> = ["i", "I", "ı", "İ", "I\u{307}", "i\u{307}"]
+
+test "i is one letter with or without its dot, under any accent" {
+  accent = each("", "\u{302}", "\u{323}")
+  for one in ways_to_write_i {
+    for other in ways_to_write_i {
+      expect is_one_name("K{one}{accent}r", unicode.nfc("K{other}{accent}r"))
+    }
+  }
+}
+
+test "the usual headings are found with any i" {
+  text = header_with_mergers + "Old,2024,1,8,10,New\nNew,2025,1,9,10,"
+  for i in ways_to_write_i { expect parse(text.replace("into", "{i}nto")) == parse(text) }
+}
+
+test "other dots and accents still tell names apart" {
+  (one, other) = each(("Kir", "Kîr"), ("Işık", "Isık"), ("Żary", "Zary"), ("İx\u{307}", "ix"))
+  expect parse(header + "{one},2024,1,1,2\n{other},2025,1,1,2").schools.size == 2
+  expect grade_count(one, other) == 2
+}
