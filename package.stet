@@ -5,3 +5,4 @@ limits src/main.stet
   may read $1
   may edit $--out
   only src/main may use files
+  only src/names may use unicode.name_key

@@ -1,10 +1,10 @@
 // Sorts a district's lines into groups, and gives each group a total.
 part proofs/groups
 
-import unicode
 import ./attendance { Year, days_attended, days_enrolled }
 import ./district { District, Slope }
 import ./fraction { Fraction }
+import ./names
 import ./report { Report, School }
 
 // `moved` has the name of each of its schools that was in another group, with that group's.
@@ -113,7 +113,7 @@ fn group_of(name: Text, lines: [Slope], schools: [School], min_gap: Fraction) ->
 fn spelling_of_other(schools: [School]) -> Text {
   for school in schools {
     for group in [school.earlier_group, school.later_group] {
-      if group is some(name) and unicode.name_key(name) == "other" { return name }
+      if group is some(name) and names.key(name) == "other" { return name }
     }
   }
 

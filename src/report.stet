@@ -4,6 +4,7 @@ part proofs/report
 import csv
 import unicode
 import ./attendance { Days, Grade, Year, days_attended, days_enrolled }
+import ./names
 import ./quotes
 import ./totals
 
@@ -81,7 +82,7 @@ fn gather_schools(
   claim if succeeds { result.all_distinct(school => school.key()) }
   claim if succeeds {
     every row in rows {
-      any school in result { school.key() == unicode.name_key(row.school) }
+      any school in result { school.key() == names.key(row.school) }
     }
   }
 
@@ -96,7 +97,7 @@ fn gather_schools(
   claim if succeeds { are_mergers_sound(result) and mergers_follow(result, rows) }
 
   var schools = List<School>(), positions = Map<Text, Int>()
-  groups = rows.group_by(row => unicode.name_key(row.school))
+  groups = rows.group_by(row => names.key(row.school))
   for key, school_rows in groups {
     invariant lists_each(positions, schools)
     invariant every each: Text {
@@ -206,8 +207,8 @@ fn no_column_called(column: Str) -> InvalidReport {
 // `name` is the row's tidy cell in the column of groups.
 fn NamedGroups.add(edit self, row: Row, name: Str) {
   if name.is_empty() { return }
-  group = @first_spellings.get_or_insert(unicode.name_key(name), name)
-  first = @by_school.get_or_insert((unicode.name_key(row.school), row.year), group)
+  group = @first_spellings.get_or_insert(names.key(name), name)
+  first = @by_school.get_or_insert((names.key(row.school), row.year), group)
   if first != group {
     fail at_line(row.line, "{row.school} is in both {first} and {group} in {row.year}")
   }
@@ -229,7 +230,7 @@ fn column_for(heading: Str, group_column: Str?) -> Text {
 }
 
 fn heading_key(heading: Str) -> Text {
-  unicode.words(unicode.name_key(heading)).join("").replace("_", "").replace("-", "")
+  unicode.words(names.key(heading)).join("").replace("_", "").replace("-", "")
 }
 
 // Returns the text on one line, with single spaces between its words.
@@ -264,7 +265,7 @@ fn check_total_fits(rows: [Row]) {
 // A total that's the report's only school counts nothing twice.
 fn check_no_school_is_a_total(rows: [Row]) {
   total = rows.first_where(row => totals.is_total_of_schools(row.school)) else return
-  if rows.any(row => unicode.name_key(row.school) != unicode.name_key(total.school)) {
+  if rows.any(row => names.key(row.school) != names.key(total.school)) {
     fail at_line(total.line, "{total.school} looks like a total, which would count days twice")
   }
 }
@@ -311,7 +312,7 @@ fn kind_of(c: Char) -> CharKind {
 // "Year7", "year 07" and "Year 7" all have the key "year 7". `name` has single spaces, as a tidy
 // cell does.
 pub fn grade_key(name: Str) -> Text {
-  chars = unicode.name_key(name).char_list()
+  chars = names.key(name).char_list()
   var key = "", previous = CharKind.other
   for run in chars.chunks_by(c => kind_of(c)) {
     kind = kind_of(run[0])
@@ -395,8 +396,8 @@ fn School.has_later_days(self) -> Bool {
 }
 
 fn record_merger(edit schools: [School], positions: Map<Text, Int>, row: Row, later_year: Str) {
-  from = positions.get(unicode.name_key(row.school)) else panic("every row's school is listed")
-  into = positions.get(unicode.name_key(row.merged_into))
+  from = positions.get(names.key(row.school)) else panic("every row's school is listed")
+  into = positions.get(names.key(row.merged_into))
     else fail at_line(row.line, "{row.school} merged into {row.merged_into}, which has no rows")
   if not schools[into].has_later_days() {
     fail at_line(

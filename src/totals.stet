@@ -1,5 +1,6 @@
 // Tells by its name whether a row is a total of other rows.
 import unicode
+import ./names
 
 // Such as "Total K-5", "School total" or "All grades", but not "All-day K".
 pub fn is_total_of_grades(name: Str) -> Bool {
@@ -19,7 +20,7 @@ pub fn is_total_of_schools(name: Str) -> Bool {
 // In lower case, and without punctuation, symbols or footnote marks.
 fn words_of(name: Str) -> List<Text> {
   var words = List<Text>(), word = ""
-  for c in unicode.name_key(name).chars {
+  for c in names.key(name).chars {
     if is_part_of_word(unicode.category(c), follows_word: not word.is_empty()) {
       word.push_char(c)
     } else if not word.is_empty() {

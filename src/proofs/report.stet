@@ -21,21 +21,18 @@ spec fn hold_just(grades: [Grade], rows: [Row], earlier_year: Str) -> Bool {
     }
 }
 
-spec fn School.key(self) -> Text { unicode.name_key(@name) }
+spec fn School.key(self) -> Text { names.key(@name) }
 
 // Whether `grades` has the days of the rows that name this school, with one entry for each grade.
 spec fn is_gathered(name: Text, grades: [Grade], rows: [Row], earlier_year: Str) -> Bool {
   opaque
-  hold_just(
-    grades,
-    rows.filter(row => unicode.name_key(row.school) == unicode.name_key(name)),
-    earlier_year,
-  ) and grades.all_distinct(grade => grade_key(grade.name))
+  hold_just(grades, rows.filter(row => names.key(row.school) == names.key(name)), earlier_year)
+    and grades.all_distinct(grade => grade_key(grade.name))
 }
 
 proof fn own_rows_gather(school: School, own: [Row], rows: [Row], key: Text, earlier_year: Str) {
   require school.key() == key
-  require identical(own, rows.filter(row => unicode.name_key(row.school) == key))
+  require identical(own, rows.filter(row => names.key(row.school) == key))
   require hold_just(school.grades, own, earlier_year)
   require school.grades.all_distinct(grade => grade_key(grade.name))
   claim is_gathered(school.name, school.grades, rows, earlier_year)
@@ -44,8 +41,8 @@ proof fn own_rows_gather(school: School, own: [Row], rows: [Row], key: Text, ear
 // Whether `row` says that `school` merged into `other`.
 spec fn Row.merges(self, school: School, other: School) -> Bool {
   not @merged_into.is_empty()
-    and unicode.name_key(@school) == school.key()
-    and unicode.name_key(@merged_into) == other.key()
+    and names.key(@school) == school.key()
+    and names.key(@merged_into) == other.key()
 }
 
 // Whether one school is another's successor exactly when a row says so.
