@@ -54,6 +54,9 @@ test "a report reads the same however its headings are typed" (plan: Plan, seed:
   expect parse("{typed.join(",")}\n{rows}") == parse(text)
 }
 
+const line_breaks = ascii_set("\r\n")
+const hidden_row = "a quoted cell spans lines and could hide a row, so look for a stray quote"
+
 test "mergers are read or refused, however their heading goes on" (
   plan: Plan,
   ending: Text,
@@ -64,9 +67,25 @@ test "mergers are read or refused, however their heading goes on" (
   gap = rng.choice(["", " ", "\n", "\u{a0}"]) else panic("there are some")
   start =
     "merge".char_list().map(c => "{if rng.below(2) == 0 { unicode.upper_char(c) } else { c }}")
-  for rest in ["", "d_to", "r", "d with", "s\n2025", " into", "d_into", "d into?", ending] {
+  for rest in [
+    "",
+    "d_to",
+    "r",
+    "d with",
+    "s\n2025",
+    "\n,,,,,",
+    " into",
+    "d_into",
+    "d into?",
+    ending,
+  ] {
     heading = gap + start.join("") + rest
     renamed = text.replace("merged into", "\"{heading.replace("\"", "\"\"")}\"")
+    if heading.find_in(line_breaks) is not none and heading.count(",") >= 5 {
+      expect parse(renamed) fails InvalidReport { message: "line 1: {hidden_row}" }
+      continue
+    }
+
     parsed = parse(renamed) catch e {
       expect e.message.contains(unicode.words(heading).join(" "))
       expect e.message.contains("merged_into")
@@ -460,8 +479,7 @@ test "ditto marks that aren't in one column are blamed too" {
     `A,2024,1,1,2,",b,c` + "\n" + `A,2025,1,1,2,a,b,"`,
     `A,2024,1,1,2,a,b,"` + "\nA,2024,2,1,2,a,b,c\n" + `A,2025,1,1,2,",b,c`,
   )
-  expect refusal_with_notes("{rows}\nA,2025,2,1,2,a,b,c")
-    == "line 2: a quoted cell spans lines and could hide a row, so look for a stray quote"
+  expect refusal_with_notes("{rows}\nA,2025,2,1,2,a,b,c") == "line 2: {hidden_row}"
 }
 
 test "a cell is refused just if it has a line break and as many separators as the headings" {
@@ -477,9 +495,7 @@ test "a cell is refused just if it has a line break and as many separators as th
       })
 
       if line_break != "" and count >= 6 {
-        expect parse(text) fails InvalidReport {
-          message: "line {at + 2}: a quoted cell spans lines and could hide a row, so look for a stray quote",
-        }
+        expect parse(text) fails InvalidReport { message: "line {at + 2}: {hidden_row}" }
       } else {
         expect parse(text) == parse(four_rows)
       }
