@@ -264,7 +264,9 @@ fn check_total_fits(rows: [Row]) {
 
 // A total that's the report's only school counts nothing twice.
 fn check_no_school_is_a_total(rows: [Row]) {
-  total = rows.first_where(row => totals.is_total_of_schools(row.school)) else return
+  var seen = Set<Text>()
+  total = rows.first_where(row => seen.add(row.school) and totals.is_total_of_schools(row.school))
+    else return
   if rows.any(row => names.key(row.school) != names.key(total.school)) {
     fail at_line(total.line, "{total.school} looks like a total, which would count days twice")
   }
@@ -377,16 +379,21 @@ fn gather_school(rows: [Row], earlier_year: Str) -> School {
     if year is :before { grade.before = row.days } else { grade.after = row.days }
   }
 
-  if grades.size > 1
-      and rows.first_where(row => totals.is_total_of_grades(grade_key(row.grade))) is some(row) {
-    fail at_line(row.line, "a total beside {name}'s grades would count its days twice")
-  }
-
+  if grades.size > 1 { check_no_grade_is_a_total(grades, rows) }
   if rows.all(row => row.days.enrolled == 0) {
     fail at_line(rows[0].line, "{name} has no days enrolled in either year")
   }
 
   School { name, grades: grades.values() }
+}
+
+// `grades` are those that one school's `rows` name, by their keys.
+fn check_no_grade_is_a_total(grades: Map<Text, Grade>, rows: [Row]) {
+  for key, _ in grades {
+    if not totals.is_total_of_grades(key) { continue }
+    total = rows.first_where(row => grade_key(row.grade) == key) else panic("a row names it")
+    fail at_line(total.line, "a total beside {rows[0].school}'s grades would count its days twice")
+  }
 }
 
 fn School.has_later_days(self) -> Bool {
