@@ -782,3 +782,23 @@ test "Turkish capitals don't split a school, a grade, a group or a column" with 
     expect run_command("--by ilçe --table", input: text) == CommandResult { stdout: expected }
   })
 }
+
+test "the first panel is All groups if a group is called District" with scenarios {
+  with_tool(() => {
+    text = """
+      school,year,grade,attended,enrolled,sector
+      Oak,2024,1,900,1000,District
+      Oak,2025,1,910,1000,District
+      Elm,2024,1,940,1000,District
+      Elm,2025,1,950,1000,District
+      Ash,2024,1,880,1000,Charter
+      Ash,2025,1,860,1000,Charter
+      """
+    expect run_command("--by sector -o sectors.svg", input: text) == CommandResult {}
+    saved = read_file("sectors.svg") else panic("it was saved")
+    headings = saved.lines().filter(line => line.contains(`font-size="18"`))
+    expect headings.map(line => line.cut('>').1 else "")
+      == ["All groups</text>", "District</text>", "Charter</text>"]
+    expect saved.contains(">District total<") and saved.contains(">All schools<")
+  })
+}
