@@ -46,6 +46,8 @@ pub fn groups_of(source: Report, whole: District, min_gap: Fraction) -> List<Gro
     group.is_for(whole.schools, source.schools, spelling_of_other(source.schools), min_gap)
   }
 
+  claim result.all_distinct(group => group.name)
+
   // Every line is in exactly one group, and no day is lost or counted twice.
   claim every line in whole.schools { result.count(group => group.lines.has(line)) == 1 }
   claim every year: Year {

@@ -10,7 +10,7 @@ type Few = Int where 0 <= it <= 9
 pub data SmallYear { present: Few, absent: Few }
 pub data SmallGrade { before: SmallYear, after: SmallYear }
 pub type Fate = stays | renames_grades | opens | closes | merges(Few)
-pub type SmallGroup = lower | middle | upper | other
+pub type SmallGroup = lower | middle | upper | district | other
 
 // A school's rows name these groups, in the earlier year and in the later.
 pub data SmallSchool { grades: [SmallGrade; 3], fate: Fate, groups: [SmallGroup?; 2] }
@@ -223,8 +223,9 @@ pub fn GroupedModel.panels(self) -> List<ModelPanel> {
   var panels = List<ModelPanel>()
   if @groups.size >= 2 {
     all = @overall else panic("two groups have two lines")
+    is_taken = @groups.any(group => group.name.lower_ascii() == "district")
     panels.push(ModelPanel {
-      heading: "district",
+      heading: if is_taken { "all groups" } else { "district" },
       lines: @groups.map(group => group.total) + [all],
     })
   }

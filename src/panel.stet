@@ -28,6 +28,8 @@ spec fn share_a_scale(panels: [Panel]) -> Bool {
 }
 
 pub fn panels_of(whole: District, groups: [Group], asked: Span? = none) -> List<Panel> {
+  proved require groups.all_distinct(group => group.name)
+  claim result.all_distinct(each => each.heading)
   claim result.size == groups.size + if groups.size >= 2 { 1 } else { 0 }
   claim if groups.size >= 2 { result[0].chart.is_for(district_slopes(whole, groups)) }
   claim every i, group in groups {

@@ -28,6 +28,30 @@ test "the district's panel comes first, with every group's total and no school" 
   ]
 }
 
+// Returns the first panel's heading, if there's one school in each of these groups.
+fn first_heading(group_names: [Text]) -> Text {
+  var rows = ""
+  for at, name in group_names { rows.add("S{at},2024,1,8,10,,{name}\nS{at},2025,1,9,10,,\n") }
+  headings = panels_for(rows).map(panel => "{panel.heading else ""}")
+  expect headings[headings.size - group_names.size..] == group_names
+  headings[0]
+}
+
+test first_heading {
+  ["District"]                              => "District"
+  ["Districts", "All groups"]               => "District"
+  ["Charter", "dISTRICT"]                   => "All groups"
+  ["DİSTRİCT", "All groups*"]               => "All groups"
+  ["ALL GROUPS", "District"]                => "All groups*"
+  ["All groups*", "District", "all groups"] => "All groups**"
+  ["All groups**", "District", "All groups", "District*"] => "All groups*"
+}
+
+test "a group that isn't shown doesn't change the first panel's heading" {
+  rows = elm_and_oak + pathways.replace("Alternative", "District") + "Alternative"
+  expect panels_for(rows)[0].heading == "District"
+}
+
 test "one group has no district's panel" {
   expect panels_for(elm_and_oak).map(panel => contents(panel))
     == ["Lower: Elm (school), Oak (school), Lower total (district)"]

@@ -27,6 +27,8 @@ pub fn as_svg(source: District, title: Str, asked: Span? = none) -> Text {
 }
 
 pub fn as_grouped_svg(source: District, groups: [Group], title: Str, asked: Span? = none) -> Text {
+  proved require groups.all_distinct(group => group.name)
+
   page(panel.panels_of(source, groups, asked), source, title, asked).xml()
 }
 
