@@ -35,6 +35,7 @@
 14. `--scale` never changes a rate, an ending or a flag.
 15. In a report that's accepted, no row is lost inside another row's cell.
 16. Swapping one punctuation mark for another never changes whether a name is a total.
+17. No two panels of a chart have the same heading.
 
 ## Other rules
 
@@ -98,8 +99,10 @@
 - A school whose earlier rows name no group is never said to have been in another. The chart's note
   lists those that were in the file's order.
 - A group's total is marked as closed or new if the group has days in only one year.
-- In the "District" panel, the groups' totals are drawn as schools are elsewhere, so that "All schools"
-  stands out. Flagged lines take the colors afresh in each panel.
+- In the whole district's panel, the groups' totals are drawn as schools are elsewhere, so that "All
+  schools" stands out. Flagged lines take the colors afresh in each panel.
+- Only the groups that are shown can change that panel's heading. It's matched with their names as they
+  are with each other, so DİSTRİCT counts as District.
 - If there are two or more panels, the key warns that their scales differ, or with `--scale`, says that
   they share one. With one panel it says neither.
 - With `--by`, the picture also grows to hold a year's name, or a word that's too long to wrap.

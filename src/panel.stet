@@ -3,6 +3,7 @@ import ./district { District, Slope }
 import ./font
 import ./groups { Group }
 import ./layout { Chart, margin }
+import ./names
 import ./scale { Scale, Span }
 
 // `moved` is its group's. An ungrouped chart is one panel with no heading.
@@ -69,6 +70,7 @@ fn group_panel(whole: District, group: Group) -> Panel {
 // The totals take the schools' place.
 fn district_panel(whole: District, groups: [Group]) -> Panel {
   claim result.chart.is_for(district_slopes(whole, groups))
+  claim every group in groups { result.heading != group.name }
 
   drawn = District {
     before: whole.before,
@@ -77,7 +79,17 @@ fn district_panel(whole: District, groups: [Group]) -> Panel {
     overall: whole.overall,
   }
 
-  Panel { chart: Chart(drawn), heading: "District" }
+  Panel { chart: Chart(drawn), heading: district_heading(groups) }
+}
+
+fn district_heading(groups: [Group]) -> Text {
+  claim every group in groups { names.key(group.name) != names.key(result) }
+
+  taken = Set.of(groups.map(group => names.key(group.name)))
+  if not taken.has(names.key("District")) { return "District" }
+  var heading = "All groups"
+  while taken.has(names.key(heading)) { heading.push('*') }
+  heading
 }
 
 // Puts every chart on the scale that's asked for, which is as tall as the tallest of their own.
