@@ -2,9 +2,6 @@
 
 ## Open questions about the spec
 
-- What should `--scale` do when a rate is outside it? The ticket doesn't say, and rules 6 and 7 rule out
-  moving that line's end or leaving it off. So the scale is widened, as the rules below describe. The
-  other choice is to refuse the run, which would make sure that two charts with one `--scale` match.
 - Should the cells between ditto marks count together? Marks in three columns can split a row's
   separators between two cells, so that neither has as many as the headings, and the row is lost. Rules
   7 and 15 forbid that, so such a report is refused, though the ticket lets other cells span lines.
@@ -36,6 +33,8 @@
 15. In a report that's accepted, no row is lost inside another row's cell.
 16. Swapping one punctuation mark for another never changes whether a name is a total.
 17. No two panels of a chart have the same heading.
+18. A rate that's outside `--scale` widens the scale. It's never moved or left off, and the run isn't
+    refused.
 
 ## Other rules
 
