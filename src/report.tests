@@ -557,3 +557,18 @@ test "other dots and accents still tell names apart" {
   expect parse(header + "{one},2024,1,1,2\n{other},2025,1,1,2").schools.size == 2
   expect grade_count(one, other) == 2
 }
+
+test "ditto marks are blamed in a report with semicolons, even with commas between them" {
+  text = """
+    school;year;grade;notes;attended;enrolled
+    Oak;2024;0;x;700;800
+    Oak;2025;0;";701;801
+    Oak;2024;1;x;702;802
+    Oak;2025;1;a, b;703;803
+    Oak;2024;2;a, b;704;804
+    Oak;2025;2;a, b;705;805
+    Oak;2024;3;a, b;706;806
+    Oak;2025;3;";707;807
+    """
+  expect parse(text) fails InvalidReport { message: "line 3: {hidden_row}" }
+}
