@@ -572,3 +572,16 @@ test "ditto marks are blamed in a report with semicolons, even with commas betwe
     """
   expect parse(text) fails InvalidReport { message: "line 3: {hidden_row}" }
 }
+
+test "the headings decide the separator, whatever the quoted cells have" {
+  (used, other) = (each(Delimiter.all), each(Delimiter.all))
+  for line_count in 1..=5 {
+    cell = List.filled(line_count, "Smith{other.text} J").join("\n")
+    text = with_unused(four_rows, [5], used, (row, _) => if row == 0 { "x" } else { "\"{cell}\"" })
+    if used == other and line_count == 5 {
+      expect parse(text) fails InvalidReport { message: "line 2: {hidden_row}" }
+    } else {
+      expect parse(text) == parse(four_rows)
+    }
+  }
+}
