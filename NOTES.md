@@ -57,7 +57,7 @@
 - In a grade's name, letters and digits may be in any script, and a number is any run of digits. So
   7A is 7 a, K-05 is K-5 and 1.05 is 1.5, but 1 2 isn't 12. Total5 is a total, as Total 5 is.
 - Column names match whatever their case, spacing, hyphens and underscores. Semicolons, tabs or bars
-  may separate the cells.
+  may separate the cells. The headings show which, whatever the quoted cells hold.
 - A quoted cell that could hide a row is refused with the line where its own row begins. That goes for
   a heading too, and a CR by itself counts as a line break.
 - A report has exactly two years, whose first four digits have to differ.

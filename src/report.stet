@@ -139,7 +139,7 @@ fn at_line(line: Int, message: Str) -> InvalidReport {
 }
 
 fn read_rows(text: Str, group_column: Str?, edit groups: NamedGroups) -> List<Row> {
-  separator = csv.guess_separator(text)
+  separator = separator_of(text)
   var reader = csv.named_reader(text, separator)
   headings = reader.names
   check_hides_no_row(headings, reader, separator)
@@ -177,6 +177,19 @@ fn read_rows(text: Str, group_column: Str?, edit groups: NamedGroups) -> List<Ro
   }
 
   rows
+}
+
+// The guess goes by the first 20 rows, so quoted cells that span lines can mislead it.
+fn separator_of(text: Str) -> csv.Separator {
+  guess = csv.guess_separator(text)
+  candidates: List<csv.Separator> = [guess, ',', ';', '\t', '|']
+  candidates.first_where(separator => has_school_heading(text, separator)) else guess
+}
+
+fn has_school_heading(text: Str, separator: csv.Separator) -> Bool {
+  var reader = csv.reader(text, separator)
+  has_row = reader.next() catch csv.ParseError(_) { false }
+  has_row and reader.row.any(heading => column_for(heading, none) == "school")
 }
 
 fn next_row(edit reader: csv.Reader, separator: csv.Separator) -> Bool {
