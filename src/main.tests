@@ -802,3 +802,139 @@ test "the first panel is All groups if a group is called District" with scenario
     expect saved.contains(">District total<") and saved.contains(">All schools<")
   })
 }
+
+// Returns the table for this report, when it's in a file.
+fn table_from_file(text: Str, options: Str = "") -> Text {
+  write_file("report.csv", text)
+  result = run_command("report.csv --table {options}")
+  expect result.exit_code == 0 and result.stderr == ""
+  result.stdout
+}
+
+test "the district is flagged by its own grades, and not by its schools' flags" with scenarios {
+  with_tool(() => {
+    fir = "Fir,2024,1,192,200\nFir,2024,2,656,800\nFir,2025,1,760,800\nFir,2025,2,160,200\n"
+    yew = fir.replace("Fir", "Yew").replace("760", "776")
+    expected = """
+      School        2024   2025  Change  Same mix  Note
+      Fir          84.8%  92.0%    +7.2     83.0%  rose while every grade fell
+      Yew          84.8%  93.6%    +8.8     83.4%  the mix reversed the change
+      All schools  84.8%  92.8%    +8.0     83.2%  the mix reversed the change
+
+      """
+    expect run_command("- --table", input: header + fir + yew) == CommandResult { stdout: expected }
+  })
+}
+
+test "the gap that's asked for is compared with the exact endings" with scenarios {
+  with_tool(() => {
+    rows = """
+      Ash,2024,1,9000,10000
+      Ash,2025,1,9000,10000
+      Ash,2025,2,9400,10000
+      Elm,2024,1,9000,10000
+      Elm,2025,1,9000,10000
+      Elm,2025,2,9399,10000
+      """
+    expect table_from_file(header + rows, "--min-gap 2") == """
+      School        2024   2025  Change  Same mix  Note
+      Ash          90.0%  92.0%    +2.0     90.0%  the mix explains most of the change; grades not compared: 2
+      Elm          90.0%  92.0%    +2.0     90.0%  grades not compared: 2
+      All schools  90.0%  92.0%    +2.0     90.0%  grades not compared: 2
+
+      """
+  })
+}
+
+test "a fall that's too small to show is still flagged, at the widest gap" with scenarios {
+  with_tool(() => {
+    rows = """
+      Oak,2024,6,9000,10000
+      Oak,2024,9,5000,10000
+      Oak,2025,6,8992,9990
+      Oak,2025,9,5006,10010
+      """
+    expect table_from_file(header + rows, "--min-gap 100") == """
+      School   2024   2025  Change  Same mix  Note
+      Oak     70.0%  70.0%   −<0.1     70.0%  fell while every grade improved
+
+      """
+  })
+}
+
+test "an export with tabs, a byte-order mark and a blank row is read, with its mergers"
+    with scenarios {
+  with_tool(() => {
+    text = "\u{feff}Year\tSchool\tGrade\tEnrolled\tAttended\tMerged Into\r\n"
+      + "2024\tMill\t1\t1000\t800\tBrook\r\n2025\tBrook\t1\t1000\t900\t\r\n"
+      + "2024\tElm\t1\t1000\t950\t\r\n2025\tElm\t1\t1000\t950\t\r\n\t\t\t\t\t\r\n"
+    expect table_from_file(text) == """
+      School        2024   2025  Change  Same mix  Note
+      Brook        80.0%  90.0%   +10.0     90.0%
+        from Mill  80.0%
+      Elm          95.0%  95.0%     0.0     95.0%
+      All schools  87.5%  92.5%    +5.0     92.5%
+
+      """
+  })
+}
+
+test "a report with semicolons is read when its cells have commas and line breaks" with scenarios {
+  with_tool(() => {
+    text = """
+      school;year;grade;attended;enrolled;contacts
+      Oak;2024;6;760;800;"Smith, J
+      Jones, K"
+      Oak;2024;9;160;200;"Smith, J
+      Jones, K"
+      Oak;2025;6;192;200;"Smith, J
+      Jones, K"
+      Oak;2025;9;656;800;"Smith, J
+      Jones, K"
+
+      """
+    expect table_from_file(text) == """
+      School   2024   2025  Change  Same mix  Note
+      Oak     92.0%  84.8%    −7.2     93.2%  fell while every grade improved
+
+      """
+  })
+}
+
+test "cells that lie between ditto marks count together" with scenarios {
+  with_tool(() => {
+    text = """
+      school,year,grade,attended,enrolled,x,y,z
+      Oak,2024,6,760,800,a,b,c
+      Oak,2024,9,160,200,a,",c
+      Oak,2025,6,192,200,",","
+      Oak,2025,9,656,800,a,b,c
+
+      """
+    expect run_command("--table", input: text)
+      == CommandResult { exit_code: 1, stderr: row_in_a_cell }
+  })
+}
+
+test "a school can't merge into one that merged in its turn" with scenarios {
+  with_tool(() => {
+    rows = "Ash,2024,1,900,1000,Birch\nBirch,2024,1,900,1000,Cedar\nCedar,2025,1,1800,2000,\n"
+    expect run_command("--table", input: header_with_mergers + rows) == CommandResult {
+      exit_code: 1,
+      stderr: "slopes: line 2: Birch has no days in 2025, so can't take in a school\n",
+    }
+  })
+}
+
+test "-o replaces a copy of a report that's named" with scenarios {
+  with_tool(() => {
+    write_file("copy.csv", sample)
+    expect run_command("in.csv -o copy.csv") == CommandResult {}
+    expect read_file("copy.csv") == run_command("in.csv").stdout and read_file("in.csv") == sample
+  })
+}
+
+test "-o is refused for a named report before that's read, so even if it has a mistake"
+    with scenarios {
+  with_tool(() => { expect run_command("old -o old") == would_overwrite })
+}

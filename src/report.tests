@@ -585,3 +585,10 @@ test "the headings decide the separator, whatever the quoted cells have" {
     }
   }
 }
+
+test "a school in two groups is refused as its row is read, before any later mistake" {
+  rows = "A,2024,1,1,2,,High\nA,2024,2,1,2,,Middle\nA,2025,1,3,2,,"
+  expect groups_in(rows) fails InvalidReport {
+    message: "line 3: A is in both High and Middle in 2024",
+  }
+}
