@@ -1,6 +1,6 @@
 import ./attendance { Year }
 import ./model { GroupedModel, Plan }
-import ./samples { grouped, header_with_levels }
+import ./samples { grouped, header_with_levels, usual_gap }
 
 fn groups_in(rows: Str) -> List<Group> { grouped(header_with_levels + rows).groups }
 
@@ -20,7 +20,7 @@ test "the groups are the model's, in its order" (plan: Plan, seed: u64) {
 
 test "grouping changes no line, and counts each day once" (plan: Plan, seed: u64) {
   text = GroupedModel(plan, seed).csv
-  plain = District(report.parse(text), Fraction(5, 1000))
+  plain = District(report.parse(text), usual_gap)
   sorted = grouped(text)
   expect sorted.whole.overall == plain.overall
 

@@ -1,4 +1,4 @@
-import ./samples { district_of, oak_and_elm }
+import ./samples { district_of, oak, oak_and_elm }
 
 fn names(side: [Label]) -> List<Text> { side.map(label => label.end.name) }
 
@@ -32,13 +32,11 @@ test "the chart grows to hold a long name" {
 
 test "labels that tie are in the file's order, then the district's, then the flagged schools'" {
   // Oak is flagged, and every school starts at 92%.
-  rows =
-    oak_and_elm.cut_text("Elm").0 + "B,2024,6,92,100\nB,2025,6,9,10\nA,2024,6,92,100\nA,2025,6,9,10"
+  rows = oak + "B,2024,6,92,100\nB,2025,6,9,10\nA,2024,6,92,100\nA,2025,6,9,10"
   expect names(Chart(district_of(rows)).left) == ["B", "A", "All schools", "Oak"]
 }
 
 test "flagged schools take the colors in turn" {
-  oak = oak_and_elm.cut_text("Elm").0
   chart = Chart(district_of(List.filled_by(6, i => oak.replace("Oak", "S{i}")).join("")))
   expect chart.lines.map(line => line.ink)
     == [:district, :orange, :purple, :green, :pink, :gold, :orange]

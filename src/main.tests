@@ -10,6 +10,13 @@ fn with_tool(scene: fn()) {
   scenarios.run(main, autostart: false, files: [("in.csv", sample), ("old", "old")], scene)
 }
 
+// Returns the table for a report of `start` and then `rows`, which has to be accepted.
+fn table_of(rows: Str, start: Str = header_with_mergers, options: Str = "") -> Text {
+  result = run_command("--table {options}", input: start + rows)
+  expect result.exit_code == 0 and result.stderr == ""
+  result.stdout
+}
+
 const sample_table = """
   School        2024   2025  Change  Same mix  Note
   Oak          92.0%  84.8%    −7.2     93.2%  fell while every grade improved
@@ -67,13 +74,6 @@ test "a run that's refused says why, and leaves the files alone" with scenarios 
 
 test "whatever fails, the saved file is the old one or the new one" with scenarios {
   with_tool(() => check_all_or_nothing("in.csv -o old"))
-}
-
-// Returns the table for a report with these rows.
-fn table_of(rows: Str) -> Text {
-  result = run_command("--table", input: header_with_mergers + rows)
-  expect result.exit_code == 0 and result.stderr == ""
-  result.stdout
 }
 
 test "a school that gave up grades isn't flagged when the mix explains nothing" with scenarios {
@@ -427,12 +427,6 @@ test "schools are listed by group, with a total for each group of two or more" w
   })
 }
 
-fn table_by_level(rows: Str) -> Text {
-  result = run_command("--by level --table", input: header_with_levels + rows)
-  expect result.exit_code == 0 and result.stderr == ""
-  result.stdout
-}
-
 test "a group's total can be flagged when none of its schools is" with scenarios {
   with_tool(() => {
     rows = """
@@ -443,7 +437,7 @@ test "a group's total can be flagged when none of its schools is" with scenarios
       Elm,2024,1,9000,10000,,Elementary
       Elm,2025,1,9500,10000,,Elementary
       """
-    expect table_by_level(rows) == """
+    expect table_of(rows, header_with_levels, "--by level") == """
       Group       School        2024   2025  Change  Same mix  Note
       High        Ash          95.0%  96.0%    +1.0     96.0%
       High        Birch        85.0%  86.0%    +1.0     86.0%
@@ -467,7 +461,7 @@ test "a merged line takes its predecessors to its group, and says where they wer
       Oak,2024,1,900,1000,,Elementary
       Oak,2025,1,890,1000,,Elementary
       """
-    expect table_by_level(rows) == """
+    expect table_of(rows, header_with_levels, "--by level") == """
       Group       School        2024   2025  Change  Same mix  Note
       K-8         Ash          93.0%  94.0%    +1.0     94.0%
       K-8         Elm          91.5%  93.0%    +1.5     93.0%
@@ -492,7 +486,7 @@ test "a closed school stays in its earlier group, and Other is last" with scenar
       Hill,2024,5,920,1000,,Elementary
       Nova,2025,1,470,500,,Other
       """
-    expect table_by_level(rows) == """
+    expect table_of(rows, header_with_levels, "--by level") == """
       Group       School             2024   2025  Change  Same mix  Note
       Elementary  Summit            93.0%  96.0%    +3.0     94.0%  the mix explains most of the change; grades not compared: 6; was in K-8
       Elementary  Hill              92.0%      -       -         -  closed
@@ -803,14 +797,6 @@ test "the first panel is All groups if a group is called District" with scenario
   })
 }
 
-// Returns the table for this report, when it's in a file.
-fn table_from_file(text: Str, options: Str = "") -> Text {
-  write_file("report.csv", text)
-  result = run_command("report.csv --table {options}")
-  expect result.exit_code == 0 and result.stderr == ""
-  result.stdout
-}
-
 test "the district is flagged by its own grades, and not by its schools' flags" with scenarios {
   with_tool(() => {
     fir = "Fir,2024,1,192,200\nFir,2024,2,656,800\nFir,2025,1,760,800\nFir,2025,2,160,200\n"
@@ -836,7 +822,7 @@ test "the gap that's asked for is compared with the exact endings" with scenario
       Elm,2025,1,9000,10000
       Elm,2025,2,9399,10000
       """
-    expect table_from_file(header + rows, "--min-gap 2") == """
+    expect table_of(rows, header, "--min-gap 2") == """
       School        2024   2025  Change  Same mix  Note
       Ash          90.0%  92.0%    +2.0     90.0%  the mix explains most of the change; grades not compared: 2
       Elm          90.0%  92.0%    +2.0     90.0%  grades not compared: 2
@@ -854,7 +840,7 @@ test "a fall that's too small to show is still flagged, at the widest gap" with 
       Oak,2025,6,8992,9990
       Oak,2025,9,5006,10010
       """
-    expect table_from_file(header + rows, "--min-gap 100") == """
+    expect table_of(rows, header, "--min-gap 100") == """
       School   2024   2025  Change  Same mix  Note
       Oak     70.0%  70.0%   −<0.1     70.0%  fell while every grade improved
 
@@ -868,7 +854,7 @@ test "an export with tabs, a byte-order mark and a blank row is read, with its m
     text = "\u{feff}Year\tSchool\tGrade\tEnrolled\tAttended\tMerged Into\r\n"
       + "2024\tMill\t1\t1000\t800\tBrook\r\n2025\tBrook\t1\t1000\t900\t\r\n"
       + "2024\tElm\t1\t1000\t950\t\r\n2025\tElm\t1\t1000\t950\t\r\n\t\t\t\t\t\r\n"
-    expect table_from_file(text) == """
+    expect table_of(text, start: "") == """
       School        2024   2025  Change  Same mix  Note
       Brook        80.0%  90.0%   +10.0     90.0%
         from Mill  80.0%
@@ -893,7 +879,7 @@ test "a report with semicolons is read when its cells have commas and line break
       Jones, K"
 
       """
-    expect table_from_file(text) == """
+    expect table_of(text, start: "") == """
       School   2024   2025  Change  Same mix  Note
       Oak     92.0%  84.8%    −7.2     93.2%  fell while every grade improved
 

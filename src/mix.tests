@@ -1,6 +1,6 @@
-import ./samples { grade, is_exactly }
+import ./samples { grade, is_exactly, usual_gap }
 
-fn usual_outcome(grades: [Grade]) -> Outcome { outcome(grades, Fraction(5, 1000)) }
+fn usual_outcome(grades: [Grade]) -> Outcome { outcome(grades, usual_gap) }
 
 test "a total can fall while every grade improves" {
   result = usual_outcome([grade("6", (760, 800), (192, 200)), grade("9", (160, 200), (656, 800))])
@@ -44,7 +44,7 @@ test "with no grade in both years, there's nothing to compare" {
 
 // The changes are in tenths of a point, and the gap has to be five of those.
 fn flag_at(change: Int, same_mix_change: Int) -> Flag? {
-  flag_for_gap(Fraction(change, 1000), Fraction(same_mix_change, 1000), Fraction(5, 1000))
+  flag_for_gap(Fraction(change, 1000), Fraction(same_mix_change, 1000), usual_gap)
 }
 
 test flag_at {

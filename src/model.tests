@@ -4,7 +4,7 @@ import random
 import ./attendance { Grade }
 import ./fraction { Fraction }
 import ./mix { Outcome }
-import ./samples { grade, header_with_levels, header_with_mergers }
+import ./samples { grade, header_with_levels, header_with_mergers, usual_gap }
 
 type Few = Int where 0 <= it <= 9
 pub data SmallYear { present: Few, absent: Few }
@@ -109,7 +109,7 @@ fn line_of(name: Str, members: [Int], plan: [SmallSchool], rows: [ModelRow]) -> 
   }
 
   // The outcome of given grades is proved, so the model doesn't repeat it.
-  ModelLine { name, grades, outcome: mix.outcome(grades, Fraction(5, 1000)) }
+  ModelLine { name, grades, outcome: mix.outcome(grades, usual_gap) }
 }
 
 fn lines_of(plan: [SmallSchool], rows: [ModelRow]) -> List<ModelLine> {

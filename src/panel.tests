@@ -1,4 +1,6 @@
-import ./samples { district_of, district_with_mergers, grouped, header_with_levels, oak_and_elm }
+import ./samples {
+  district_of, district_with_mergers, grouped, header_with_levels, oak, oak_and_elm,
+}
 
 fn panels_for(rows: Str, asked: Span? = none) -> List<Panel> {
   sorted = grouped(header_with_levels + rows)
@@ -100,7 +102,7 @@ test "so does a predecessor, or a second ending, but only if it's drawn" {
   expect ends_of_scales(ungrouped(merged, asked)) == [(800, 950)]
 
   // Oak's runs from 92% to 84.8%, and its second ending is 93.2%.
-  flagged = district_of(oak_and_elm.cut_text("Elm").0)
+  flagged = district_of(oak)
   expect ends_of_scales(ungrouped(flagged, asked)) == [(840, 940)]
 
   // This one's runs from 85% to 92%, and its same-mix ending of 94% doesn't change the story.
@@ -125,8 +127,7 @@ test "the shared scale is as tall as the tallest panel's own, whichever that is"
 
 test "labels that tie keep their order on a scale that's asked for" {
   // Oak is flagged, and every school starts at 92%.
-  rows =
-    oak_and_elm.cut_text("Elm").0 + "B,2024,6,92,100\nB,2025,6,9,10\nA,2024,6,92,100\nA,2025,6,9,10"
+  rows = oak + "B,2024,6,92,100\nB,2025,6,9,10\nA,2024,6,92,100\nA,2025,6,9,10"
   chart = ungrouped(district_of(rows), Span { low: 0, high: 100 })[0].chart
   expect chart.left.map(label => label.end.name) == ["B", "A", "All schools", "Oak"]
 }

@@ -1,5 +1,5 @@
 import html
-import ./samples { district_of, district_with_mergers, mergers, oak_and_elm }
+import ./samples { district_of, district_with_mergers, mergers, oak, oak_and_elm }
 
 // A label as a reader sees it: where its dot is, where its words are, and what they say.
 data Seen { dot_y: F64 = 0.0, text_y: F64 = 0.0, words: List<Text> = [] }
@@ -80,7 +80,7 @@ test "names and titles can't break the picture" {
 
 test "a flagged school has a second ending and a note" {
   // The scale runs from 84% to 94%.
-  svg = as_svg(district_of(oak_and_elm.cut_text("\nElm").0), "Title")
+  svg = as_svg(district_of(oak), "Title")
   expect tags(svg, "slope").map(tag => (number(tag, "y1"), number(tag, "y2"))) == [(96.0, 441.6)]
   expect tags(svg, "same-mix").map(tag => (number(tag, "y1"), number(tag, "y2"))) == [(96.0, 38.4)]
   expect seen_labels(svg, "right").map(seen => seen.words.join(" "))
@@ -94,7 +94,6 @@ test "a school whose story is the same either way has neither" {
 }
 
 test "every flagged school is shown, even when there are more of them than colors" {
-  oak = oak_and_elm.cut_text("Elm").0
   svg = as_svg(district_of(List.filled_by(7, i => oak.replace("Oak", "S{i}")).join("")), "Title")
 
   // The district as a whole is the eighth.
@@ -131,7 +130,7 @@ test "a school that was only renamed is one line, with its old name on the left"
 }
 
 test "the second ending is dashed, and the picture says what its dashes and curves mean" {
-  flagged = as_svg(district_of(oak_and_elm.cut_text("\nElm").0), "Title")
+  flagged = as_svg(district_of(oak), "Title")
   expect tags(flagged, "same-mix")[0].get("stroke-dasharray") is not none
   expect tags(flagged, "slope")[0].get("stroke-dasharray") is none
   expect flagged.contains("A dashed line ends") and not flagged.contains("Dotted curves")

@@ -7,7 +7,7 @@ import ./fraction { Fraction }
 import ./model { GroupedModel, Model, ModelLine, Plan }
 import ./picture
 import ./report
-import ./samples { district_of, grouped, header_with_levels, oak_and_elm }
+import ./samples { district_of, grouped, header_with_levels, oak_and_elm, usual_gap }
 import ./scale { Span }
 import ./summary
 import ./wording { headline, percent, signed_points }
@@ -130,9 +130,7 @@ fn Shown.add(edit self, line: ModelLine, grid: Grid) {
   @headings.push("{line.name}: {headline(flag)}")
 }
 
-fn district_for(made_up: Model) -> District {
-  District(report.parse(made_up.csv), Fraction(5, 1000))
-}
+fn district_for(made_up: Model) -> District { District(report.parse(made_up.csv), usual_gap) }
 
 fn chart_for(made_up: Model) -> List<Element> {
   elements(picture.as_svg(district_for(made_up), "Title"))

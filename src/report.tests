@@ -1,6 +1,6 @@
 import random
 import ./model { Model, Plan }
-import ./samples { grade, header, header_with_levels, header_with_mergers }
+import ./samples { grade, header, header_with_levels, header_with_mergers, refusal }
 
 test "rows are gathered by school and grade, in whatever order they come" {
   parsed = parse(header + "Oak,2025,9,3,4\nElm,2024,K,5,6\nOak,2024,9,1,2\nOak,2025,10,7,8\n")
@@ -117,11 +117,6 @@ test "two headings may be alike, unless they're for a column that's used" {
   ) fails InvalidReport { message: "two columns have the same name, on line 1" }
 }
 
-fn refusal(rows: Str) -> Text {
-  _ = parse(header + rows) catch e { return e.message }
-  "accepted"
-}
-
 test refusal {
   ""                                         => "the report needs two years, but has 0"
   "A,2024,1,1,2"                             => "the report needs two years, but has 1"
@@ -197,9 +192,7 @@ test "a file that isn't a report is refused" {
 
 // A and B have days in the earlier year, and C and D in the later one.
 fn merger_refusal(row: Str) -> Text {
-  rows = "A,2024,1,1,2,C\nB,2024,1,1,2,\nC,2025,1,1,2,\nD,2025,1,1,2,\n"
-  _ = parse(header_with_mergers + rows + row) catch e { return e.message }
-  "accepted"
+  refusal("A,2024,1,1,2,C\nB,2024,1,1,2,\nC,2025,1,1,2,\nD,2025,1,1,2,\n{row}", header_with_mergers)
 }
 
 test merger_refusal {
@@ -251,10 +244,7 @@ fn total_name(edit rng: random.Rng, whole: Str, parts: Str) -> Text {
   spellings[rng.below(spellings.size)]
 }
 
-fn is_refused_for_total(text: Str) -> Bool {
-  _ = parse(text) catch e { return e.message.ends_with("days twice") }
-  false
-}
+fn is_refused_for_total(text: Str) -> Bool { refusal(text, start: "").ends_with("days twice") }
 
 test "a report can't count days twice by listing a total of them" (plan: Plan, seed: u64) {
   text = Model(plan, seed).csv
@@ -467,11 +457,6 @@ test "no row is lost to any pattern of ditto marks in three columns" {
   }
 }
 
-fn refusal_with_notes(rows: Str) -> Text {
-  _ = parse("school,year,grade,attended,enrolled,x,y,z\n{rows}") catch e { return e.message }
-  "accepted"
-}
-
 test "ditto marks that aren't in one column are blamed too" {
   // In the first, two cells share the lost row's separators. The others have too few or many cells.
   rows = each(
@@ -479,7 +464,8 @@ test "ditto marks that aren't in one column are blamed too" {
     `A,2024,1,1,2,",b,c` + "\n" + `A,2025,1,1,2,a,b,"`,
     `A,2024,1,1,2,a,b,"` + "\nA,2024,2,1,2,a,b,c\n" + `A,2025,1,1,2,",b,c`,
   )
-  expect refusal_with_notes("{rows}\nA,2025,2,1,2,a,b,c") == "line 2: {hidden_row}"
+  start = "school,year,grade,attended,enrolled,x,y,z\n"
+  expect refusal("{rows}\nA,2025,2,1,2,a,b,c", start) == "line 2: {hidden_row}"
 }
 
 test "a cell is refused just if it has a line break and as many separators as the headings" {

@@ -18,22 +18,31 @@ pub fn is_exactly(rate: Fraction?, numerator: Int, denominator: Int) -> Bool {
   rate is some(value) and value.compare(Fraction(numerator, denominator)) == 0
 }
 
+// Half a point, as when there's no --min-gap.
+pub const usual_gap = Fraction(5, 1000)
+
 pub const header = "school,year,grade,attended,enrolled\n"
 pub const header_with_mergers = "school,year,grade,attended,enrolled,merged into\n"
 
-// Every grade at Oak improves while its total falls. Elm just improves.
-pub const oak_and_elm = """
+// Every grade at Oak improves while its total falls.
+pub const oak = """
   Oak,2024,6,760,800
   Oak,2024,9,160,200
   Oak,2025,6,192,200
   Oak,2025,9,656,800
-  Elm,2024,6,2700,3000
-  Elm,2025,6,2850,3000
+
   """
 
-pub fn district_of(rows: Str) -> District {
-  District(report.parse(header + rows), Fraction(5, 1000))
+// Elm just improves.
+pub const oak_and_elm = oak + "Elm,2024,6,2700,3000\nElm,2025,6,2850,3000"
+
+// Returns why a report of `start` and then `rows` is refused, or else "accepted".
+pub fn refusal(rows: Str, start: Str = header) -> Text {
+  _ = report.parse(start + rows) catch e { return e.message }
+  "accepted"
 }
+
+pub fn district_of(rows: Str) -> District { District(report.parse(header + rows), usual_gap) }
 
 // Ash and Birch become Grove, Pine takes in Fir, Yew closes and Larch opens.
 pub const mergers = """
@@ -49,7 +58,7 @@ pub const mergers = """
   """
 
 pub fn district_with_mergers(rows: Str) -> District {
-  District(report.parse(header_with_mergers + rows), Fraction(5, 1000))
+  District(report.parse(header_with_mergers + rows), usual_gap)
 }
 
 pub const header_with_levels = "school,year,grade,attended,enrolled,merged into,level\n"
@@ -59,6 +68,6 @@ pub data Grouped { whole: District, groups: List<Group> }
 // Reads a whole report, and groups it by its column called level.
 pub fn grouped(text: Str) -> Grouped {
   source = report.parse(text, "level")
-  whole = District(source, Fraction(5, 1000))
-  Grouped { groups: groups.groups_of(source, whole, Fraction(5, 1000)), whole }
+  whole = District(source, usual_gap)
+  Grouped { groups: groups.groups_of(source, whole, usual_gap), whole }
 }
