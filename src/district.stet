@@ -4,6 +4,7 @@ part proofs/district
 import ./attendance { Grade, Year, days_attended, days_enrolled }
 import ./fraction { Fraction }
 import ./mix { Outcome }
+import ./names { grade_key }
 import ./report { Report, School }
 
 // A school as it was before a merger, with its own rate in the earlier year.
@@ -211,19 +212,11 @@ fn merged_slope(successor: School, taken_in: [School], min_gap: Fraction) -> Slo
 
 // The days of one grade, however its entries spell it.
 spec fn attended_in(grades: [Grade], key: Text, year: Year) -> Int {
-  grades.sum(grade => if report.grade_key(grade.name) == key {
-    grade.days(year).attended
-  } else {
-    0
-  })
+  grades.sum(grade => if grade_key(grade.name) == key { grade.days(year).attended } else { 0 })
 }
 
 spec fn enrolled_in(grades: [Grade], key: Text, year: Year) -> Int {
-  grades.sum(grade => if report.grade_key(grade.name) == key {
-    grade.days(year).enrolled
-  } else {
-    0
-  })
+  grades.sum(grade => if grade_key(grade.name) == key { grade.days(year).enrolled } else { 0 })
 }
 
 spec fn has_same_days_in(grades: [Grade], others: [Grade], key: Text, year: Year) -> Bool {
@@ -241,7 +234,7 @@ pub spec fn has_same_days(grades: [Grade], others: [Grade]) -> Bool {
 // Whether `pool` has one entry for each grade, with the days of all of its entries in `grades`.
 pub spec fn is_pooled(pool: [Grade], grades: [Grade]) -> Bool {
   has_same_days(pool, grades)
-    and pool.all_distinct(grade => report.grade_key(grade.name))
+    and pool.all_distinct(grade => grade_key(grade.name))
     and every key: Text {
       every year: Year { has_same_days_in(pool, grades, key, year) }
     }
@@ -254,16 +247,14 @@ fn pooled(grades: [Grade]) -> List<Grade> {
   var pool = List<Grade>(), positions = Map<Text, Int>()
   for done, grade in grades {
     invariant has_same_days(pool, grades[..done])
-    invariant every key, at in positions {
-      0 <= at < pool.size and report.grade_key(pool[at].name) == key
-    }
+    invariant every key, at in positions { 0 <= at < pool.size and grade_key(pool[at].name) == key }
 
-    invariant every at, each in pool { positions.get(report.grade_key(each.name)) == at }
+    invariant every at, each in pool { positions.get(grade_key(each.name)) == at }
     invariant every key: Text {
       every year: Year { has_same_days_in(pool, grades[..done], key, year) }
     }
 
-    at = positions.get_or_insert(report.grade_key(grade.name), pool.size)
+    at = positions.get_or_insert(grade_key(grade.name), pool.size)
     if at == pool.size { pool.push(grade) } else { pool[at] = pool[at].plus(grade) }
   }
 

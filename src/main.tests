@@ -6,12 +6,12 @@ import ./samples { header, header_with_levels, header_with_mergers, oak_and_elm 
 
 const sample = header + oak_and_elm
 
-fn with_tool(scene: fn()) {
+pub fn with_tool(scene: fn()) {
   scenarios.run(main, autostart: false, files: [("in.csv", sample), ("old", "old")], scene)
 }
 
 // Returns the table for a report of `start` and then `rows`, which has to be accepted.
-fn table_of(rows: Str, start: Str = header_with_mergers, options: Str = "") -> Text {
+pub fn table_of(rows: Str, start: Str = header_with_mergers, options: Str = "") -> Text {
   result = run_command("--table {options}", input: start + rows)
   expect result.exit_code == 0 and result.stderr == ""
   result.stdout
@@ -268,36 +268,6 @@ test "the district's own total isn't taken for a school" with scenarios {
   with_tool(() => {
     expect refusal_with("All schools,2024,All,3620,4000\nAll schools,2025,All,3698,4000")
       == "slopes: line 8: All schools looks like a total, which would count days twice\n"
-  })
-}
-
-test "a school keeps its flag when Grade 08 is Grade 8 the next year" with scenarios {
-  with_tool(() => {
-    rows = """
-      Elm,2024-25,Grade 08,8550,9000,
-      Elm,2024-25,Grade 09,850,1000,
-      Elm,2025-26,Grade 8,960,1000,
-      Elm,2025-26,Grade 9,7740,9000,
-      """
-    expect table_of(rows) == """
-      School  2024-25  2025-26  Change  Same mix  Note
-      Elm       94.0%    87.0%    −7.0     95.0%  fell while every grade improved
-
-      """
-  })
-}
-
-test "two spellings of a grade in one year are a repeat" with scenarios {
-  with_tool(() => {
-    rows = """
-      Elm,2024-25,Grade 9,900,1000,
-      Elm,2024-25,Grade09,900,1000,
-      Elm,2025-26,Grade 9,910,1000,
-      """
-    expect run_command("--table", input: header_with_mergers + rows) == CommandResult {
-      exit_code: 1,
-      stderr: "slopes: line 3: Elm already has a row for grade Grade09 in 2024-25\n",
-    }
   })
 }
 
@@ -751,29 +721,6 @@ test "a report with a mistake is refused for that, whatever the output ends with
   with_tool(() => {
     for text in ["", "old"] { expect run_command("-o old", input: text).exit_code == 1 }
     expect read_file("old") == "old"
-  })
-}
-
-test "Turkish capitals don't split a school, a grade, a group or a column" with scenarios {
-  with_tool(() => {
-    text = """
-      school,year,grade,attended,enrolled,merged_into,İLÇE
-      Işık,2024,6. Sınıf,760,800,,Çiğli
-      Işık,2024,9. Sınıf,160,200,,Çiğli
-      IŞIK,2025,6. SINIF,192,200,,ÇİĞLİ
-      IŞIK,2025,9. SINIF,656,800,,ÇİĞLİ
-      İzmir,2024,6. sınıf,900,1000,,çiğli
-      İZMİR,2025,6. SINIF,930,1000,,ÇİĞLİ
-      """
-    expected = """
-      Group  School        2024   2025  Change  Same mix  Note
-      Çiğli  Işık         92.0%  84.8%    −7.2     93.2%  fell while every grade improved
-      Çiğli  İzmir        90.0%  93.0%    +3.0     93.0%
-      Çiğli  Çiğli total  91.0%  88.9%    −2.1     92.4%  fell while every grade improved
-             All schools  91.0%  88.9%    −2.1     92.4%  fell while every grade improved
-
-      """
-    expect run_command("--by ilçe --table", input: text) == CommandResult { stdout: expected }
   })
 }
 

@@ -2,9 +2,8 @@
 part proofs/report
 
 import csv
-import unicode
 import ./attendance { Days, Grade, Year, days_attended, days_enrolled }
-import ./names
+import ./names { grade_key, heading_key, tidy }
 import ./quotes
 import ./totals
 
@@ -242,13 +241,6 @@ fn column_for(heading: Str, group_column: Str?) -> Text {
   columns.first_where(column => heading_key(column) == key) else ""
 }
 
-fn heading_key(heading: Str) -> Text {
-  unicode.words(names.key(heading)).join("").replace("_", "").replace("-", "")
-}
-
-// Returns the text on one line, with single spaces between its words.
-fn tidy(text: Str) -> Text { unicode.words(text).join(" ") }
-
 fn tidy_cell(reader: csv.Reader, column: Str) -> Text { tidy(reader.get(column) else "") }
 
 fn required_cell(reader: csv.Reader, column: Str) -> Text {
@@ -313,33 +305,6 @@ fn two_years(rows: [Row]) -> (Text, Text) {
   }
 
   (before, after)
-}
-
-type CharKind = letter | digit | other
-
-// An accent or a vowel sign is part of its letter.
-fn kind_of(c: Char) -> CharKind {
-  if unicode.is_digit(c) { return :digit }
-  is_letter = unicode.is_letter(c) or unicode.category(c) is :nonspacing_mark | :spacing_mark
-  if is_letter { :letter } else { :other }
-}
-
-// "Year7", "year 07" and "Year 7" all have the key "year 7". `name` has single spaces, as a tidy
-// cell does.
-pub fn grade_key(name: Str) -> Text {
-  chars = names.key(name).char_list()
-  var key = "", previous = CharKind.other
-  for run in chars.chunks_by(c => kind_of(c)) {
-    kind = kind_of(run[0])
-    if kind is not :other and previous is not :other { key.push(' ') }
-
-    // A number that's all zeros keeps its last.
-    start = run.find_where(c => unicode.digit_value(c) != 0) else run.size - 1
-    for c in run[start..] { key.push_char(c) }
-    previous = kind
-  }
-
-  key
 }
 
 // `rows` are all the rows of one school.

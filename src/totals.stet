@@ -1,6 +1,5 @@
 // Tells by its name whether a row is a total of other rows.
-import unicode
-import ./names
+import ./names { words_of }
 
 // Such as "Total K-5", "School total" or "All grades", but not "All-day K".
 pub fn is_total_of_grades(name: Str) -> Bool {
@@ -15,31 +14,6 @@ pub fn is_total_of_schools(name: Str) -> Bool {
   // Anything may come before the word "total".
   from = words.find_last_where(word => says_total(word)) else 0
   means_everyone(words[from..])
-}
-
-// In lower case, and without punctuation, symbols or footnote marks.
-fn words_of(name: Str) -> List<Text> {
-  var words = List<Text>(), word = ""
-  for c in names.key(name).chars {
-    if is_part_of_word(unicode.category(c), follows_word: not word.is_empty()) {
-      word.push_char(c)
-    } else if not word.is_empty() {
-      words.push(replace(edit word, ""))
-    }
-  }
-
-  if not word.is_empty() { words.push(word) }
-  words
-}
-
-// An accent goes with what it follows, which may be a symbol.
-fn is_part_of_word(category: unicode.Category, follows_word: Bool) -> Bool {
-  match category {
-    :uppercase_letter | :lowercase_letter | :titlecase_letter => true
-    :modifier_letter | :other_letter | :letter_number | :decimal_number => true
-    :nonspacing_mark | :spacing_mark | :enclosing_mark => follows_word
-    else => false
-  }
 }
 
 fn says_total(word: Str) -> Bool { word is "total" | "totals" | "subtotal" | "subtotals" }

@@ -1,3 +1,5 @@
+import unicode
+
 // Every character in these of Unicode's general categories.
 fn chars_in(categories: [Text]) -> List<Char> {
   var chars = List<Char>()
