@@ -5,6 +5,8 @@ import system
 import ./district { District }
 import ./fraction { Fraction }
 import ./groups
+import ./headings
+import ./mistake { InvalidReport }
 import ./picture
 import ./report
 import ./scale { Span }
@@ -14,7 +16,7 @@ type Hundredths = Decimal(2)
 type Points = Hundredths where 0 <= it <= 100, "should be from 0 to 100"
 
 type Column = Text
-  where report.can_group_by(it),
+  where headings.can_group_by(it),
     "should name a column other than school, year, grade, attended, enrolled and merged_into"
 
 // Draws a slope chart of schools' attendance in two years, as SVG. FILE is a CSV with the columns
@@ -107,7 +109,7 @@ fn main() -> u8 {
   options = cli.read<Options>("slopes") catch e { return cli.report(e) }
   run(options) catch failure {
     return match failure {
-      report.InvalidReport(e) => io.report(1, "slopes: {system.unquoted_line(e.message)}")
+      InvalidReport(e) => io.report(1, "slopes: {system.unquoted_line(e.message)}")
       io.Error(e) => io.report(2, "slopes: {e}")
       cli.Error(e) => cli.report(e)
     }

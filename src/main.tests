@@ -328,38 +328,6 @@ test "a merged school's grades are matched across its predecessors, and the rest
   })
 }
 
-test "a column called merged_to is refused, so that a merger isn't drawn as a closure"
-    with scenarios {
-  with_tool(() => {
-    text = """
-      school,year,grade,attended,enrolled,merged_to
-      Elm,2024-25,1,800,1000,Oak
-      Oak,2024-25,1,950,1000,
-      Oak,2025-26,1,1770,2000,
-      """
-    expect run_command("--table", input: text) == CommandResult {
-      exit_code: 1,
-      stderr: "slopes: the first row has a column called merged_to, but none called merged_into\n",
-    }
-  })
-}
-
-test "a column that only has those letters inside its heading is ignored" with scenarios {
-  with_tool(() => {
-    text = """
-      school,year,grade,attended,enrolled,Emergency closures
-      Oak,202425,1,950,1000,2
-      Oak,202526,1,960,1000,0
-      """
-    expected = """
-      School  202425  202526  Change  Same mix  Note
-      Oak      95.0%   96.0%    +1.0     96.0%
-
-      """
-    expect run_command("--table", input: text) == CommandResult { stdout: expected }
-  })
-}
-
 test "years that start with the month are refused, so that a rise isn't drawn as a fall"
     with scenarios {
   with_tool(() => {

@@ -3,7 +3,9 @@ part proofs/report
 
 import csv
 import ./attendance { Days, Grade, Year, days_attended, days_enrolled }
-import ./names { grade_key, heading_key, tidy }
+import ./headings
+import ./mistake { InvalidReport, at_line }
+import ./names { grade_key, tidy }
 import ./quotes
 import ./totals
 
@@ -39,22 +41,12 @@ pub spec fn are_mergers_sound(schools: [School]) -> Bool {
   }
 }
 
-pub data InvalidReport { message: Text }
-
 data Row { line: Int, school: Text, year: Text, grade: Text, days: Days, merged_into: Text }
 
 // The groups that the rows have named. `by_school` is keyed by a school's key and a year.
 type NamedGroups {
   first_spellings: Map<Text, Text> = Map(),
   by_school: Map<(Text, Text), Text> = Map(),
-}
-
-const required_columns: List<Text> = ["school", "year", "grade", "attended", "enrolled"]
-const columns: List<Text> = required_columns + ["merged_into"]
-
-// Whether schools can be grouped by this column, which they can't if it has another use.
-pub fn can_group_by(column: Str) -> Bool {
-  not heading_key(column).is_empty() and column_for(column, none).is_empty()
 }
 
 // Without a `group_column`, no school has a group.
@@ -133,25 +125,11 @@ fn gather_schools(
   schools
 }
 
-fn at_line(line: Int, message: Str) -> InvalidReport {
-  InvalidReport { message: "line {line}: {message}" }
-}
-
 fn read_rows(text: Str, group_column: Str?, edit groups: NamedGroups) -> List<Row> {
   separator = separator_of(text)
   var reader = csv.named_reader(text, separator)
-  headings = reader.names
-  check_hides_no_row(headings, reader, separator)
-  reader.rename_columns(heading => column_for(heading, group_column))
-  for column in required_columns {
-    if not reader.names.has(column) { fail no_column_called(column) }
-  }
-
-  if group_column is some(column) and not reader.names.has("group") {
-    fail no_column_called(column)
-  }
-
-  if not reader.names.has("merged_into") { check_none_is_for_mergers(headings) }
+  check_hides_no_row(reader.names, reader, separator)
+  headings.find_columns(edit reader, group_column)
 
   var rows = List<Row>()
   while next_row(edit reader, separator) {
@@ -188,7 +166,7 @@ fn separator_of(text: Str) -> csv.Separator {
 fn has_school_heading(text: Str, separator: csv.Separator) -> Bool {
   var reader = csv.reader(text, separator)
   has_row = reader.next() catch csv.ParseError(_) { false }
-  has_row and reader.row.any(heading => column_for(heading, none) == "school")
+  has_row and reader.row.any(heading => headings.is_for_schools(heading))
 }
 
 fn next_row(edit reader: csv.Reader, separator: csv.Separator) -> Bool {
@@ -212,10 +190,6 @@ fn check_hides_no_row(cells: [Text], reader: csv.Reader, separator: csv.Separato
   }
 }
 
-fn no_column_called(column: Str) -> InvalidReport {
-  InvalidReport { message: "the first row has no column called {column}" }
-}
-
 // `name` is the row's tidy cell in the column of groups.
 fn NamedGroups.add(edit self, row: Row, name: Str) {
   if name.is_empty() { return }
@@ -224,21 +198,6 @@ fn NamedGroups.add(edit self, row: Row, name: Str) {
   if first != group {
     fail at_line(row.line, "{row.school} is in both {first} and {group} in {row.year}")
   }
-}
-
-// To ignore a misnamed column of mergers would draw each of them as a closure.
-fn check_none_is_for_mergers(headings: [Text]) {
-  heading = headings.first_where(each => tidy(each).lower_ascii().starts_with("merge")) else return
-  fail InvalidReport {
-    message: "the first row has a column called {tidy(heading)}, but none called merged_into",
-  }
-}
-
-// A column that isn't used gets no name, so that two of those can't clash.
-fn column_for(heading: Str, group_column: Str?) -> Text {
-  key = heading_key(heading)
-  if group_column is some(column) and heading_key(column) == key { return "group" }
-  columns.first_where(column => heading_key(column) == key) else ""
 }
 
 fn tidy_cell(reader: csv.Reader, column: Str) -> Text { tidy(reader.get(column) else "") }

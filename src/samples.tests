@@ -71,3 +71,5 @@ pub fn grouped(text: Str) -> Grouped {
   whole = District(source, usual_gap)
   Grouped { groups: groups.groups_of(source, whole, usual_gap), whole }
 }
+
+pub const hidden_row = "a quoted cell spans lines and could hide a row, so look for a stray quote"
