@@ -578,59 +578,6 @@ test "a scale in any other form is refused, with or without --table" with scenar
   })
 }
 
-const row_in_a_cell =
-  "slopes: line 3: a quoted cell spans lines and could hide a row, so look for a stray quote\n"
-
-test "ditto marks are refused, so that the row between them isn't lost" with scenarios {
-  with_tool(() => {
-    notes = """
-      school,year,grade,attended,enrolled,notes
-      Oak,2024,6,760,800,estimated
-      Oak,2024,9,160,200,"
-      Oak,2025,6,192,200,"
-      Oak,2025,9,656,800,
-      """
-    sources = """
-      school;source;year;grade;attended;enrolled
-      Oak;register;2024;6;760;800
-      Oak;";2024;9;160;200
-      Oak;";2025;6;192;200
-      Oak;register;2025;9;656;800
-      """
-    for text in [notes, sources] {
-      expect run_command("--table", input: text)
-        == CommandResult { exit_code: 1, stderr: row_in_a_cell }
-    }
-  })
-}
-
-test "other cells may span lines or hold separators, and names may begin as totals do"
-    with scenarios {
-  with_tool(() => {
-    text = """
-      school,year,grade,attended,enrolled,contacts
-      Allé,2024,All–day K,900,1000,"Smith, J
-      Jones, K
-      Lee, M, head"
-      Allé,2024,1,950,1000,"a, b, c, d, e, f"
-      Allé,2025,All–day K,920,1000,
-      Allé,2025,1,960,1000,
-      Oak,2024,6,760,800,
-      Oak,2024,9,160,200,
-      Oak,2025,6,192,200,
-      Oak,2025,9,656,800,
-      """
-    expected = """
-      School        2024   2025  Change  Same mix  Note
-      Allé         92.5%  94.0%    +1.5     94.0%
-      Oak          92.0%  84.8%    −7.2     93.2%  fell while every grade improved
-      All schools  92.3%  90.9%    −1.4     93.7%  fell while every grade improved
-
-      """
-    expect run_command("--table", input: text) == CommandResult { stdout: expected }
-  })
-}
-
 test "a total is refused when a dash, a curly quote or a footnote mark touches the word"
     with scenarios {
   with_tool(() => {
@@ -777,43 +724,6 @@ test "an export with tabs, a byte-order mark and a blank row is read, with its m
       All schools  87.5%  92.5%    +5.0     92.5%
 
       """
-  })
-}
-
-test "a report with semicolons is read when its cells have commas and line breaks" with scenarios {
-  with_tool(() => {
-    text = """
-      school;year;grade;attended;enrolled;contacts
-      Oak;2024;6;760;800;"Smith, J
-      Jones, K"
-      Oak;2024;9;160;200;"Smith, J
-      Jones, K"
-      Oak;2025;6;192;200;"Smith, J
-      Jones, K"
-      Oak;2025;9;656;800;"Smith, J
-      Jones, K"
-
-      """
-    expect table_of(text, start: "") == """
-      School   2024   2025  Change  Same mix  Note
-      Oak     92.0%  84.8%    −7.2     93.2%  fell while every grade improved
-
-      """
-  })
-}
-
-test "cells that lie between ditto marks count together" with scenarios {
-  with_tool(() => {
-    text = """
-      school,year,grade,attended,enrolled,x,y,z
-      Oak,2024,6,760,800,a,b,c
-      Oak,2024,9,160,200,a,",c
-      Oak,2025,6,192,200,",","
-      Oak,2025,9,656,800,a,b,c
-
-      """
-    expect run_command("--table", input: text)
-      == CommandResult { exit_code: 1, stderr: row_in_a_cell }
   })
 }
 

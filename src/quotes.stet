@@ -1,9 +1,40 @@
-// Tells whether a row's quotes may have taken in another row. CSV reads all that's between two
-// quotes as one cell, even if they were meant as ditto marks.
+// Refuses a row whose quotes may have taken in another row. CSV reads all that's between two quotes
+// as one cell, even if they were meant as ditto marks.
+import csv
+import ./mistake { at_line }
 
 const line_breaks = ascii_set("\r\n")
 
-pub fn could_hide_a_row(cells: [Text], separator: u8, column_count: Int) -> Bool {
+// Returns a reader that has read the headings.
+pub fn read_headings(text: Str, separator: csv.Separator) -> csv.Reader {
+  reader = csv.named_reader(text, separator)
+  check_hides_no_row(reader.names, reader, separator)
+  reader
+}
+
+// Returns false at the end of the text.
+pub fn next_row(edit reader: csv.Reader, separator: csv.Separator) -> Bool {
+  has_row = reader.next() catch e {
+    // Stray quotes in two different columns also leave the wrong number of cells.
+    if e.kind is :wrong_cell_count { check_hides_no_row(reader.row, reader, separator) }
+    fail e
+  }
+
+  if has_row { check_hides_no_row(reader.row, reader, separator) }
+  has_row
+}
+
+// `cells` are what `reader` has just read.
+fn check_hides_no_row(cells: [Text], reader: csv.Reader, separator: csv.Separator) {
+  if could_hide_a_row(cells, separator, reader.names.size) {
+    fail at_line(
+      reader.line,
+      "a quoted cell spans lines and could hide a row, so look for a stray quote",
+    )
+  }
+}
+
+fn could_hide_a_row(cells: [Text], separator: u8, column_count: Int) -> Bool {
   if not cells.any(cell => spans_lines(cell)) { return false }
 
   // Ditto marks in several columns can share a row's separators among several cells.

@@ -7,6 +7,7 @@ import ./headings
 import ./mistake { InvalidReport, at_line }
 import ./names { grade_key, tidy }
 import ./quotes
+import ./separator { separator_of }
 import ./totals
 
 // `successor` is the position in the report of the school that this one merged into. Its groups
@@ -127,12 +128,11 @@ fn gather_schools(
 
 fn read_rows(text: Str, group_column: Str?, edit groups: NamedGroups) -> List<Row> {
   separator = separator_of(text)
-  var reader = csv.named_reader(text, separator)
-  check_hides_no_row(reader.names, reader, separator)
+  var reader = quotes.read_headings(text, separator)
   headings.find_columns(edit reader, group_column)
 
   var rows = List<Row>()
-  while next_row(edit reader, separator) {
+  while quotes.next_row(edit reader, separator) {
     if reader.row.all(cell => cell.is_blank()) { continue }
     attended = count_in(reader, "attended")
     enrolled = count_in(reader, "enrolled")
@@ -154,40 +154,6 @@ fn read_rows(text: Str, group_column: Str?, edit groups: NamedGroups) -> List<Ro
   }
 
   rows
-}
-
-// The guess goes by the first 20 rows, so quoted cells that span lines can mislead it.
-fn separator_of(text: Str) -> csv.Separator {
-  guess = csv.guess_separator(text)
-  candidates: List<csv.Separator> = [guess, ',', ';', '\t', '|']
-  candidates.first_where(separator => has_school_heading(text, separator)) else guess
-}
-
-fn has_school_heading(text: Str, separator: csv.Separator) -> Bool {
-  var reader = csv.reader(text, separator)
-  has_row = reader.next() catch csv.ParseError(_) { false }
-  has_row and reader.row.any(heading => headings.is_for_schools(heading))
-}
-
-fn next_row(edit reader: csv.Reader, separator: csv.Separator) -> Bool {
-  has_row = reader.next() catch e {
-    // Stray quotes in two different columns also leave the wrong number of cells.
-    if e.kind is :wrong_cell_count { check_hides_no_row(reader.row, reader, separator) }
-    fail e
-  }
-
-  if has_row { check_hides_no_row(reader.row, reader, separator) }
-  has_row
-}
-
-// `cells` are what `reader` has just read.
-fn check_hides_no_row(cells: [Text], reader: csv.Reader, separator: csv.Separator) {
-  if quotes.could_hide_a_row(cells, separator, reader.names.size) {
-    fail at_line(
-      reader.line,
-      "a quoted cell spans lines and could hide a row, so look for a stray quote",
-    )
-  }
 }
 
 // `name` is the row's tidy cell in the column of groups.

@@ -22,11 +22,6 @@ test "a spreadsheet's export is read as it was meant" {
   expect parsed.schools == [School { name: "Oak Hill", grades: [grade("09", (1, 2), (3, 4))] }]
 }
 
-test "tabs or bars may separate the cells too" {
-  text = header + "Oak,2024,9,1,2\nOak,2025,9,3,4\n"
-  expect parse(text.replace(",", each("\t", "|"))) == parse(text)
-}
-
 test refusal {
   ""                                         => "the report needs two years, but has 0"
   "A,2024,1,1,2"                             => "the report needs two years, but has 1"
@@ -213,120 +208,6 @@ test "a school can't be in two groups in one year, even by a row with no days" {
   }
 
   expect parse(header_with_levels + rows).schools.size == 1
-}
-
-table Delimiter | text: Str {
-  comma         | ","
-  semicolon     | ";"
-  tab           | "\t"
-  bar           | "|"
-}
-
-// Puts an unused column at each of `places` in turn. `cell` is given a row's position, where the
-// headings' is 0, and the column's position in `places`.
-fn with_unused(text: Str, places: [Int], delimiter: Delimiter, cell: fn(Int, Int) -> Text) -> Text {
-  var rows = ""
-  for at, line in text.lines() {
-    var cells = line.split(',').map(each => "{each}")
-    for column, place in places { cells.insert(place, cell(at, column)) }
-    rows.add("{cells.join(delimiter.text)}\n")
-  }
-
-  rows
-}
-
-fn is_whole_or_refused(marked: Str, plain: Str) -> Bool {
-  parsed = parse(marked) catch _ { return true }
-  parsed == parse(plain)
-}
-
-test "no row is lost to ditto marks, wherever they are" (
-  plan: Plan,
-  delimiter: Delimiter,
-  seed: u64,
-) {
-  text = Model(plan, seed).csv
-  var rng = random.new(seed)
-  places = List.filled_by(1 + rng.below(4), i => rng.below(7 + i))
-  first = rng.below(text.lines().size)
-  marked = with_unused(text, places, delimiter, (row, column) => {
-    if first <= row < first + 3 and rng.below(2) == 0 { "\"" } else { "note {column}" }
-  })
-
-  expect is_whole_or_refused(marked, text)
-}
-
-const four_rows = header + "A,2024,1,1,2\nA,2025,1,3,4\nA,2024,2,5,6\nA,2025,2,7,8"
-
-test "no row is lost to any pattern of ditto marks in three columns" {
-  places = each([5, 6, 7], [0, 1, 2], [0, 3, 7])
-  for pattern in 0..1 << 12 {
-    marked = with_unused(four_rows, places, :comma, (row, column) => {
-      if ((pattern >> (row * 3 + column)) & 1) == 1 { "\"" } else { "note {column}" }
-    })
-
-    expect is_whole_or_refused(marked, four_rows)
-  }
-}
-
-test "ditto marks that aren't in one column are blamed too" {
-  // In the first, two cells share the lost row's separators. The others have too few or many cells.
-  rows = each(
-    `A,2024,1,1,2,a,",c` + "\n" + `A,2025,1,1,2,",","`,
-    `A,2024,1,1,2,",b,c` + "\n" + `A,2025,1,1,2,a,b,"`,
-    `A,2024,1,1,2,a,b,"` + "\nA,2024,2,1,2,a,b,c\n" + `A,2025,1,1,2,",b,c`,
-  )
-  start = "school,year,grade,attended,enrolled,x,y,z\n"
-  expect refusal("{rows}\nA,2025,2,1,2,a,b,c", start) == "line 2: {hidden_row}"
-}
-
-test "a cell is refused just if it has a line break and as many separators as the headings" {
-  delimiter = each(Delimiter.all)
-  line_break = each("", "\n", "\r\n", "\r")
-  for (place, at) in [(0, 0), (5, 0), (0, 2), (3, 1), (5, 4)] {
-    for count in 0..9 {
-      long = "\"a{line_break}b{" {delimiter.text} c".repeat(count)}\""
-
-      // Another cell's separators don't count toward it, and a blank line comes first.
-      text = "\n" + with_unused(four_rows, [place, 6], delimiter, (row, column) => {
-        if row != at { "" } else if column == 0 { long } else { "\"d{delimiter.text}e\"" }
-      })
-
-      if line_break != "" and count >= 6 {
-        expect parse(text) fails InvalidReport { message: "line {at + 2}: {hidden_row}" }
-      } else {
-        expect parse(text) == parse(four_rows)
-      }
-    }
-  }
-}
-
-test "ditto marks are blamed in a report with semicolons, even with commas between them" {
-  text = """
-    school;year;grade;notes;attended;enrolled
-    Oak;2024;0;x;700;800
-    Oak;2025;0;";701;801
-    Oak;2024;1;x;702;802
-    Oak;2025;1;a, b;703;803
-    Oak;2024;2;a, b;704;804
-    Oak;2025;2;a, b;705;805
-    Oak;2024;3;a, b;706;806
-    Oak;2025;3;";707;807
-    """
-  expect parse(text) fails InvalidReport { message: "line 3: {hidden_row}" }
-}
-
-test "the headings decide the separator, whatever the quoted cells have" {
-  (used, other) = (each(Delimiter.all), each(Delimiter.all))
-  for line_count in 1..=5 {
-    cell = List.filled(line_count, "Smith{other.text} J").join("\n")
-    text = with_unused(four_rows, [5], used, (row, _) => if row == 0 { "x" } else { "\"{cell}\"" })
-    if used == other and line_count == 5 {
-      expect parse(text) fails InvalidReport { message: "line 2: {hidden_row}" }
-    } else {
-      expect parse(text) == parse(four_rows)
-    }
-  }
 }
 
 test "a school in two groups is refused as its row is read, before any later mistake" {

@@ -73,3 +73,30 @@ pub fn grouped(text: Str) -> Grouped {
 }
 
 pub const hidden_row = "a quoted cell spans lines and could hide a row, so look for a stray quote"
+
+pub const four_rows = header + "A,2024,1,1,2\nA,2025,1,3,4\nA,2024,2,5,6\nA,2025,2,7,8"
+
+pub table Delimiter | text: Str {
+  comma             | ","
+  semicolon         | ";"
+  tab               | "\t"
+  bar               | "|"
+}
+
+// Puts an unused column at each of `places` in turn. `cell` is given a row's position, where the
+// headings' is 0, and the column's position in `places`.
+pub fn with_unused(
+  text: Str,
+  places: [Int],
+  delimiter: Delimiter,
+  cell: fn(Int, Int) -> Text,
+) -> Text {
+  var rows = ""
+  for at, line in text.lines() {
+    var cells = line.split(',').map(each => "{each}")
+    for column, place in places { cells.insert(place, cell(at, column)) }
+    rows.add("{cells.join(delimiter.text)}\n")
+  }
+
+  rows
+}
