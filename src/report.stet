@@ -3,11 +3,9 @@ part proofs/report
 
 import csv
 import ./attendance { Days, Grade, Year, days_attended, days_enrolled }
-import ./headings
 import ./mistake { InvalidReport, at_line }
-import ./names { grade_key, tidy }
-import ./quotes
-import ./separator { separator_of }
+import ./names { grade_key }
+import ./rows { Row, read_rows }
 import ./totals
 
 // `successor` is the position in the report of the school that this one merged into. Its groups
@@ -42,34 +40,20 @@ pub spec fn are_mergers_sound(schools: [School]) -> Bool {
   }
 }
 
-data Row { line: Int, school: Text, year: Text, grade: Text, days: Days, merged_into: Text }
-
-// The groups that the rows have named. `by_school` is keyed by a school's key and a year.
-type NamedGroups {
-  first_spellings: Map<Text, Text> = Map(),
-  by_school: Map<(Text, Text), Text> = Map(),
-}
-
 // Without a `group_column`, no school has a group.
 pub fn parse(contents: [u8], group_column: Str? = none) -> Report {
   text = contents.utf8() else fail InvalidReport { message: "the report isn't UTF-8 text" }
-  var groups = NamedGroups {}
-  rows = read_rows(text, group_column, edit groups) catch csv.ParseError(e) {
+  rows = read_rows(text, group_column) catch csv.ParseError(e) {
     fail InvalidReport { message: "{e}" }
   }
 
   check_total_fits(rows)
   check_no_school_is_a_total(rows)
   (before, after) = two_years(rows)
-  Report { before, after, schools: gather_schools(rows, before, after, groups) }
+  Report { before, after, schools: gather_schools(rows, before, after) }
 }
 
-fn gather_schools(
-  rows: [Row],
-  earlier_year: Str,
-  later_year: Str,
-  named: NamedGroups,
-) -> List<School> {
+fn gather_schools(rows: [Row], earlier_year: Str, later_year: Str) -> List<School> {
   // Every school that a row names is listed once, with just its own rows' days and mergers.
   claim if succeeds { result.all_distinct(school => school.key()) }
   claim if succeeds {
@@ -108,8 +92,8 @@ fn gather_schools(
     proof own_rows_gather(gathered, school_rows, rows, key, earlier_year)
     schools.push(School {
       ..gathered,
-      earlier_group: named.by_school.get((key, earlier_year)),
-      later_group: named.by_school.get((key, later_year)),
+      earlier_group: group_in(school_rows, earlier_year),
+      later_group: group_in(school_rows, later_year),
     })
   }
 
@@ -124,63 +108,6 @@ fn gather_schools(
   }
 
   schools
-}
-
-fn read_rows(text: Str, group_column: Str?, edit groups: NamedGroups) -> List<Row> {
-  separator = separator_of(text)
-  var reader = quotes.read_headings(text, separator)
-  headings.find_columns(edit reader, group_column)
-
-  var rows = List<Row>()
-  while quotes.next_row(edit reader, separator) {
-    if reader.row.all(cell => cell.is_blank()) { continue }
-    attended = count_in(reader, "attended")
-    enrolled = count_in(reader, "enrolled")
-    if attended > enrolled {
-      fail at_line(reader.line, "{attended} days attended is more than {enrolled} days enrolled")
-    }
-
-    row = Row {
-      line: reader.line,
-      school: required_cell(reader, "school"),
-      year: required_cell(reader, "year"),
-      grade: required_cell(reader, "grade"),
-      days: Days { attended, enrolled },
-      merged_into: tidy_cell(reader, "merged_into"),
-    }
-
-    if group_column is not none { groups.add(row, tidy_cell(reader, "group")) }
-    rows.push(row)
-  }
-
-  rows
-}
-
-// `name` is the row's tidy cell in the column of groups.
-fn NamedGroups.add(edit self, row: Row, name: Str) {
-  if name.is_empty() { return }
-  group = @first_spellings.get_or_insert(names.key(name), name)
-  first = @by_school.get_or_insert((names.key(row.school), row.year), group)
-  if first != group {
-    fail at_line(row.line, "{row.school} is in both {first} and {group} in {row.year}")
-  }
-}
-
-fn tidy_cell(reader: csv.Reader, column: Str) -> Text { tidy(reader.get(column) else "") }
-
-fn required_cell(reader: csv.Reader, column: Str) -> Text {
-  cell = tidy_cell(reader, column)
-  if cell.is_empty() { fail at_line(reader.line, "{column} is blank") }
-  cell
-}
-
-fn count_in(reader: csv.Reader, column: Str) -> Int {
-  cell = required_cell(reader, column)
-  if not cell.bytes.all(byte => byte.is_digit()) {
-    fail at_line(reader.line, "{column} should be a whole number of days, but is {cell}")
-  }
-
-  cell.to_int() else fail at_line(reader.line, "{column} is too large")
 }
 
 // Every later sum of days is part of this one, so none of them can overflow.
@@ -259,13 +186,13 @@ fn gather_school(rows: [Row], earlier_year: Str) -> School {
 
     invariant every year: Year {
       days_attended(grades.values(), year)
-          == rows[..done].sum(each => if each.is_in(year, earlier_year) {
+          == rows[..done].sum(each => if is_in(each, year, earlier_year) {
             each.days.attended
           } else {
             0
           })
         and days_enrolled(grades.values(), year)
-          == rows[..done].sum(each => if each.is_in(year, earlier_year) {
+          == rows[..done].sum(each => if is_in(each, year, earlier_year) {
             each.days.enrolled
           } else {
             0
@@ -288,6 +215,11 @@ fn gather_school(rows: [Row], earlier_year: Str) -> School {
   }
 
   School { name, grades: grades.values() }
+}
+
+// `rows` are one school's, so those that name a group in this year all name the same one.
+fn group_in(rows: [Row], year: Str) -> Text? {
+  rows.first_where(row => not row.group.is_empty() and row.year == year)?.group
 }
 
 // `grades` are those that one school's `rows` name, by their keys.

@@ -25,12 +25,7 @@ test "a spreadsheet's export is read as it was meant" {
 test refusal {
   ""                                         => "the report needs two years, but has 0"
   "A,2024,1,1,2"                             => "the report needs two years, but has 1"
-  "A,2024,1,3,2"                             => "line 2: 3 days attended is more than 2 days enrolled"
-  "A,2024,1,-1,2"                            => "line 2: attended should be a whole number of days, but is -1"
-  "A,2024,1,93.5,100"                        => "line 2: attended should be a whole number of days, but is 93.5"
-  "A,2024,1,1,9223372036854775808"           => "line 2: enrolled is too large"
   "A,2024,1,1,9223372036854775807\nA,2025,1,1,1" => "line 3: there are too many days to add up"
-  " ,2024,1,1,2"                             => "line 2: school is blank"
   "A,Fall 2024,1,1,2"                        => "line 2: year should be like 2024 or 2024-25, but is Fall 2024"
   "A,2024,1,1,2\nA,2024-25,1,1,2"            => "2024 and 2024-25 start in the same year"
   "A,2024,1,1,2\nA,2025,1,1,2\nA,2026,1,1,2" => "line 4: 2026 is a third year, after 2024 and 2025"
@@ -39,7 +34,6 @@ test refusal {
   "A,2024,1,1,2\nA,2025,ALL,1,2"             => "line 3: a total beside A's grades would count its days twice"
   "A,2024,1,1,2\nA,2025,All grades,1,2"      => "line 3: a total beside A's grades would count its days twice"
   "A,2024,1,1,2\nGrand total: all schools,2024,1,1,2" => "line 3: Grand total: all schools looks like a total, which would count days twice"
-  "A,2024,1,9,200,10,000"                    => "a row has a different number of cells than the header, on line 2"
   "A,2024,All,1,2\nA,2025,All,1,2"           => "accepted"
   "A,2024,1,0,0\nB,2025,1,1,2"               => "line 2: A has no days enrolled in either year"
 }
@@ -177,42 +171,4 @@ test "a school or a grade that only sounds like a total is accepted" {
 
 test "a total is accepted where it's all that there is" {
   expect refusal("All schools,2024,Total,1,2\nALL SCHOOLS,2025,Total,1,2") == "accepted"
-}
-
-fn groups_in(rows: Str) -> List<(Text?, Text?)> {
-  schools = parse(header_with_levels + rows, "level").schools
-  schools.map(school => (school.earlier_group, school.later_group))
-}
-
-test "one row is enough to name a school's group in a year, as the file first spells it" {
-  rows = """
-    A,2024,1,1,2,,\u{a0}
-    B,2025,1,1,2,, junior   HIGH
-    A,2024,2,1,2,,Junior High
-    A,2024,3,1,2,,
-    A,2025,1,1,2,,K-8
-    A,2025,2,1,2,,k-8
-    """
-  expect groups_in(rows) == [("junior HIGH", "K-8"), (none, "junior HIGH")]
-}
-
-test "groups aren't matched as loosely as grades" {
-  expect groups_in("A,2024,1,1,2,,Ward 01\nA,2025,1,1,2,,Ward1") == [("Ward 01", "Ward1")]
-}
-
-test "a school can't be in two groups in one year, even by a row with no days" {
-  year = each(2024, 2025)
-  rows = "A,2024,1,1,2,,\nA,2025,1,1,2,,\nA,{year},2,1,2,,High\na,{year},3,0,0,,Middle"
-  expect groups_in(rows) fails InvalidReport {
-    message: "line 5: a is in both High and Middle in {year}",
-  }
-
-  expect parse(header_with_levels + rows).schools.size == 1
-}
-
-test "a school in two groups is refused as its row is read, before any later mistake" {
-  rows = "A,2024,1,1,2,,High\nA,2024,2,1,2,,Middle\nA,2025,1,3,2,,"
-  expect groups_in(rows) fails InvalidReport {
-    message: "line 3: A is in both High and Middle in 2024",
-  }
 }

@@ -1,8 +1,8 @@
 // What it means for a report's schools to agree with its rows.
 part of report
 
-spec fn Row.is_in(self, year: Year, earlier_year: Str) -> Bool {
-  (@year == earlier_year) == (year is :before)
+spec fn is_in(row: Row, year: Year, earlier_year: Str) -> Bool {
+  (row.year == earlier_year) == (year is :before)
 }
 
 // Whether each row's days are in `grades`, under its own grade and year, and no others are.
@@ -15,9 +15,9 @@ spec fn hold_just(grades: [Grade], rows: [Row], earlier_year: Str) -> Bool {
   })
     and every year: Year {
       days_attended(grades, year)
-          == rows.sum(row => if row.is_in(year, earlier_year) { row.days.attended } else { 0 })
+          == rows.sum(row => if is_in(row, year, earlier_year) { row.days.attended } else { 0 })
         and days_enrolled(grades, year)
-          == rows.sum(row => if row.is_in(year, earlier_year) { row.days.enrolled } else { 0 })
+          == rows.sum(row => if is_in(row, year, earlier_year) { row.days.enrolled } else { 0 })
     }
 }
 
@@ -39,17 +39,18 @@ proof fn own_rows_gather(school: School, own: [Row], rows: [Row], key: Text, ear
 }
 
 // Whether `row` says that `school` merged into `other`.
-spec fn Row.merges(self, school: School, other: School) -> Bool {
-  not @merged_into.is_empty()
-    and names.key(@school) == school.key()
-    and names.key(@merged_into) == other.key()
+spec fn merges(row: Row, school: School, other: School) -> Bool {
+  not row.merged_into.is_empty()
+    and names.key(row.school) == school.key()
+    and names.key(row.merged_into) == other.key()
 }
 
 // Whether one school is another's successor exactly when a row says so.
 spec fn mergers_follow(schools: [School], rows: [Row]) -> Bool {
   every from, school in schools {
     every into, other in schools {
-      (school.successor == into) == (from != into and any row in rows { row.merges(school, other) })
+      (school.successor == into)
+        == (from != into and any row in rows { merges(row, school, other) })
     }
   }
 }
