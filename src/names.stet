@@ -5,7 +5,11 @@ import unicode
 const dot_above = "\u{307}"
 
 // Returns the text on one line, with single spaces between its words.
-pub fn tidy(text: Str) -> Text { unicode.words(text).join(" ") }
+pub fn tidy(text: Str) -> Text {
+  // Most cells are a number, one word or nothing, and it's much quicker not to split those.
+  if text.bytes.all(byte => byte is '!'..='~') { return text }
+  unicode.words(text).join(" ")
+}
 
 // Names are one if they differ only in case. Turkish pairs i with İ and ı with I, where other
 // languages pair i with I, so all four count as i.

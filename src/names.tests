@@ -4,6 +4,14 @@ import ./main { table_of, with_tool }
 import ./report { School, parse }
 import ./samples { grade, header, header_with_mergers, refusal }
 
+test "tidying keeps a text's words, with one space between each two" (text: Text) {
+  expect tidy(text) == unicode.words(text).join(" ")
+  for code in 0..256 {
+    cell = "a{Char(u8(code))}b"
+    expect tidy(cell) == unicode.words(cell).join(" ")
+  }
+}
+
 type PieceKind = word | number | sign
 
 // A grade's name is made of these. Two names are one grade just if they have the same pieces.
