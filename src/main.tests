@@ -4,7 +4,7 @@ import server/scenarios { CommandResult, check_all_or_nothing, read_file, run_co
 import ./model { Model, Plan }
 import ./samples { header, header_with_levels, header_with_mergers, oak_and_elm }
 
-const sample = header + oak_and_elm
+pub const sample = header + oak_and_elm
 
 pub fn with_tool(scene: fn()) {
   scenarios.run(main, autostart: false, files: [("in.csv", sample), ("old", "old")], scene)
@@ -250,27 +250,6 @@ test "unless it's changed, a flag needs the endings to be just half a point apar
   })
 }
 
-// Returns the refusal of the sample report with these rows added.
-fn refusal_with(rows: Str) -> Text {
-  result = run_command("--table", input: "{sample}\n{rows}")
-  expect result.exit_code == 1 and result.stdout == ""
-  result.stderr
-}
-
-test "a school's own total isn't taken for a grade, which would cost it its flag" with scenarios {
-  with_tool(() => {
-    expect refusal_with("Oak,2024,School total,920,1000\nOak,2025,School total,848,1000")
-      == "slopes: line 8: a total beside Oak's grades would count its days twice\n"
-  })
-}
-
-test "the district's own total isn't taken for a school" with scenarios {
-  with_tool(() => {
-    expect refusal_with("All schools,2024,All,3620,4000\nAll schools,2025,All,3698,4000")
-      == "slopes: line 8: All schools looks like a total, which would count days twice\n"
-  })
-}
-
 test "the table names both K and KG, since it can't know that they're one grade" with scenarios {
   with_tool(() => {
     rows = """
@@ -325,17 +304,6 @@ test "a merged school's grades are matched across its predecessors, and the rest
         from Ash      90.0%
 
       """
-  })
-}
-
-test "years that start with the month are refused, so that a rise isn't drawn as a fall"
-    with scenarios {
-  with_tool(() => {
-    rows = "Elm,092024,1,900,1000\nElm,062025,1,950,1000\n"
-    expect run_command("--table", input: header + rows) == CommandResult {
-      exit_code: 1,
-      stderr: "slopes: line 2: year should start with 1900 to 2999, but is 092024\n",
-    }
   })
 }
 
@@ -575,21 +543,6 @@ test "a scale in any other form is refused, with or without --table" with scenar
     }
 
     expect read_file("old") == "old"
-  })
-}
-
-test "a total is refused when a dash, a curly quote or a footnote mark touches the word"
-    with scenarios {
-  with_tool(() => {
-    for name in ["Total—Oak", "School–total", "Total†", "Total¹", "“Total”", "All†"] {
-      expect refusal_with("Oak,2024,{name},920,1000\nOak,2025,{name},848,1000")
-        == "slopes: line 8: a total beside Oak's grades would count its days twice\n"
-    }
-
-    for name in ["Northside—Total", "District total†", "District total¹"] {
-      expect refusal_with("{name},2024,6,760,800\n{name},2025,6,192,200")
-        == "slopes: line 8: {name} looks like a total, which would count days twice\n"
-    }
   })
 }
 

@@ -7,6 +7,7 @@ import ./mistake { InvalidReport, at_line }
 import ./names { grade_key }
 import ./rows { Row, read_rows }
 import ./totals
+import ./years { two_years }
 
 // `successor` is the position in the report of the school that this one merged into. Its groups
 // are those that its rows name in each year, as the file first spells them.
@@ -48,7 +49,7 @@ pub fn parse(contents: [u8], group_column: Str? = none) -> Report {
   }
 
   check_total_fits(rows)
-  check_no_school_is_a_total(rows)
+  totals.check_no_school_is_a_total(rows)
   (before, after) = two_years(rows)
   Report { before, after, schools: gather_schools(rows, before, after) }
 }
@@ -119,46 +120,6 @@ fn check_total_fits(rows: [Row]) {
   }
 }
 
-// A total that's the report's only school counts nothing twice.
-fn check_no_school_is_a_total(rows: [Row]) {
-  var seen = Set<Text>()
-  total = rows.first_where(row => seen.add(row.school) and totals.is_total_of_schools(row.school))
-    else return
-  if rows.any(row => names.key(row.school) != names.key(total.school)) {
-    fail at_line(total.line, "{total.school} looks like a total, which would count days twice")
-  }
-}
-
-// Returns the earlier year and then the later, as they're written.
-fn two_years(rows: [Row]) -> (Text, Text) {
-  var years = List<Text>()
-  for row in rows {
-    if row.year.size < 4 or not row.year.bytes[..4].all(byte => byte.is_digit()) {
-      fail at_line(row.line, "year should be like 2024 or 2024-25, but is {row.year}")
-    }
-
-    // This keeps out dates that begin with the month, which would sort wrongly.
-    if not (row.year.bytes[..4].to_int() is some(1900..=2999)) {
-      fail at_line(row.line, "year should start with 1900 to 2999, but is {row.year}")
-    }
-
-    years.push_unique(row.year)
-    if years.size > 2 {
-      fail at_line(row.line, "{row.year} is a third year, after {years[0]} and {years[1]}")
-    }
-  }
-
-  years.sort()
-  [before, after] = years
-    else fail InvalidReport { message: "the report needs two years, but has {years.size}" }
-
-  if before.bytes[..4] == after.bytes[..4] {
-    fail InvalidReport { message: "{before} and {after} start in the same year" }
-  }
-
-  (before, after)
-}
-
 // `rows` are all the rows of one school.
 fn gather_school(rows: [Row], earlier_year: Str) -> School {
   claim if succeeds { result.name == rows[0].school and result.successor is none }
@@ -209,7 +170,7 @@ fn gather_school(rows: [Row], earlier_year: Str) -> School {
     if year is :before { grade.before = row.days } else { grade.after = row.days }
   }
 
-  if grades.size > 1 { check_no_grade_is_a_total(grades, rows) }
+  totals.check_no_grade_is_a_total(grades, rows)
   if rows.all(row => row.days.enrolled == 0) {
     fail at_line(rows[0].line, "{name} has no days enrolled in either year")
   }
@@ -220,15 +181,6 @@ fn gather_school(rows: [Row], earlier_year: Str) -> School {
 // `rows` are one school's, so those that name a group in this year all name the same one.
 fn group_in(rows: [Row], year: Str) -> Text? {
   rows.first_where(row => not row.group.is_empty() and row.year == year)?.group
-}
-
-// `grades` are those that one school's `rows` name, by their keys.
-fn check_no_grade_is_a_total(grades: Map<Text, Grade>, rows: [Row]) {
-  for key, _ in grades {
-    if not totals.is_total_of_grades(key) { continue }
-    total = rows.first_where(row => grade_key(row.grade) == key) else panic("a row names it")
-    fail at_line(total.line, "a total beside {rows[0].school}'s grades would count its days twice")
-  }
 }
 
 fn School.has_later_days(self) -> Bool {
