@@ -5,7 +5,8 @@ import ./attendance { Grade, Year, days_attended, days_enrolled }
 import ./fraction { Fraction }
 import ./mix { Outcome }
 import ./names { grade_key }
-import ./report { Report, School }
+import ./report { Report }
+import ./school { School, are_mergers_sound }
 
 // A school as it was before a merger, with its own rate in the earlier year.
 pub type Predecessor { pub readonly name: Text, pub readonly rate: Fraction }

@@ -5,7 +5,8 @@ import ./attendance { Year, days_attended, days_enrolled }
 import ./district { District, Slope }
 import ./fraction { Fraction }
 import ./names
-import ./report { Report, School }
+import ./report { Report }
+import ./school { School, are_mergers_sound }
 
 // `moved` has the name of each of its schools that was in another group, with that group's.
 pub data Group { name: Text, lines: List<Slope>, total: Slope, moved: Map<Text, Text> }
@@ -81,7 +82,7 @@ fn in_order_of_lines(
   other: Text,
   min_gap: Fraction,
 ) -> List<Group> {
-  proved require report.are_mergers_sound(schools)
+  proved require are_mergers_sound(schools)
   claim every group in result { group.is_for(lines, schools, other, min_gap) }
   claim result.all_distinct(group => group.name)
   claim every line in lines {
@@ -124,7 +125,7 @@ fn spelling_of_other(schools: [School]) -> Text {
 
 // A school that merged goes with its successor.
 fn members_by_group(schools: [School], other: Text) -> Map<Text, List<School>> {
-  proved require report.are_mergers_sound(schools)
+  proved require are_mergers_sound(schools)
   claim every name, members in result { identical(members, members_of(name, schools, other)) }
 
   schools.group_by(school => {

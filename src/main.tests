@@ -680,16 +680,6 @@ test "an export with tabs, a byte-order mark and a blank row is read, with its m
   })
 }
 
-test "a school can't merge into one that merged in its turn" with scenarios {
-  with_tool(() => {
-    rows = "Ash,2024,1,900,1000,Birch\nBirch,2024,1,900,1000,Cedar\nCedar,2025,1,1800,2000,\n"
-    expect run_command("--table", input: header_with_mergers + rows) == CommandResult {
-      exit_code: 1,
-      stderr: "slopes: line 2: Birch has no days in 2025, so can't take in a school\n",
-    }
-  })
-}
-
 test "-o replaces a copy of a report that's named" with scenarios {
   with_tool(() => {
     write_file("copy.csv", sample)

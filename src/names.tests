@@ -1,8 +1,9 @@
 import random
 import server/scenarios { CommandResult, run_command }
 import ./main { table_of, with_tool }
-import ./report { School, parse }
+import ./report { parse }
 import ./samples { grade, header, header_with_mergers, refusal }
+import ./school { School }
 
 test "tidying keeps a text's words, with one space between each two" (text: Text) {
   expect tidy(text) == unicode.words(text).join(" ")

@@ -5,8 +5,9 @@ import ./fraction { Fraction }
 import ./layout { Chart, End, Line }
 import ./mix
 import ./panel
-import ./report { Report, School }
+import ./report { Report }
 import ./scale { Span }
+import ./school { School }
 
 spec fn names(ends: [End], school: School) -> Bool {
   any end in ends {

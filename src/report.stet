@@ -4,20 +4,12 @@ part proofs/report
 import csv
 import ./attendance { Days, Grade, Year, days_attended, days_enrolled }
 import ./mistake { InvalidReport, at_line }
+import ./mergers { lists_each, mergers_follow, record_mergers }
 import ./names { grade_key }
 import ./rows { Row, read_rows }
+import ./school { School, are_mergers_sound }
 import ./totals
 import ./years { two_years }
-
-// `successor` is the position in the report of the school that this one merged into. Its groups
-// are those that its rows name in each year, as the file first spells them.
-pub data School {
-  name: Text,
-  grades: List<Grade>,
-  successor: Int? = none,
-  earlier_group: Text? = none,
-  later_group: Text? = none,
-}
 
 // The schools are in the order that the file first names them.
 pub type Report {
@@ -27,19 +19,6 @@ pub type Report {
 }
   claim every school in @schools { school.is_open(:before) or school.is_open(:after) }
   claim are_mergers_sound(@schools)
-
-pub fn School.group(self) -> Text? { @later_group else @earlier_group }
-
-pub spec fn School.is_open(self, year: Year) -> Bool { days_enrolled(@grades, year) > 0 }
-
-// A school that merged is gone by the later year, and its successor isn't. So there are no chains.
-pub spec fn are_mergers_sound(schools: [School]) -> Bool {
-  every school in schools {
-    if school.successor is some(at) {
-      0 <= at < schools.size and schools[at].is_open(:after) and not school.is_open(:after)
-    }
-  }
-}
 
 // Without a `group_column`, no school has a group.
 pub fn parse(contents: [u8], group_column: Str? = none) -> Report {
@@ -98,16 +77,7 @@ fn gather_schools(rows: [Row], earlier_year: Str, later_year: Str) -> List<Schoo
     })
   }
 
-  spec unmerged = schools
-  for done, row in rows {
-    invariant differ_only_in_successors(schools, unmerged)
-    invariant lists_each(positions, schools)
-    invariant are_mergers_sound(schools)
-    invariant mergers_follow(schools, rows[..done])
-
-    if not row.merged_into.is_empty() { record_merger(edit schools, positions, row, later_year) }
-  }
-
+  record_mergers(edit schools, positions, rows, later_year)
   schools
 }
 
@@ -181,34 +151,4 @@ fn gather_school(rows: [Row], earlier_year: Str) -> School {
 // `rows` are one school's, so those that name a group in this year all name the same one.
 fn group_in(rows: [Row], year: Str) -> Text? {
   rows.first_where(row => not row.group.is_empty() and row.year == year)?.group
-}
-
-fn School.has_later_days(self) -> Bool {
-  claim result == @is_open(:after)
-
-  @grades.any(grade => grade.after.enrolled > 0)
-}
-
-fn record_merger(edit schools: [School], positions: Map<Text, Int>, row: Row, later_year: Str) {
-  from = positions.get(names.key(row.school)) else panic("every row's school is listed")
-  into = positions.get(names.key(row.merged_into))
-    else fail at_line(row.line, "{row.school} merged into {row.merged_into}, which has no rows")
-  if not schools[into].has_later_days() {
-    fail at_line(
-      row.line,
-      "{row.merged_into} has no days in {later_year}, so can't take in a school",
-    )
-  }
-
-  // A school that takes others in and keeps its name may be marked along with them.
-  if from == into { return }
-  if schools[from].has_later_days() {
-    fail at_line(row.line, "{row.school} merged, but still has days of its own in {later_year}")
-  }
-
-  if schools[from].successor is some(other) and other != into {
-    fail at_line(row.line, "{row.school} has already merged into {schools[other].name}")
-  }
-
-  schools[from].successor = into
 }

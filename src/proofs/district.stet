@@ -26,7 +26,7 @@ proof fn slope_has_members_days(
 
 // The survivors before `end`, with the schools that they took in, have none twice.
 proof fn counted_up_to(schools: [School], end: Int, amount: fn(School) -> Int) {
-  require report.are_mergers_sound(schools), 0 <= end <= schools.size
+  require are_mergers_sound(schools), 0 <= end <= schools.size
   claim range_list(0, end)
       .filter(at => schools[at].successor is none)
       .sum(at => amount(schools[at]) + merged_into(schools, at).sum(amount))
@@ -62,7 +62,7 @@ proof fn each_school_counts_once(
   amount: fn(School) -> Int,
   total: fn(Slope) -> Int,
 ) {
-  require report.are_mergers_sound(schools), slopes.size == survivors(schools).size
+  require are_mergers_sound(schools), slopes.size == survivors(schools).size
   require every i, at in survivors(schools) {
     total(slopes[i]) == amount(schools[at]) + merged_into(schools, at).sum(amount)
   }
@@ -75,7 +75,7 @@ proof fn each_school_counts_once(
 }
 
 proof fn days_are_kept(schools: [School], slopes: [Slope], min_gap: Fraction, year: Year) {
-  require report.are_mergers_sound(schools), are_slopes_for(slopes, schools, min_gap)
+  require are_mergers_sound(schools), are_slopes_for(slopes, schools, min_gap)
   claim slopes.sum(slope => days_attended(slope.grades, year))
     == schools.sum(school => days_attended(school.grades, year))
   claim slopes.sum(slope => days_enrolled(slope.grades, year))
@@ -133,7 +133,7 @@ proof fn slope_shows_member(
 }
 
 proof fn school_is_shown(schools: [School], slopes: [Slope], min_gap: Fraction, at: Int) {
-  require report.are_mergers_sound(schools), are_slopes_for(slopes, schools, min_gap)
+  require are_mergers_sound(schools), are_slopes_for(slopes, schools, min_gap)
   require 0 <= at < schools.size, schools[at].is_open(:before) or schools[at].is_open(:after)
   claim any slope in slopes { slope.shows(schools[at]) }
 

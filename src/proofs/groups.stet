@@ -60,7 +60,7 @@ proof fn school_goes_with_a_line(
   other: Text,
   min_gap: Fraction,
 ) {
-  require report.are_mergers_sound(schools), district.are_slopes_for(lines, schools, min_gap)
+  require are_mergers_sound(schools), district.are_slopes_for(lines, schools, min_gap)
   require 0 <= at < schools.size
   claim any line in lines {
     (line.group else other) == counted_in(schools[at], schools, other)
@@ -81,7 +81,7 @@ proof fn totals_add_up(
   min_gap: Fraction,
   year: Year,
 ) {
-  require report.are_mergers_sound(schools), district.are_slopes_for(lines, schools, min_gap)
+  require are_mergers_sound(schools), district.are_slopes_for(lines, schools, min_gap)
   require every group in groups { group.is_for(lines, schools, other, min_gap) }
   require groups.all_distinct(group => group.name)
   require every line in lines {

@@ -21,8 +21,6 @@ spec fn hold_just(grades: [Grade], rows: [Row], earlier_year: Str) -> Bool {
     }
 }
 
-spec fn School.key(self) -> Text { names.key(@name) }
-
 // Whether `grades` has the days of the rows that name this school, with one entry for each grade.
 spec fn is_gathered(name: Text, grades: [Grade], rows: [Row], earlier_year: Str) -> Bool {
   opaque
@@ -36,32 +34,4 @@ proof fn own_rows_gather(school: School, own: [Row], rows: [Row], key: Text, ear
   require hold_just(school.grades, own, earlier_year)
   require school.grades.all_distinct(grade => grade_key(grade.name))
   claim is_gathered(school.name, school.grades, rows, earlier_year)
-}
-
-// Whether `row` says that `school` merged into `other`.
-spec fn merges(row: Row, school: School, other: School) -> Bool {
-  not row.merged_into.is_empty()
-    and names.key(row.school) == school.key()
-    and names.key(row.merged_into) == other.key()
-}
-
-// Whether one school is another's successor exactly when a row says so.
-spec fn mergers_follow(schools: [School], rows: [Row]) -> Bool {
-  every from, school in schools {
-    every into, other in schools {
-      (school.successor == into)
-        == (from != into and any row in rows { merges(row, school, other) })
-    }
-  }
-}
-
-spec fn lists_each(positions: Map<Text, Int>, schools: [School]) -> Bool {
-  (every key, at in positions { 0 <= at < schools.size and schools[at].key() == key })
-    and every at, school in schools { positions.get(school.key()) == at }
-}
-
-spec fn differ_only_in_successors(schools: [School], others: [School]) -> Bool {
-  schools.size == others.size and every at, school in schools {
-    school.name == others[at].name and identical(school.grades, others[at].grades)
-  }
 }
