@@ -663,23 +663,6 @@ test "a fall that's too small to show is still flagged, at the widest gap" with 
   })
 }
 
-test "an export with tabs, a byte-order mark and a blank row is read, with its mergers"
-    with scenarios {
-  with_tool(() => {
-    text = "\u{feff}Year\tSchool\tGrade\tEnrolled\tAttended\tMerged Into\r\n"
-      + "2024\tMill\t1\t1000\t800\tBrook\r\n2025\tBrook\t1\t1000\t900\t\r\n"
-      + "2024\tElm\t1\t1000\t950\t\r\n2025\tElm\t1\t1000\t950\t\r\n\t\t\t\t\t\r\n"
-    expect table_of(text, start: "") == """
-      School        2024   2025  Change  Same mix  Note
-      Brook        80.0%  90.0%   +10.0     90.0%
-        from Mill  80.0%
-      Elm          95.0%  95.0%     0.0     95.0%
-      All schools  87.5%  92.5%    +5.0     92.5%
-
-      """
-  })
-}
-
 test "-o replaces a copy of a report that's named" with scenarios {
   with_tool(() => {
     write_file("copy.csv", sample)

@@ -1,11 +1,8 @@
-// Reads a district's report, which has a row for each school, year and grade.
-part proofs/report
-
+// Reads a district's report, which has a row for each school, year and grade. A report with several
+// mistakes is refused for the first that's found, so the order of the steps matters.
 import csv
-import ./attendance { Days, Grade, Year, days_attended, days_enrolled }
+import ./gathering { gather_schools }
 import ./mistake { InvalidReport, at_line }
-import ./mergers { lists_each, mergers_follow, record_mergers }
-import ./names { grade_key }
 import ./rows { Row, read_rows }
 import ./school { School, are_mergers_sound }
 import ./totals
@@ -33,54 +30,6 @@ pub fn parse(contents: [u8], group_column: Str? = none) -> Report {
   Report { before, after, schools: gather_schools(rows, before, after) }
 }
 
-fn gather_schools(rows: [Row], earlier_year: Str, later_year: Str) -> List<School> {
-  // Every school that a row names is listed once, with just its own rows' days and mergers.
-  claim if succeeds { result.all_distinct(school => school.key()) }
-  claim if succeeds {
-    every row in rows {
-      any school in result { school.key() == names.key(row.school) }
-    }
-  }
-
-  claim if succeeds {
-    every school in result { is_gathered(school.name, school.grades, rows, earlier_year) }
-  }
-
-  claim if succeeds {
-    every school in result { school.is_open(:before) or school.is_open(:after) }
-  }
-
-  claim if succeeds { are_mergers_sound(result) and mergers_follow(result, rows) }
-
-  var schools = List<School>(), positions = Map<Text, Int>()
-  groups = rows.group_by(row => names.key(row.school))
-  for key, school_rows in groups {
-    invariant lists_each(positions, schools)
-    invariant every each: Text {
-      positions.has(each) == (groups.has(each) and not _rest.has(each))
-    }
-
-    invariant every school in schools {
-      school.successor is none
-        and is_gathered(school.name, school.grades, rows, earlier_year)
-        and (school.is_open(:before) or school.is_open(:after))
-    }
-
-    positions[key] = schools.size
-    gathered = gather_school(school_rows, earlier_year)
-    prove gathered.key() == key
-    proof own_rows_gather(gathered, school_rows, rows, key, earlier_year)
-    schools.push(School {
-      ..gathered,
-      earlier_group: group_in(school_rows, earlier_year),
-      later_group: group_in(school_rows, later_year),
-    })
-  }
-
-  record_mergers(edit schools, positions, rows, later_year)
-  schools
-}
-
 // Every later sum of days is part of this one, so none of them can overflow.
 fn check_total_fits(rows: [Row]) {
   var total = 0
@@ -88,67 +37,4 @@ fn check_total_fits(rows: [Row]) {
     total = total.checked_add(row.days.enrolled)
       else fail at_line(row.line, "there are too many days to add up")
   }
-}
-
-// `rows` are all the rows of one school.
-fn gather_school(rows: [Row], earlier_year: Str) -> School {
-  claim if succeeds { result.name == rows[0].school and result.successor is none }
-  claim if succeeds { hold_just(result.grades, rows, earlier_year) }
-  claim if succeeds { result.grades.all_distinct(grade => grade_key(grade.name)) }
-  claim if succeeds { result.is_open(:before) or result.is_open(:after) }
-
-  name = rows[0].school
-  var grades = Map<Text, Grade>(), seen = Set<(Text, Year)>()
-  for done, row in rows {
-    invariant every key, grade in grades {
-      grade_key(grade.name) == key
-        and (seen.has((key, :before)) or grade.before == Days {})
-        and (seen.has((key, :after)) or grade.after == Days {})
-    }
-
-    invariant every i in 0..done {
-      spec each = rows[i]
-      seen.has(
-        (grade_key(each.grade), if each.year == earlier_year { Year.before } else { Year.after })
-      )
-        and grades.get(grade_key(each.grade)) is some(grade)
-        and each.days == if each.year == earlier_year { grade.before } else { grade.after }
-    }
-
-    invariant every year: Year {
-      days_attended(grades.values(), year)
-          == rows[..done].sum(each => if is_in(each, year, earlier_year) {
-            each.days.attended
-          } else {
-            0
-          })
-        and days_enrolled(grades.values(), year)
-          == rows[..done].sum(each => if is_in(each, year, earlier_year) {
-            each.days.enrolled
-          } else {
-            0
-          })
-    }
-
-    key = grade_key(row.grade)
-    year: Year = if row.year == earlier_year { :before } else { :after }
-    if not seen.add((key, year)) {
-      fail at_line(row.line, "{name} already has a row for grade {row.grade} in {row.year}")
-    }
-
-    edit grade = grades.get_or_insert(key, Grade { name: row.grade })
-    if year is :before { grade.before = row.days } else { grade.after = row.days }
-  }
-
-  totals.check_no_grade_is_a_total(grades, rows)
-  if rows.all(row => row.days.enrolled == 0) {
-    fail at_line(rows[0].line, "{name} has no days enrolled in either year")
-  }
-
-  School { name, grades: grades.values() }
-}
-
-// `rows` are one school's, so those that name a group in this year all name the same one.
-fn group_in(rows: [Row], year: Str) -> Text? {
-  rows.first_where(row => not row.group.is_empty() and row.year == year)?.group
 }

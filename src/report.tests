@@ -1,16 +1,6 @@
-import ./samples { grade, header, header_with_levels, header_with_mergers, hidden_row, refusal }
-
-test "rows are gathered by school and grade, in whatever order they come" {
-  parsed = parse(header + "Oak,2025,9,3,4\nElm,2024,K,5,6\nOak,2024,9,1,2\nOak,2025,10,7,8\n")
-  expect parsed == Report {
-    before: "2024",
-    after: "2025",
-    schools: [
-      School { name: "Oak", grades: [grade("9", (1, 2), (3, 4)), grade("10", (0, 0), (7, 8))] },
-      School { name: "Elm", grades: [grade("K", (5, 6), (0, 0))] },
-    ],
-  }
-}
+import server/scenarios
+import ./main { table_of, with_tool }
+import ./samples { grade, header, refusal }
 
 test "a spreadsheet's export is read as it was meant" {
   parsed = parse(
@@ -20,10 +10,21 @@ test "a spreadsheet's export is read as it was meant" {
   expect parsed.schools == [School { name: "Oak Hill", grades: [grade("09", (1, 2), (3, 4))] }]
 }
 
-test refusal {
-  "A,2024,1,1,9223372036854775807\nA,2025,1,1,1" => "line 3: there are too many days to add up"
-  "A,2024,1,1,2\nA,2025,1,1,2\na,2025,01,1,2"    => "line 4: A already has a row for grade 01 in 2025"
-  "A,2024,1,0,0\nB,2025,1,1,2"                   => "line 2: A has no days enrolled in either year"
+test "an export with tabs, a byte-order mark and a blank row is read, with its mergers"
+    with scenarios {
+  with_tool(() => {
+    text = "\u{feff}Year\tSchool\tGrade\tEnrolled\tAttended\tMerged Into\r\n"
+      + "2024\tMill\t1\t1000\t800\tBrook\r\n2025\tBrook\t1\t1000\t900\t\r\n"
+      + "2024\tElm\t1\t1000\t950\t\r\n2025\tElm\t1\t1000\t950\t\r\n\t\t\t\t\t\r\n"
+    expect table_of(text, start: "") == """
+      School        2024   2025  Change  Same mix  Note
+      Brook        80.0%  90.0%   +10.0     90.0%
+        from Mill  80.0%
+      Elm          95.0%  95.0%     0.0     95.0%
+      All schools  87.5%  92.5%    +5.0     92.5%
+
+      """
+  })
 }
 
 test "a file that isn't a report is refused" {
@@ -33,4 +34,9 @@ test "a file that isn't a report is refused" {
 
   expect parse([0xff]) fails InvalidReport { message: "the report isn't UTF-8 text" }
   expect parse(header + "\"A,2024") fails InvalidReport { .. }
+}
+
+test "so is one with more days than can be added up" {
+  expect refusal("A,2024,1,1,9223372036854775807\nA,2025,1,1,1")
+    == "line 3: there are too many days to add up"
 }

@@ -1,5 +1,5 @@
 // What it means for a report's schools to agree with its rows.
-part of report
+part of gathering
 
 spec fn is_in(row: Row, year: Year, earlier_year: Str) -> Bool {
   (row.year == earlier_year) == (year is :before)
