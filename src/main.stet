@@ -1,4 +1,6 @@
 // Reads a district's report, and prints or saves what the other modules make of it.
+part overwrite
+
 import cli
 import io
 import system
@@ -8,7 +10,7 @@ import ./groups
 import ./headings
 import ./mistake { InvalidReport }
 import ./picture
-import ./report
+import ./report { Report }
 import ./scale { Span }
 import ./summary
 
@@ -40,58 +42,14 @@ Options is cli.Cli {
   min_gap as "--min-gap POINTS"
 }
 
-// Fails if saving to `output` would replace the report, whether that's named or redirected.
-fn read_report(input: Path?, output: Path?) -> List<u8> {
-  if input is some(path) {
-    if io.stat(path) is some(source) { refuse_to_overwrite(source, output) }
-    return io.reader(path).read_all()
-  }
-
-  file = io.open_stdin() else return io.read_stdin()
-  refuse_to_overwrite(file.stat(), output)
-  file.read_all()
-}
-
-fn refuse_to_overwrite(source: io.Stat, output: Path?) {
-  if output is some(path) and io.stat(path) is some(target) and target.is_same_file(source) {
-    fail would_overwrite_report()
-  }
-}
-
-fn would_overwrite_report() -> cli.Error {
-  cli.invalid("slopes", "--out would overwrite the report")
-}
-
-// Whether the report comes on standard input or through a pipe, and so could be from any file.
-fn is_streamed(input: Path?) -> Bool {
-  path = input else return true
-  "{path}" is "/dev/stdin" | "/dev/fd/0" or not is_ordinary_file(path)
-}
-
-fn is_ordinary_file(path: Path) -> Bool { io.stat(path)?.kind is some(:file) }
-
-// A file that can't be read isn't where `contents` were read from.
-fn file_ends_with(path: Path, contents: [u8]) -> Bool {
-  if not is_ordinary_file(path) { return false }
-  file = io.open(path) catch io.Error { reason: :denied, .. } { return false }
-  start = file.size() - contents.size
-  start >= 0 and file.read_exact(start, contents.size) is some(ending) and ending == contents
-}
-
 fn run(options: Options) {
-  input: Path? = if options.file is some(file) { file.path() } else { none }
+  input = Input.open(if options.file is some(file) { file.path() } else { none })
   output = options.out?.path()
-  contents = read_report(input, output)
-  source = report.parse(contents, options.by)
-  if output is some(path) and is_streamed(input) and file_ends_with(path, contents) {
-    fail would_overwrite_report()
-  }
-
-  text = render(source, options)
+  text = render(load_report(input, output, options.by), options)
   io.save_or_print(output, add => add(text))
 }
 
-fn render(source: report.Report, options: Options) -> Text {
+fn render(source: Report, options: Options) -> Text {
   min_gap = Fraction(options.min_gap.units, 10_000)
   whole = District(source, min_gap)
   title = options.title else "Attendance by school, {whole.before} to {whole.after}"
