@@ -1,7 +1,7 @@
 // These tests run the real main on a simulated machine.
-import html
 import server/scenarios { CommandResult, check_all_or_nothing, read_file, run_command, write_file }
 import ./samples { header, header_with_levels, header_with_mergers, oak_and_elm }
+import ./svg_reader { elements, read_headings, read_heights }
 
 pub const sample = header + oak_and_elm
 
@@ -14,6 +14,12 @@ pub fn table_of(rows: Str, start: Str = header_with_mergers, options: Str = "") 
   result = run_command("--table {options}", input: start + rows)
   expect result.exit_code == 0 and result.stderr == ""
   result.stdout
+}
+
+// Saves the chart of `input` with -o, and returns what's in the file.
+pub fn saved_chart(options: Str, input: Str) -> Text {
+  expect run_command("{options} -o out.svg", input: input) == CommandResult {}
+  read_file("out.svg") else panic("it was saved")
 }
 
 const sample_table = """
@@ -445,9 +451,7 @@ test "a missing column is the report's mistake, and one with another use is the 
 
 test "the grouped chart is one picture, with a heading for each panel" with scenarios {
   with_tool(() => {
-    expect run_command("--by school_type --title Northside -o out.svg", input: by_type)
-      == CommandResult {}
-    saved = read_file("out.svg") else panic("it was saved")
+    saved = saved_chart("--by school_type --title Northside", by_type)
     expect saved.count("<svg ") == 1 and saved.contains("<title>Northside</title>")
     for heading in ["District", "Elementary", "Alternative"] {
       expect saved.count(">{heading}<") == 1
@@ -464,40 +468,28 @@ const two_schools = header_with_levels + """
   """
 const two_levels = two_schools + "Harbor,2024,9,1760,2000,,High\nHarbor,2025,9,1800,2000,,High\n"
 
-// Saves a chart, and returns how far down its scale each solid line starts and ends.
-fn saved_lines(options: Str, input: Str) -> List<Text> {
-  expect run_command("{options} -o out.svg", input: input) == CommandResult {}
-  saved = read_file("out.svg") else panic("it was saved")
-  var lines = List<Text>()
-  for token in html.tokens(saved) {
-    if token is :start(tag) and tag.get("class") == "slope" {
-      lines.push("{tag.get("y1") else ""} to {tag.get("y2") else ""}")
-    }
-  }
-
-  lines
+fn saved_lines(options: Str, input: Str) -> List<(Int, Int)> {
+  read_heights(elements(saved_chart(options, input)), "slope")
 }
 
 test "the chart is drawn on the scale that's asked for" with scenarios {
   with_tool(() => {
-    expect saved_lines("--scale 80-100", two_schools)
-      == ["120.0 to 96.0", "240.0 to 192.0", "210.0 to 168.0"]
+    expect saved_lines("--scale 80-100", two_schools) == [(1200, 960), (2400, 1920), (2100, 1680)]
   })
 }
 
 test "so is every panel, where equal changes have equal slopes" with scenarios {
   with_tool(() => {
-    district: List<Text> = ["262.5 to 210.0", "360.0 to 300.0", "295.0 to 240.0"]
-    elementary: List<Text> = ["150.0 to 120.0", "300.0 to 240.0", "262.5 to 210.0"]
-    high: List<Text> = ["360.0 to 300.0"]
+    district: List<(Int, Int)> = [(2625, 2100), (3600, 3000), (2950, 2400)]
+    elementary: List<(Int, Int)> = [(1500, 1200), (3000, 2400), (2625, 2100)]
+    high: List<(Int, Int)> = [(3600, 3000)]
     expect saved_lines("--by level --scale 84-100", two_levels) == district + elementary + high
   })
 }
 
 test "a scale that a line would leave is widened, and the key says so" with scenarios {
   with_tool(() => {
-    expect saved_lines("--scale 93-100", two_schools)
-      == ["240.0 to 192.0", "480.0 to 384.0", "420.0 to 336.0"]
+    expect saved_lines("--scale 93-100", two_schools) == [(2400, 1920), (4800, 3840), (4200, 3360)]
     expect read_file("out.svg") is some(saved)
       and saved.contains("It runs from 90% to 100%, and not from 93% to 100% as asked.")
     expect not run_command("--scale 90-96", input: two_schools).stdout.contains("widened")
@@ -556,11 +548,8 @@ test "the first panel is All groups if a group is called District" with scenario
       Ash,2024,1,880,1000,Charter
       Ash,2025,1,860,1000,Charter
       """
-    expect run_command("--by sector -o sectors.svg", input: text) == CommandResult {}
-    saved = read_file("sectors.svg") else panic("it was saved")
-    headings = saved.lines().filter(line => line.contains(`font-size="18"`))
-    expect headings.map(line => line.cut('>').1 else "")
-      == ["All groups</text>", "District</text>", "Charter</text>"]
+    saved = saved_chart("--by sector", text)
+    expect read_headings(elements(saved)) == ["All groups", "District", "Charter"]
     expect saved.contains(">District total<") and saved.contains(">All schools<")
   })
 }

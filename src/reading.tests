@@ -1,6 +1,5 @@
 // Reads the chart of a made-up report back from its SVG, as a person would, and compares all that
 // it shows with the model. A rate's height is read off the grid that's drawn.
-import html
 import ./district { District }
 import ./font
 import ./fraction { Fraction }
@@ -10,85 +9,15 @@ import ./report
 import ./samples { district_of, grouped, header_with_levels, oak_and_elm, usual_gap }
 import ./scale { Span }
 import ./summary
+import ./svg_reader {
+  Element, Grid, elements, of_class, positions, read_grid, read_labels, read_lines, read_notes,
+  read_panels,
+}
 import ./wording { headline, percent, signed_points }
 
-data Element { tag: html.Tag, text: Text = "" }
-
-fn elements(svg: Str) -> List<Element> {
-  var found = List<Element>()
-  for token in html.tokens(svg) {
-    if token is :start(tag) { found.push(Element { tag }) }
-    if token is :text(text) and not text.is_blank() {
-      found[found.size - 1].text = text.lower_ascii()
-    }
-  }
-
-  found
-}
-
-// Returns all the numbers in an attribute, in tenths.
-fn Element.numbers(self, name: Str) -> List<Int> {
-  value = @tag.get(name) else panic("the element has that attribute")
-  value.split_in(ascii_set(" MLCHVtransle()")).filter(word => word != "").map(word => tenths(word))
-}
-
-fn Element.number(self, name: Str) -> Int { @numbers(name)[0] }
-
-fn tenths(text: Str) -> Int {
-  (whole, tenth) = text.cut('.')
-  "{whole}{tenth else "0"}".to_int() else panic("it's a number")
-}
-
-fn positions(all: [Element], class: Str) -> List<Int> {
-  List.filled_by(all.size, at => at).filter(at => all[at].tag.get("class") == class)
-}
-
-// The lowest and highest grid lines, in tenths of a point, and the edges of the plot.
-data Grid { low: Int, high: Int, bottom: Int, left: Int, right: Int }
-
-fn Grid.y(self, rate: Fraction) -> Int {
-  Fraction(@high, 1)
-    .minus(rate.times(1000))
-    .times(@bottom)
-    .divided_by(@high - @low)
-    .rounded(:half_up)
-}
-
-fn read_grid(all: [Element]) -> Grid {
-  paths = positions(all, "grid").map(at => all[at].numbers("d"))
-  numbers = positions(all, "patch").map(at => all[at + 1])
-  expect numbers.map(number => number.number("y")) == paths.map(path => path[1] + 35)
-  ticks = List.filled_by(paths.size, i => (tenths(numbers[i].text.trim_suffix("%")), paths[i]))
-  (low, path) = ticks[0]
-  grid = Grid { low, high: ticks[ticks.size - 1].0, bottom: path[1], left: path[0], right: path[5] }
-  expect ticks.all(
-    ((value, each)) => each[1] == grid.y(Fraction(value, 1000)) and each[4] == each[1]
-  )
-  grid
-}
-
-// Returns each label as its dot's height and its words, once it has checked that they're joined.
-fn read_labels(all: [Element], side: Str, grid: Grid) -> List<Text> {
-  (x, outward, word_count) = if side == "left" { (grid.left, -1, 2) } else { (grid.right, 1, 3) }
-  var labels = List<Text>()
-  for at in positions(all, side) {
-    [_, from_y, to_x, to_y] = all[at + 1].numbers("d") else panic("a leader has two ends")
-    words = all[at + 3..at + 3 + word_count]
-    expect all[at + 2].number("cx") == x and all[at + 2].number("cy") == from_y
-    expect (to_x - x) * outward > 0
-    expect words.all(
-      word => word.number("y") == to_y + 45 and (word.number("x") - to_x) * outward > 0
-    )
-    labels.push("{from_y} {words.map(word => word.text).join(" ")}")
-  }
-
-  labels.sorted()
-}
-
-fn read_lines(all: [Element], class: Str) -> List<List<Int>> {
-  positions(all, class)
-    .map(at => ["x1", "y1", "x2", "y2"].map(name => all[at].number(name)))
-    .sorted()
+// A made-up report spells its names in any case.
+fn in_lower_case(svg: Str) -> List<Element> {
+  elements(svg).map(each => Element { ..each, text: each.text.lower_ascii() })
 }
 
 // What a chart shows, apart from where its words went.
@@ -133,7 +62,7 @@ fn Shown.add(edit self, line: ModelLine, grid: Grid) {
 fn district_for(made_up: Model) -> District { District(report.parse(made_up.csv), usual_gap) }
 
 fn chart_for(made_up: Model) -> List<Element> {
-  elements(picture.as_svg(district_for(made_up), "Title"))
+  in_lower_case(picture.as_svg(district_for(made_up), "Title"))
 }
 
 fn check_shows_just(all: [Element], lines: [ModelLine], has_moves: Bool = false) {
@@ -142,10 +71,13 @@ fn check_shows_just(all: [Element], lines: [ModelLine], has_moves: Bool = false)
   for line in lines { expected.add(line, grid) }
   if lines.any(line => line.is_unchecked()) { expected.headings.push("mix not checked") }
   if has_moves { expected.headings.push("changed group") }
-  expect read_lines(all, "slope") == expected.lines.sorted()
-  expect read_lines(all, "same-mix") == expected.dashes.sorted()
-  expect read_labels(all, "left", grid) == expected.left.sorted()
-  expect read_labels(all, "right", grid) == expected.right.sorted()
+  expect read_lines(all, "slope").sorted() == expected.lines.sorted()
+  expect read_lines(all, "same-mix").sorted() == expected.dashes.sorted()
+  for (side, labels) in [("left", expected.left), ("right", expected.right)] {
+    expect read_labels(all, side).map(seen => "{seen.dot_y} {seen.words.join(" ")}").sorted()
+      == labels.sorted()
+  }
+
   expect all.filter(each => each.tag.get("font-size") == "14").map(each => each.text).sorted()
     == expected.headings.sorted()
 
@@ -183,19 +115,6 @@ test "no line runs through the scale's numbers" (plan: Plan, seed: u64) {
   check_numbers_are_readable(chart_for(Model(plan, seed)))
 }
 
-// Returns the words under each note's heading, with their rows joined.
-fn read_notes(all: [Element]) -> Map<Text, Text> {
-  var notes = Map<Text, Text>()
-  for at, heading in all {
-    if heading.tag.get("font-size") != "14" { continue }
-    below = all[at + 1..]
-    end = below.find_where(each => each.tag.get("font-size") == "14") else below.size
-    notes[heading.text] = below[..end].map(each => each.text).join(" ")
-  }
-
-  notes
-}
-
 // Returns the names that `note` lists from `start` to `end`, which are none if it has no such list.
 fn listed_in(note: Str, start: Str, end: Str) -> List<Text> {
   rest = note.cut_text(start).1 else return []
@@ -227,7 +146,7 @@ test "a flag's note says just what its ending leaves out and assumes" (plan: Pla
 
 test "a note says when a school's mix couldn't be checked" {
   svg = picture.as_svg(district_of("Yew,2024,2,900,1000\nYew,2025,Second,920,1000"), "Title")
-  expect read_notes(elements(svg)).get("mix not checked")
+  expect read_notes(in_lower_case(svg)).get("mix not checked")
     == "this line has no grade in both years, so its mix couldn't be checked: yew."
 }
 
@@ -249,7 +168,7 @@ test "it stays inside the picture, however many names it has and however long th
   word = each("oak hill, north ", "m".repeat(200), "学".repeat(100))
   names = List.filled_by(each(1, 60), at => "{word}{at}")
   rows = names.map(name => "\"{name}\",2024,K,1,2\n\"{name}\",2025,KG,1,2\n")
-  all = elements(picture.as_svg(district_of(rows.join("")), "Title"))
+  all = in_lower_case(picture.as_svg(district_of(rows.join("")), "Title"))
   expect unchecked_names(all) == if names.size > 1 { names + ["all schools"] } else { names }
   check_nothing_is_cut_off(all)
 
@@ -270,7 +189,7 @@ fn check_curves(all: [Element], lines: [ModelLine]) {
     for (_, rate) in line.starts { expected.push([grid.left, grid.y(rate), join_x, join_y]) }
   }
 
-  curves = positions(all, "merger").map(at => all[at].numbers("d"))
+  curves = of_class(all, "merger").map(curve => curve.numbers("d"))
   expect curves.map(path => path[..2] + path[6..]).sorted() == expected.sorted()
 }
 
@@ -310,7 +229,7 @@ test "nothing is cut off" (plan: Plan, seed: u64) {
 test "nor when crowds push their labels past both ends of the scale" {
   var rows = oak_and_elm + "\n"
   for school in 0..40 { rows.add("S{school},2024,1,10,10\nS{school},2025,1,0,10\n") }
-  check_nothing_is_cut_off(elements(picture.as_svg(district_of(rows), "Title")))
+  check_nothing_is_cut_off(in_lower_case(picture.as_svg(district_of(rows), "Title")))
 }
 
 fn table_note(line: ModelLine) -> Text {
@@ -377,13 +296,7 @@ test "the grouped table has the model's rows, in its order" (plan: Plan, seed: u
 
 fn grouped_chart(text: Str, asked: Span? = none) -> List<Element> {
   sorted = grouped(text)
-  elements(picture.as_grouped_svg(sorted.whole, sorted.groups, "Title", asked))
-}
-
-// Each panel begins with a rule and its heading.
-fn read_panels(all: [Element]) -> List<List<Element>> {
-  starts = positions(all, "panel")
-  List.filled_by(starts.size, i => copy all[starts[i]..(starts.get(i + 1) else all.size)])
+  in_lower_case(picture.as_grouped_svg(sorted.whole, sorted.groups, "Title", asked))
 }
 
 test "each panel is a whole chart of just its own lines" (plan: Plan, seed: u64) {
@@ -526,7 +439,7 @@ fn check_chart_on_scale(all: [Element], lines: [ModelLine], ends: (Int, Int), ha
   check_numbers_are_readable(all)
 
   // No two numbers touch.
-  patches = positions(all, "patch").map(at => all[at])
+  patches = of_class(all, "patch")
   for i in 1..patches.size {
     expect patches[i].number("y") + patches[i].number("height") < patches[i - 1].number("y")
   }
@@ -538,7 +451,7 @@ test "on a scale that's asked for, the chart still shows just the model's lines,
   asked: Span,
 ) {
   made_up = Model(plan, seed)
-  all = elements(picture.as_svg(district_for(made_up), "Title", asked))
+  all = in_lower_case(picture.as_svg(district_for(made_up), "Title", asked))
   check_chart_on_scale(all, made_up.lines, ends_for(asked, made_up.lines), has_moves: false)
   check_nothing_is_cut_off(all)
   expect read_grid(all).bottom == read_grid(chart_for(made_up)).bottom
