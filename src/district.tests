@@ -1,4 +1,4 @@
-import ./samples { district_of, district_with_mergers, grade, is_exactly, mergers, oak_and_elm }
+import ./samples { district_of, grade, header_with_mergers, is_exactly, mergers, oak_and_elm }
 
 test "the district's slope comes from every school's counts, grade by grade" {
   overall = district_of(oak_and_elm).overall else panic("there are two schools")
@@ -13,7 +13,7 @@ test "one school isn't repeated as the district" {
 }
 
 test "a merged school starts from its predecessors' summed counts" {
-  schools = district_with_mergers(mergers).schools
+  schools = district_of(mergers, header_with_mergers).schools
   expect schools.map(school => school.name) == ["Grove", "Pine", "Yew", "Larch"]
 
   // The average of Ash's and Birch's rates is 85%, which would hide Grove's rise.
@@ -28,7 +28,7 @@ test "a merged school starts from its predecessors' summed counts" {
 }
 
 test "every day is counted once, merged or not" {
-  merged = district_with_mergers(mergers)
+  merged = district_of(mergers, header_with_mergers)
   overall = merged.overall else panic("there are several schools")
   for grades in [overall.grades, merged.schools.flat_map(school => school.grades)] {
     expect attendance.total(grades, :before) == attendance.Days { attended: 580, enrolled: 700 }

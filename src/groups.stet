@@ -11,11 +11,6 @@ import ./school { School, are_mergers_sound }
 // `moved` has the name of each of its schools that was in another group, with that group's.
 pub data Group { name: Text, lines: List<Slope>, total: Slope, moved: Map<Text, Text> }
 
-// Returns none if the total would only repeat the group's one line.
-pub fn Group.shown_total(self) -> Slope? {
-  if @lines.size > 1 { @total } else { none }
-}
-
 // Whether this has just the `lines` that belong in it, unchanged and in their order, and a total of
 // just the `schools` that those are made of.
 pub spec fn Group.is_for(

@@ -2,9 +2,10 @@
 part proofs/layout
 
 import ./column { Place }
-import ./district { District, Slope }
+import ./district { Slope }
 import ./font
 import ./fraction { Fraction }
+import ./outline { Section }
 import ./scale { Pixels, Scale }
 import ./wording
 
@@ -129,7 +130,7 @@ pub spec fn Chart.is_for(self, slopes: [Slope]) -> Bool {
     }
 }
 
-pub fn Chart.new(source: District) -> Chart {
+pub fn Chart.new(source: Section) -> Chart {
   claim is_permutation(result.lines.map(line => line.slope), source.slopes())
 
   // Every line has all of its labels, and there are no others.
@@ -227,14 +228,14 @@ fn laid_out(take lines: List<Line>, starts: [End], finishes: [End], scale: Scale
 }
 
 // The lines are in drawing order, so the flagged ones come last.
-fn lines_of(source: District) -> List<Line> {
+fn lines_of(source: Section) -> List<Line> {
   claim is_permutation(result.map(line => line.slope), source.slopes())
 
   var lines = List<Line>(), flagged = List<Line>()
-  for done, slope in source.schools {
+  for done, slope in source.lines {
     invariant is_permutation(
       lines.map(line => line.slope) + flagged.map(line => line.slope),
-      source.schools[..done],
+      source.lines[..done],
     )
 
     if slope.outcome.flag is none {
@@ -244,7 +245,7 @@ fn lines_of(source: District) -> List<Line> {
     }
   }
 
-  if source.overall is some(slope) { lines.push(Line { slope, ink: :district }) }
+  if source.total is some(slope) { lines.push(Line { slope, ink: :district }) }
   lines + flagged
 }
 

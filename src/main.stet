@@ -9,6 +9,7 @@ import ./fraction { Fraction }
 import ./groups
 import ./headings
 import ./mistake { InvalidReport }
+import ./outline { Outline }
 import ./picture
 import ./report { Report }
 import ./scale { Span }
@@ -50,17 +51,17 @@ fn run(options: Options) {
 }
 
 fn render(source: Report, options: Options) -> Text {
+  outline = outline_of(source, options)
+  if options.table { return summary.as_table(outline) }
+  title = options.title else "Attendance by school, {outline.before} to {outline.after}"
+  picture.as_svg(outline, title, options.scale)
+}
+
+fn outline_of(source: Report, options: Options) -> Outline {
   min_gap = Fraction(options.min_gap.units, 10_000)
   whole = District(source, min_gap)
-  title = options.title else "Attendance by school, {whole.before} to {whole.after}"
-  if options.by is none {
-    if options.table { return summary.as_table(whole) }
-    return picture.as_svg(whole, title, options.scale)
-  }
-
-  sorted = groups.groups_of(source, whole, min_gap)
-  if options.table { return summary.as_grouped_table(whole, sorted) }
-  picture.as_grouped_svg(whole, sorted, title, options.scale)
+  if options.by is none { return Outline.ungrouped(whole) }
+  Outline.grouped(whole, groups.groups_of(source, whole, min_gap))
 }
 
 fn main() -> u8 {

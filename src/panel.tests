@@ -1,10 +1,7 @@
-import ./samples {
-  district_of, district_with_mergers, grouped, header_with_levels, oak, oak_and_elm,
-}
+import ./samples { grouped, header_with_levels, header_with_mergers, oak, oak_and_elm, outline_of }
 
 fn panels_for(rows: Str, asked: Span? = none) -> List<Panel> {
-  sorted = grouped(header_with_levels + rows)
-  panels_of(sorted.whole, sorted.groups, asked)
+  panels_of(grouped(header_with_levels + rows).outline(), asked)
 }
 
 // Returns the heading, and then each line's name and color.
@@ -97,17 +94,19 @@ test "so does a predecessor, or a second ending, but only if it's drawn" {
   asked = Span { low: 84, high: 93 }
 
   // Grove's line runs from 87.5% to 90%.
-  merged =
-    district_with_mergers("Ash,2024,1,80,100,Grove\nBay,2024,1,95,100,Grove\nGrove,2025,1,9,10,")
-  expect ends_of_scales(ungrouped(merged, asked)) == [(800, 950)]
+  merged = outline_of(
+    "Ash,2024,1,80,100,Grove\nBay,2024,1,95,100,Grove\nGrove,2025,1,9,10,",
+    header_with_mergers,
+  )
+  expect ends_of_scales(panels_of(merged, asked)) == [(800, 950)]
 
   // Oak's runs from 92% to 84.8%, and its second ending is 93.2%.
-  flagged = district_of(oak)
-  expect ends_of_scales(ungrouped(flagged, asked)) == [(840, 940)]
+  flagged = outline_of(oak)
+  expect ends_of_scales(panels_of(flagged, asked)) == [(840, 940)]
 
   // This one's runs from 85% to 92%, and its same-mix ending of 94% doesn't change the story.
-  plain = district_of("Fir,2024,1,85,100\nFir,2025,1,94,100\nFir,2025,2,918,1000")
-  expect ends_of_scales(ungrouped(plain, asked)) == [(840, 930)]
+  plain = outline_of("Fir,2024,1,85,100\nFir,2025,1,94,100\nFir,2025,2,918,1000")
+  expect ends_of_scales(panels_of(plain, asked)) == [(840, 930)]
 }
 
 test "the shared scale is as tall as the tallest panel's own, whichever that is" {
@@ -128,6 +127,6 @@ test "the shared scale is as tall as the tallest panel's own, whichever that is"
 test "labels that tie keep their order on a scale that's asked for" {
   // Oak is flagged, and every school starts at 92%.
   rows = oak + "B,2024,6,92,100\nB,2025,6,9,10\nA,2024,6,92,100\nA,2025,6,9,10"
-  chart = ungrouped(district_of(rows), Span { low: 0, high: 100 })[0].chart
+  chart = panels_of(outline_of(rows), Span { low: 0, high: 100 })[0].chart
   expect chart.left.map(label => label.end.name) == ["B", "A", "All schools", "Oak"]
 }

@@ -2,12 +2,11 @@
 part proofs/picture
 
 import markup
-import ./district { District }
 import ./font
 import ./fraction { Fraction }
-import ./groups { Group }
 import ./layout { Chart, End, Ink, Label, Line, margin }
 import ./note
+import ./outline { Outline }
 import ./panel { Panel }
 import ./scale { Pixels, Span }
 import ./wording
@@ -22,18 +21,12 @@ data Point { x: Pixels, y: Pixels }
 // Parts of the picture, which are added from the top down. `y` is the top of the free space.
 type Sheet { width: Pixels, widest_row: Pixels = 0, y: Pixels = margin, parts: List<Html> = [] }
 
-pub fn as_svg(source: District, title: Str, asked: Span? = none) -> Text {
-  page(panel.ungrouped(source, asked), source, title, asked).xml()
-}
-
-pub fn as_grouped_svg(source: District, groups: [Group], title: Str, asked: Span? = none) -> Text {
-  proved require groups.all_distinct(group => group.name)
-
-  page(panel.panels_of(source, groups, asked), source, title, asked).xml()
+pub fn as_svg(outline: Outline, title: Str, asked: Span? = none) -> Text {
+  page(panel.panels_of(outline, asked), outline, title, asked).xml()
 }
 
 // The panels' charts are all as wide as each other.
-fn page(panels: [Panel], source: District, title: Str, asked: Span?) -> Html {
+fn page(panels: [Panel], outline: Outline, title: Str, asked: Span?) -> Html {
   claim every each in panels { draws([result], each.chart) }
 
   var sheet = Sheet { width: max(panels[0].chart.width, min_width) }
@@ -43,7 +36,7 @@ fn page(panels: [Panel], source: District, title: Str, asked: Span?) -> Html {
     invariant every each in panels[..done] { draws(sheet.parts, each.chart) }
 
     spec earlier = sheet.parts
-    sheet.add_panel(shown, source)
+    sheet.add_panel(shown, outline)
     proof listing_includes(sheet.parts, earlier)
     prove every each in panels[..done] { draws(sheet.parts, each.chart) } by {
       still_draws(earlier, sheet.parts, each.chart)
@@ -51,7 +44,7 @@ fn page(panels: [Panel], source: District, title: Str, asked: Span?) -> Html {
   }
 
   // A word may be too long to wrap, and nothing in a group's panel may leave the picture.
-  if panels[0].heading is not none {
+  if outline.is_grouped() {
     sheet.width = max(sheet.width, sheet.widest_row + margin * 2)
   }
 
@@ -97,25 +90,25 @@ fn Sheet.add_key(edit self, panels: [Panel], asked: Span?) {
   }
 }
 
-fn Sheet.add_panel(edit self, shown: Panel, source: District) {
+fn Sheet.add_panel(edit self, shown: Panel, outline: Outline) {
   claim (old @parts).is_prefix_of(@parts)
   claim draws(@parts, shown.chart)
 
   chart = shown.chart
   if shown.heading is some(heading) { @add_heading(heading) }
-  @add_chart(chart, source)
+  @add_chart(chart, outline)
   for line in chart.lines {
     invariant draws(@parts, chart)
 
     spec earlier = @parts
-    @add_flag_note(line, source.before)
+    @add_flag_note(line, outline.before)
     proof still_draws(earlier, @parts, chart)
   }
 
   spec flagged = @parts
   @add_unchecked_note(chart.lines)
   if not shown.moved.is_empty() {
-    @add_note("Changed group", :school, note.explain_moves(shown.moved, source.before))
+    @add_note("Changed group", :school, note.explain_moves(shown.moved, outline.before))
   }
 
   proof still_draws(flagged, @parts, chart)
@@ -183,11 +176,11 @@ fn Sheet.add_paragraph(
   }
 }
 
-fn Sheet.add_chart(edit self, chart: Chart, source: District) {
+fn Sheet.add_chart(edit self, chart: Chart, outline: Outline) {
   claim (old @parts).is_prefix_of(@parts)
   claim draws(@parts, chart)
 
-  parts = marks(chart, source)
+  parts = marks(chart, outline)
   indent = (@width - chart.width).div(2, :down)
   scale_top = @y + 64 - chart.top
   spec drawn = parts
@@ -203,12 +196,12 @@ fn shifted(take parts: List<Html>, x: Pixels, y: Pixels) -> Html {
   "<g transform=\"translate({x} {y})\">\n{body}</g>\n"
 }
 
-fn marks(chart: Chart, source: District) -> List<Html> {
+fn marks(chart: Chart, outline: Outline) -> List<Html> {
   claim draws(result, chart)
 
   var parts = grid(chart)
-  parts.push(axis(chart, chart.left_x, source.before))
-  parts.push(axis(chart, chart.right_x, source.after))
+  parts.push(axis(chart, chart.left_x, outline.before))
+  parts.push(axis(chart, chart.right_x, outline.after))
   curves = all_curves(chart)
   lines = all_strokes(chart)
   left = all_labels(chart, chart.left, :left)

@@ -1,4 +1,4 @@
-import ./samples { district_of, district_with_mergers, mergers, oak, oak_and_elm }
+import ./samples { header_with_mergers, mergers, oak, oak_and_elm, outline_of }
 import ./svg_reader {
   Element, SeenLabel, elements, of_class, read_heights, read_labels, read_lines,
 }
@@ -9,7 +9,7 @@ fn words_on(all: [Element], side: Str) -> List<Text> {
 
 test "a line runs between its school's two rates" {
   // The scale runs from 80% to 90%, and is 480 pixels high.
-  all = elements(as_svg(district_of("Elm,2024,1,80,100\nElm,2025,1,90,100"), "Title"))
+  all = elements(as_svg(outline_of("Elm,2024,1,80,100\nElm,2025,1,90,100"), "Title"))
   expect read_heights(all, "slope") == [(4800, 0)]
   expect read_labels(all, "left")
     == [SeenLabel { dot_y: 4800, text_y: 4845, words: ["80.0%", "Elm"] }]
@@ -28,7 +28,7 @@ test "in any crowd, the lines stay put and the labels are apart and in order" (c
     rows.add("S{at},2024,1,{before},1000\nS{at},2025,1,{after},1000\n")
   }
 
-  all = elements(as_svg(district_of(rows), "Title"))
+  all = elements(as_svg(outline_of(rows), "Title"))
   lines = read_lines(all, "slope")
   expect lines.size == crowd.size + 3
   for (side, end) in [("left", 1), ("right", 3)] {
@@ -48,14 +48,14 @@ test "in any crowd, the lines stay put and the labels are apart and in order" (c
 }
 
 test "names and titles can't break the picture" {
-  svg = as_svg(district_of(oak_and_elm.replace("Elm", "<b>&\u{1}")), "</title>")
+  svg = as_svg(outline_of(oak_and_elm.replace("Elm", "<b>&\u{1}")), "</title>")
   expect svg.contains("&lt;b&gt;&amp;\u{fffd}") and not svg.contains("<b>")
   expect svg.count("</title>") == 1
 }
 
 test "a flagged school has a second ending and a note" {
   // The scale runs from 84% to 94%.
-  svg = as_svg(district_of(oak), "Title")
+  svg = as_svg(outline_of(oak), "Title")
   all = elements(svg)
   expect read_heights(all, "slope") == [(960, 4416)]
   expect read_heights(all, "same-mix") == [(960, 384)]
@@ -64,13 +64,13 @@ test "a flagged school has a second ending and a note" {
 }
 
 test "a school whose story is the same either way has neither" {
-  svg = as_svg(district_of("Elm,2024,1,80,100\nElm,2025,1,90,100"), "Title")
+  svg = as_svg(outline_of("Elm,2024,1,80,100\nElm,2025,1,90,100"), "Title")
   all = elements(svg)
   expect of_class(all, "same-mix").is_empty() and not svg.contains("mix")
 }
 
 test "every flagged school is shown, even when there are more of them than colors" {
-  svg = as_svg(district_of(List.filled_by(7, i => oak.replace("Oak", "S{i}")).join("")), "Title")
+  svg = as_svg(outline_of(List.filled_by(7, i => oak.replace("Oak", "S{i}")).join("")), "Title")
   all = elements(svg)
 
   // The district as a whole is the eighth.
@@ -79,7 +79,7 @@ test "every flagged school is shown, even when there are more of them than color
 }
 
 test "each predecessor's dot is joined to the merged school's line" {
-  all = elements(as_svg(district_with_mergers(mergers), "Title"))
+  all = elements(as_svg(outline_of(mergers, header_with_mergers), "Title"))
   left = read_labels(all, "left")
   lines = read_lines(all, "slope")
   curves = of_class(all, "merger")
@@ -99,19 +99,21 @@ test "each predecessor's dot is joined to the merged school's line" {
 }
 
 test "a school that was only renamed is one line, with its old name on the left" {
-  all = elements(as_svg(district_with_mergers("Old,2024,1,8,10,New\nNew,2025,1,9,10,"), "Title"))
+  all = elements(
+    as_svg(outline_of("Old,2024,1,8,10,New\nNew,2025,1,9,10,", header_with_mergers), "Title")
+  )
   expect of_class(all, "slope").size == 1 and of_class(all, "merger").is_empty()
   expect words_on(all, "left") == ["80.0% Old"]
   expect words_on(all, "right") == ["90.0% +10.0 New"]
 }
 
 test "the second ending is dashed, and the picture says what its dashes and curves mean" {
-  flagged = as_svg(district_of(oak), "Title")
+  flagged = as_svg(outline_of(oak), "Title")
   expect of_class(elements(flagged), "same-mix")[0].tag.get("stroke-dasharray") is not none
   expect of_class(elements(flagged), "slope")[0].tag.get("stroke-dasharray") is none
   expect flagged.contains("A dashed line ends") and not flagged.contains("Dotted curves")
   expect flagged.contains("With the mix of grades from 2024,")
 
-  merged = as_svg(district_with_mergers(mergers), "Title")
+  merged = as_svg(outline_of(mergers, header_with_mergers), "Title")
   expect merged.contains("Dotted curves") and not merged.contains("A dashed line ends")
 }

@@ -1,10 +1,12 @@
 // Claims that join the steps, from a report as it was read to the chart. picture.stet goes on from
 // the chart to the SVG's text.
-import ./district { District }
+import ./district { District, Slope }
 import ./fraction { Fraction }
+import ./groups { Group }
 import ./layout { Chart, End, Line }
 import ./mix
-import ./panel
+import ./outline { Outline }
+import ./panel { Panel, are_lined_up, share_a_scale }
 import ./report { Report }
 import ./scale { Span }
 import ./school { School }
@@ -19,8 +21,8 @@ spec fn has_label(chart: Chart, school: School) -> Bool {
   names(layout.ends_of(chart.left), school) or names(layout.ends_of(chart.right), school)
 }
 
-// Takes the same two steps as main and the picture do. It's only here for its claims.
-pub fn chart_of(source: Report, min_gap: Fraction, asked: Span?) -> Chart {
+// Takes the steps that main and the picture take without --by. It's only here for its claims.
+pub fn ungrouped_chart(source: Report, min_gap: Fraction, asked: Span?) -> Chart {
   claim every school in source.schools { has_label(result, school) }
 
   // This covers merged schools and the whole district too.
@@ -30,8 +32,9 @@ pub fn chart_of(source: Report, min_gap: Fraction, asked: Span?) -> Chart {
     }
   }
 
-  schools = District(source, min_gap)
-  chart = panel.ungrouped(schools, asked)[0].chart
+  whole = District(source, min_gap)
+  spec schools = whole
+  chart = panel.panels_of(Outline.ungrouped(whole), asked)[0].chart
   proof every_slope_has_a_line(schools, chart.lines)
   prove every school in source.schools {
     every line in chart.lines {
@@ -50,4 +53,31 @@ proof fn every_slope_has_a_line(schools: District, lines: [Line]) {
   }
 
   claim every line in lines { schools.slopes().has(line.slope) }
+}
+
+spec fn group_slopes(group: Group) -> [Slope] {
+  if group.lines.size >= 2 { group.lines + [group.total] } else { group.lines }
+}
+
+spec fn district_slopes(whole: District, groups: [Group]) -> [Slope] {
+  totals = groups.map(group => group.total)
+  if whole.overall is some(all) { totals + [all] } else { totals }
+}
+
+// Takes the steps that they take with --by, once there are groups. It too is only here for its
+// claims.
+pub fn grouped_panels(whole: District, groups: [Group], asked: Span?) -> List<Panel> {
+  proved require groups.all_distinct(group => group.name)
+  claim result.all_distinct(each => each.heading)
+  claim result.size == groups.size + if groups.size >= 2 { 1 } else { 0 }
+  claim if groups.size >= 2 { result[0].chart.is_for(district_slopes(whole, groups)) }
+  claim every i, group in groups {
+    spec own = result[if groups.size >= 2 { i + 1 } else { i }]
+    own.heading == group.name and own.chart.is_for(group_slopes(group))
+  }
+
+  claim are_lined_up(result)
+  claim if asked is not none { share_a_scale(result) }
+
+  panel.panels_of(Outline.grouped(whole, groups), asked)
 }

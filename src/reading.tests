@@ -1,12 +1,10 @@
 // Reads the chart of a made-up report back from its SVG, as a person would, and compares all that
 // it shows with the model. A rate's height is read off the grid that's drawn.
-import ./district { District }
 import ./font
 import ./fraction { Fraction }
 import ./model { GroupedModel, Model, ModelLine, Plan }
 import ./picture
-import ./report
-import ./samples { district_of, grouped, header_with_levels, oak_and_elm, usual_gap }
+import ./samples { grouped, header_with_levels, oak_and_elm, outline_of, usual_gap }
 import ./scale { Span }
 import ./summary
 import ./svg_reader {
@@ -59,10 +57,8 @@ fn Shown.add(edit self, line: ModelLine, grid: Grid) {
   @headings.push("{line.name}: {headline(flag)}")
 }
 
-fn district_for(made_up: Model) -> District { District(report.parse(made_up.csv), usual_gap) }
-
 fn chart_for(made_up: Model) -> List<Element> {
-  in_lower_case(picture.as_svg(district_for(made_up), "Title"))
+  in_lower_case(picture.as_svg(outline_of(made_up.csv, start: ""), "Title"))
 }
 
 fn check_shows_just(all: [Element], lines: [ModelLine], has_moves: Bool = false) {
@@ -145,7 +141,7 @@ test "a flag's note says just what its ending leaves out and assumes" (plan: Pla
 }
 
 test "a note says when a school's mix couldn't be checked" {
-  svg = picture.as_svg(district_of("Yew,2024,2,900,1000\nYew,2025,Second,920,1000"), "Title")
+  svg = picture.as_svg(outline_of("Yew,2024,2,900,1000\nYew,2025,Second,920,1000"), "Title")
   expect read_notes(in_lower_case(svg)).get("mix not checked")
     == "this line has no grade in both years, so its mix couldn't be checked: yew."
 }
@@ -168,7 +164,7 @@ test "it stays inside the picture, however many names it has and however long th
   word = each("oak hill, north ", "m".repeat(200), "学".repeat(100))
   names = List.filled_by(each(1, 60), at => "{word}{at}")
   rows = names.map(name => "\"{name}\",2024,K,1,2\n\"{name}\",2025,KG,1,2\n")
-  all = in_lower_case(picture.as_svg(district_of(rows.join("")), "Title"))
+  all = in_lower_case(picture.as_svg(outline_of(rows.join("")), "Title"))
   expect unchecked_names(all) == if names.size > 1 { names + ["all schools"] } else { names }
   check_nothing_is_cut_off(all)
 
@@ -229,7 +225,7 @@ test "nothing is cut off" (plan: Plan, seed: u64) {
 test "nor when crowds push their labels past both ends of the scale" {
   var rows = oak_and_elm + "\n"
   for school in 0..40 { rows.add("S{school},2024,1,10,10\nS{school},2025,1,0,10\n") }
-  check_nothing_is_cut_off(in_lower_case(picture.as_svg(district_of(rows), "Title")))
+  check_nothing_is_cut_off(in_lower_case(picture.as_svg(outline_of(rows), "Title")))
 }
 
 fn table_note(line: ModelLine) -> Text {
@@ -276,7 +272,7 @@ fn read_table(text: Str) -> List<Text> {
 
 test "the table has the model's figures and notes, and no others" (plan: Plan, seed: u64) {
   made_up = Model(plan, seed)
-  expect read_table(summary.as_table(district_for(made_up))).sorted()
+  expect read_table(summary.as_table(outline_of(made_up.csv, start: ""))).sorted()
     == made_up.lines.flat_map(line => table_rows(line)).sorted()
 }
 
@@ -290,13 +286,11 @@ test "the grouped table has the model's rows, in its order" (plan: Plan, seed: u
   }
 
   if made_up.overall is some(line) { expected.append(table_rows(line)) }
-  sorted = grouped(made_up.csv)
-  expect read_table(summary.as_grouped_table(sorted.whole, sorted.groups)) == expected
+  expect read_table(summary.as_table(grouped(made_up.csv).outline())) == expected
 }
 
 fn grouped_chart(text: Str, asked: Span? = none) -> List<Element> {
-  sorted = grouped(text)
-  in_lower_case(picture.as_grouped_svg(sorted.whole, sorted.groups, "Title", asked))
+  in_lower_case(picture.as_svg(grouped(text).outline(), "Title", asked))
 }
 
 test "each panel is a whole chart of just its own lines" (plan: Plan, seed: u64) {
@@ -451,7 +445,7 @@ test "on a scale that's asked for, the chart still shows just the model's lines,
   asked: Span,
 ) {
   made_up = Model(plan, seed)
-  all = in_lower_case(picture.as_svg(district_for(made_up), "Title", asked))
+  all = in_lower_case(picture.as_svg(outline_of(made_up.csv, start: ""), "Title", asked))
   check_chart_on_scale(all, made_up.lines, ends_for(asked, made_up.lines), has_moves: false)
   check_nothing_is_cut_off(all)
   expect read_grid(all).bottom == read_grid(chart_for(made_up)).bottom

@@ -3,6 +3,7 @@ import ./attendance { Days, Grade }
 import ./district { District }
 import ./fraction { Fraction }
 import ./groups { Group }
+import ./outline { Outline }
 import ./report
 
 // Each year is (days attended, days enrolled).
@@ -42,7 +43,13 @@ pub fn refusal(rows: Str, start: Str = header) -> Text {
   "accepted"
 }
 
-pub fn district_of(rows: Str) -> District { District(report.parse(header + rows), usual_gap) }
+pub fn district_of(rows: Str, start: Str = header) -> District {
+  District(report.parse(start + rows), usual_gap)
+}
+
+pub fn outline_of(rows: Str, start: Str = header) -> Outline {
+  Outline.ungrouped(district_of(rows, start))
+}
 
 // Ash and Birch become Grove, Pine takes in Fir, Yew closes and Larch opens.
 pub const mergers = """
@@ -56,10 +63,6 @@ pub const mergers = """
   Yew,2024,1,70,100,
   Larch,2025,1,99,100,
   """
-
-pub fn district_with_mergers(rows: Str) -> District {
-  District(report.parse(header_with_mergers + rows), usual_gap)
-}
 
 pub const header_with_levels = "school,year,grade,attended,enrolled,merged into,level\n"
 
@@ -100,3 +103,5 @@ pub fn with_unused(
 
   rows
 }
+
+pub fn Grouped.outline(self) -> Outline { Outline.grouped(@whole, @groups) }

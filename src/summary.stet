@@ -1,40 +1,40 @@
 // The chart's figures as a plain-text table.
 import unicode
-import ./district { District, Slope }
+import ./district { Slope }
 import ./fraction { Fraction }
-import ./groups { Group }
 import ./mix
+import ./outline { Outline }
 import ./wording
 
 const alignments: List<unicode.Align> = [:left, :right, :right, :right, :right, :left]
+const grouped_alignments: List<unicode.Align> = [unicode.Align.left] + alignments
 
-pub fn as_table(source: District) -> Text {
-  var rows: List<List<Text>> = [headings(source)]
-  for slope in source.schools { rows.append(rows_of(slope, Map())) }
-  if source.overall is some(overall) { rows.push(row(overall)) }
-  unicode.format_table(rows, alignments)
-}
-
-pub fn as_grouped_table(source: District, groups: [Group]) -> Text {
-  var rows: List<List<Text>> = [in_group("Group", headings(source))]
-  for group in groups {
-    for slope in group.lines {
-      for cells in rows_of(slope, group.moved) { rows.push(in_group(group.name, cells)) }
+pub fn as_table(outline: Outline) -> Text {
+  headings: List<Text> = ["School", outline.before, outline.after, "Change", "Same mix", "Note"]
+  var rows: List<List<Text>> = [
+    in_group(if outline.is_grouped() { "Group" } else { none }, headings),
+  ]
+  for section in outline.sections {
+    for slope in section.lines {
+      for cells in take rows_of(slope, section.moved) {
+        rows.push(in_group(section.heading, cells))
+      }
     }
 
-    if group.shown_total() is some(total) { rows.push(in_group(group.name, row(total))) }
+    if section.total is some(total) { rows.push(in_group(section.heading, row(total))) }
   }
 
-  if source.overall is some(overall) { rows.push(in_group("", row(overall))) }
-  unicode.format_table(rows, [unicode.Align.left] + alignments)
+  // The overview's lines are the groups' totals, so only its own total is new.
+  if outline.overview is some(overview) and overview.total is some(total) {
+    rows.push(in_group("", row(total)))
+  }
+
+  unicode.format_table(rows, if outline.is_grouped() { grouped_alignments } else { alignments })
 }
 
-fn headings(source: District) -> List<Text> {
-  ["School", source.before, source.after, "Change", "Same mix", "Note"]
-}
-
-fn in_group(name: Str, take cells: List<Text>) -> List<Text> {
-  cells.insert(0, name)
+// Only a grouped table has a column for the group.
+fn in_group(name: Str?, take cells: List<Text>) -> List<Text> {
+  if name is some(group) { cells.insert(0, group) }
   cells
 }
 

@@ -1,7 +1,7 @@
-import ./samples { district_of, district_with_mergers, mergers }
+import ./samples { header_with_mergers, mergers, outline_of }
 
 test "mergers, openings and closures are all listed" {
-  expect as_table(district_with_mergers(mergers)) == """
+  expect as_table(outline_of(mergers, header_with_mergers)) == """
     School         2024   2025  Change  Same mix  Note
     Grove         82.5%  85.0%    +2.5     85.0%
       from Ash    90.0%
@@ -17,7 +17,7 @@ test "mergers, openings and closures are all listed" {
 }
 
 test "a school with all new grades says why it has no second ending" {
-  expect as_table(district_of("A,2024,1,1,2\nA,2025,2,1,2")).contains("-  no grade in both years")
+  expect as_table(outline_of("A,2024,1,1,2\nA,2025,2,1,2")).contains("-  no grade in both years")
 }
 
 test "grades that aren't compared are named as the school's own rows first name them" {
@@ -30,5 +30,5 @@ test "grades that aren't compared are named as the school's own rows first name 
     B,2024,1,1,2
     B,2025,1,1,2
     """
-  expect as_table(district_of(rows)).lines()[2].ends_with("  grades not compared: YEAR09, Nursery")
+  expect as_table(outline_of(rows)).lines()[2].ends_with("  grades not compared: YEAR09, Nursery")
 }
