@@ -1,4 +1,12 @@
-import ./samples { district_of, oak_and_elm }
+import ./chart_checks {
+  chart_for, check_flags_notes, check_nothing_is_cut_off, grouped_chart, in_lower_case,
+  unchecked_names,
+}
+import ./font
+import ./model { GroupedModel, Model, Plan }
+import ./picture
+import ./samples { district_of, oak_and_elm, outline_of }
+import ./svg_reader { read_notes, read_panels }
 
 fn first_note(rows: Str) -> Text {
   slope = district_of(rows).schools[0]
@@ -53,4 +61,45 @@ test "a note says which group each school was in, and where its earlier days are
     == "Elm was in K-8. Its days from 2024 are counted in this group."
   expect explain_moves(Map.of_pairs([("Elm", "K-8"), ("Fir", "Middle")]), "2024")
     == "Elm was in K-8; Fir was in Middle. Their days from 2024 are counted in this group."
+}
+
+test "a flag's note says just what its ending leaves out and assumes" (plan: Plan, seed: u64) {
+  made_up = Model(plan, seed)
+  check_flags_notes(chart_for(made_up), made_up.lines)
+}
+
+test "a note says when a school's mix couldn't be checked" {
+  svg = picture.as_svg(outline_of("Yew,2024,2,900,1000\nYew,2025,Second,920,1000"), "Title")
+  expect read_notes(in_lower_case(svg)).get("mix not checked")
+    == "this line has no grade in both years, so its mix couldn't be checked: yew."
+}
+
+test "that note names each line with both ends and no grade in both years" (plan: Plan, seed: u64) {
+  made_up = Model(plan, seed)
+  expect unchecked_names(chart_for(made_up))
+    == made_up.lines.filter(line => line.is_unchecked()).map(line => line.name)
+}
+
+test "it stays inside the picture, however many names it has and however long they are" {
+  word = each("oak hill, north ", "m".repeat(200), "学".repeat(100))
+  names = List.filled_by(each(1, 60), at => "{word}{at}")
+  rows = names.map(name => "\"{name}\",2024,K,1,2\n\"{name}\",2025,KG,1,2\n")
+  all = in_lower_case(picture.as_svg(outline_of(rows.join("")), "Title"))
+  expect unchecked_names(all) == if names.size > 1 { names + ["all schools"] } else { names }
+  check_nothing_is_cut_off(all)
+
+  width = all[0].numbers("viewBox")[2]
+  for row in all.filter(each => each.tag.name == "text" and each.tag.get("font-size") == "13") {
+    expect row.number("x") + font.width(row.text, 13).units < width
+  }
+}
+
+test "a panel's note names just its schools that were in another group" (plan: Plan, seed: u64) {
+  made_up = GroupedModel(plan, seed)
+  expected = made_up.panels()
+  for at, panel in read_panels(grouped_chart(made_up.csv)) {
+    note = read_notes(panel).get("changed group") else ""
+    moves = expected[at].moved.map(((school, group)) => "{school} was in {group.lower_ascii()}")
+    expect note.cut('.').0 == moves.join("; ")
+  }
 }

@@ -1,4 +1,10 @@
+import ./chart_checks {
+  check_curves, check_flags_notes, check_numbers_are_readable, check_shows_just, grouped_chart,
+  unchecked_names,
+}
+import ./model { GroupedModel, Plan }
 import ./samples { grouped, header_with_levels, header_with_mergers, oak, oak_and_elm, outline_of }
+import ./svg_reader { positions, read_grid, read_panels }
 
 fn panels_for(rows: Str, asked: Span? = none) -> List<Panel> {
   panels_of(grouped(header_with_levels + rows).outline(), asked)
@@ -129,4 +135,27 @@ test "labels that tie keep their order on a scale that's asked for" {
   rows = oak + "B,2024,6,92,100\nB,2025,6,9,10\nA,2024,6,92,100\nA,2025,6,9,10"
   chart = panels_of(outline_of(rows), Span { low: 0, high: 100 })[0].chart
   expect chart.left.map(label => label.end.name) == ["B", "A", "All schools", "Oak"]
+}
+
+test "each panel is a whole chart of just its own lines" (plan: Plan, seed: u64) {
+  made_up = GroupedModel(plan, seed)
+  expected = made_up.panels()
+  panels = read_panels(grouped_chart(made_up.csv))
+  expect panels.map(panel => panel[1].text) == expected.map(panel => panel.heading)
+  for at, panel in panels {
+    lines = expected[at].lines
+    check_shows_just(panel, lines, has_moves: not expected[at].moved.is_empty())
+    check_curves(panel, lines)
+    check_flags_notes(panel, lines)
+    check_numbers_are_readable(panel)
+    expect unchecked_names(panel)
+      == lines.filter(line => line.is_unchecked()).map(line => line.name)
+
+    // The scale reaches less than a step past the dots, unless it has to cover a whole point.
+    grid = read_grid(panel)
+    step = grid.bottom / (positions(panel, "grid").size - 1)
+    dots = panel.filter(each => each.tag.name == "circle").map(dot => dot.number("cy"))
+    expect grid.high - grid.low == 10
+      or (dots.any(y => y <= step) and dots.any(y => y >= grid.bottom - step))
+  }
 }

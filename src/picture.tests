@@ -1,6 +1,11 @@
-import ./samples { header_with_mergers, mergers, oak, oak_and_elm, outline_of }
+import ./chart_checks {
+  chart_for, check_curves, check_nothing_is_cut_off, check_numbers_are_readable,
+  check_panels_are_stacked, check_shows_just, ends_for, grouped_chart, in_lower_case,
+}
+import ./model { GroupedModel, Model, Plan }
+import ./samples { header_with_levels, header_with_mergers, mergers, oak, oak_and_elm, outline_of }
 import ./svg_reader {
-  Element, SeenLabel, elements, of_class, read_heights, read_labels, read_lines,
+  Element, SeenLabel, elements, of_class, positions, read_heights, read_labels, read_lines,
 }
 
 fn words_on(all: [Element], side: Str) -> List<Text> {
@@ -116,4 +121,109 @@ test "the second ending is dashed, and the picture says what its dashes and curv
 
   merged = as_svg(outline_of(mergers, header_with_mergers), "Title")
   expect merged.contains("Dotted curves") and not merged.contains("A dashed line ends")
+}
+
+test "the chart shows the model's lines, labels and notes, and no others" (plan: Plan, seed: u64) {
+  made_up = Model(plan, seed)
+  check_shows_just(chart_for(made_up), made_up.lines)
+}
+
+test "no line runs through the scale's numbers" (plan: Plan, seed: u64) {
+  check_numbers_are_readable(chart_for(Model(plan, seed)))
+}
+
+test "each predecessor has one curve, which ends on its own successor's line" (
+  plan: Plan,
+  seed: u64,
+) {
+  made_up = Model(plan, seed)
+  check_curves(chart_for(made_up), made_up.lines)
+}
+
+test "nothing is cut off" (plan: Plan, seed: u64) {
+  check_nothing_is_cut_off(chart_for(Model(plan, seed)))
+}
+
+test "nor when crowds push their labels past both ends of the scale" {
+  var rows = oak_and_elm + "\n"
+  for school in 0..40 { rows.add("S{school},2024,1,10,10\nS{school},2025,1,0,10\n") }
+  check_nothing_is_cut_off(in_lower_case(as_svg(outline_of(rows), "Title")))
+}
+
+test "the panels don't touch, and their axes line up" (plan: Plan, seed: u64) {
+  check_panels_are_stacked(grouped_chart(GroupedModel(plan, seed).csv))
+}
+
+test "even when crowds push their labels past both ends of a panel's scale" {
+  var rows = copy header_with_levels
+  for school in 0..90 {
+    (before, after) = if school % 2 == 0 { (10, 0) } else { (0, 10) }
+    rows.add("S{school},2024,1,{before},10,,G{school % 2}\nS{school},2025,1,{after},10,,\n")
+  }
+
+  check_panels_are_stacked(grouped_chart(rows))
+}
+
+test "nothing leaves a grouped picture, however long a group's, a grade's or a year's name is" {
+  // Oak is flagged, so its note names grade Nursery.
+  rows = header_with_levels + """
+    Oak,2024-25,6,760,800,,Middle
+    Oak,2024-25,Nursery,160,200,,
+    Oak,2025-26,6,192,200,,High
+    """
+  name = each("Middle", "High", "Nursery", "-25", "-26")
+  all = grouped_chart(rows.replace(name, each("m", "学", "oak hill ").repeat(150)))
+  check_panels_are_stacked(all)
+
+  width = all[0].numbers("viewBox")[2]
+  var years = List<(Int, Int)>()
+  for row in all.filter(each => each.tag.name == "text" and each.tag.get("font-size") is not none) {
+    length = font.width(row.text, row.number("font-size") / 10).units
+    from = row.number("x") - if row.tag.get("text-anchor") == "middle" { length / 2 } else { 0 }
+    expect 0 < from and from + length < width
+    if row.tag.get("font-size") == "15" { years.push((from, from + length)) }
+  }
+
+  expect years[0].1 < years[1].0
+}
+
+test "the title and the key come once, and the key covers every panel" (
+  plan: Plan,
+  seed: u64,
+  span: Span,
+) {
+  asked: Span? = each(none, span)
+  all = grouped_chart(GroupedModel(plan, seed).csv, asked)
+  first = positions(all, "panel")[0]
+  for (words, is_wanted) in [
+    ("days attended as a share", true),
+    ("a dashed line ends", not positions(all, "same-mix").is_empty()),
+    ("dotted curves join", not positions(all, "merger").is_empty()),
+    ("the scales differ", positions(all, "panel").size > 1 and asked is none),
+    ("the panels share one scale", positions(all, "panel").size > 1 and asked is not none),
+  ] {
+    expect all[..first].count(each => each.text.starts_with(words)) == if is_wanted { 1 } else { 0 }
+    expect not all[first..].any(each => each.text.starts_with(words))
+  }
+
+  expect all.count(each => each.tag.get("font-size") == "22") == 1
+}
+
+test "the key says just when the scale was widened, and how far" (
+  plan: Plan,
+  seed: u64,
+  span: Span,
+) {
+  made_up = GroupedModel(plan, seed)
+  ends = ends_for(span, made_up.panels().flat_map(panel => panel.lines))
+  (low, high) = (ends.0 / 10, ends.1 / 10)
+  remark = "the scale was widened to hold every rate. it runs from {low}% to {high}%, "
+    + "and not from {span.low}% to {span.high}% as asked."
+  all = grouped_chart(made_up.csv, span)
+  key = all[..positions(all, "panel")[0]].map(each => each.text).join(" ")
+  expect key.contains(remark) == (low < span.low or high > span.high)
+
+  // The ends that it names would have done.
+  asked: Span? = each(none, Span { low, high })
+  expect not grouped_chart(made_up.csv, asked).any(each => each.text.contains("widened"))
 }

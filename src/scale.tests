@@ -1,3 +1,12 @@
+import ./chart_checks {
+  chart_for, check_curves, check_flags_notes, check_nothing_is_cut_off, check_numbers_are_readable,
+  check_panels_are_stacked, check_shows_just, ends_for, grouped_chart, in_lower_case,
+}
+import ./model { GroupedModel, Model, ModelLine, Plan }
+import ./picture
+import ./samples { outline_of }
+import ./svg_reader { Element, of_class, read_grid, read_panels }
+
 fn ends_and_step(lowest: Int, highest: Int) -> (Int, Int, Int) {
   scale = Scale.covering([Fraction(lowest, 10_000), Fraction(highest, 10_000)], 500)
   (scale.low, scale.high, scale.step)
@@ -94,5 +103,53 @@ test "a span is just digits, a hyphen and digits" {
     "0-18446744073709551716",
   ] {
     expect Span.read(text) is none
+  }
+}
+
+fn check_chart_on_scale(all: [Element], lines: [ModelLine], ends: (Int, Int), has_moves: Bool) {
+  grid = read_grid(all)
+  expect (grid.low, grid.high) == ends
+  check_shows_just(all, lines, has_moves)
+  check_curves(all, lines)
+  check_flags_notes(all, lines)
+  check_numbers_are_readable(all)
+
+  // No two numbers touch.
+  patches = of_class(all, "patch")
+  for i in 1..patches.size {
+    expect patches[i].number("y") + patches[i].number("height") < patches[i - 1].number("y")
+  }
+}
+
+test "on a scale that's asked for, the chart still shows just the model's lines, labels and notes" (
+  plan: Plan,
+  seed: u64,
+  asked: Span,
+) {
+  made_up = Model(plan, seed)
+  all = in_lower_case(picture.as_svg(outline_of(made_up.csv, start: ""), "Title", asked))
+  check_chart_on_scale(all, made_up.lines, ends_for(asked, made_up.lines), has_moves: false)
+  check_nothing_is_cut_off(all)
+  expect read_grid(all).bottom == read_grid(chart_for(made_up)).bottom
+  expect not all.any(each => each.text.contains("share one scale"))
+}
+
+test "and so does each panel, with the same grid as all the others" (
+  plan: Plan,
+  seed: u64,
+  asked: Span,
+) {
+  made_up = GroupedModel(plan, seed)
+  expected = made_up.panels()
+  ends = ends_for(asked, expected.flat_map(panel => panel.lines))
+  tallest = read_panels(grouped_chart(made_up.csv)).map(panel => read_grid(panel).bottom).max()
+
+  all = grouped_chart(made_up.csv, asked)
+  check_panels_are_stacked(all)
+  panels = read_panels(all)
+  expect panels.map(panel => panel[1].text) == expected.map(panel => panel.heading)
+  for at, panel in panels {
+    check_chart_on_scale(panel, expected[at].lines, ends, not expected[at].moved.is_empty())
+    expect read_grid(panel) == read_grid(panels[0]) and read_grid(panel).bottom == tallest
   }
 }
