@@ -1,10 +1,12 @@
+import server/scenarios
 import ./chart_checks {
   check_curves, check_flags_notes, check_numbers_are_readable, check_shows_just, grouped_chart,
   unchecked_names,
 }
+import ./main { saved_chart, with_tool }
 import ./model { GroupedModel, Plan }
 import ./samples { grouped, header_with_levels, header_with_mergers, oak, oak_and_elm, outline_of }
-import ./svg_reader { positions, read_grid, read_panels }
+import ./svg_reader { elements, positions, read_grid, read_headings, read_panels }
 
 fn panels_for(rows: Str, asked: Span? = none) -> List<Panel> {
   panels_of(grouped(header_with_levels + rows).outline(), asked)
@@ -50,6 +52,23 @@ test first_heading {
   ["ALL GROUPS", "District"]                => "All groups*"
   ["All groups*", "District", "all groups"] => "All groups**"
   ["All groups**", "District", "All groups", "District*"] => "All groups*"
+}
+
+test "the first panel is All groups if a group is called District" with scenarios {
+  with_tool(() => {
+    text = """
+      school,year,grade,attended,enrolled,sector
+      Oak,2024,1,900,1000,District
+      Oak,2025,1,910,1000,District
+      Elm,2024,1,940,1000,District
+      Elm,2025,1,950,1000,District
+      Ash,2024,1,880,1000,Charter
+      Ash,2025,1,860,1000,Charter
+      """
+    saved = saved_chart("--by sector", text)
+    expect read_headings(elements(saved)) == ["All groups", "District", "Charter"]
+    expect saved.contains(">District total<") and saved.contains(">All schools<")
+  })
 }
 
 test "a group that isn't shown doesn't change the first panel's heading" {

@@ -1,11 +1,13 @@
+import server/scenarios { CommandResult, read_file, run_command }
 import ./chart_checks {
   chart_for, check_curves, check_flags_notes, check_nothing_is_cut_off, check_numbers_are_readable,
   check_panels_are_stacked, check_shows_just, ends_for, grouped_chart, in_lower_case,
 }
+import ./main { saved_chart, with_tool }
 import ./model { GroupedModel, Model, ModelLine, Plan }
 import ./picture
-import ./samples { outline_of }
-import ./svg_reader { Element, of_class, read_grid, read_panels }
+import ./samples { header_with_levels, outline_of }
+import ./svg_reader { Element, elements, of_class, read_grid, read_heights, read_panels }
 
 fn ends_and_step(lowest: Int, highest: Int) -> (Int, Int, Int) {
   scale = Scale.covering([Fraction(lowest, 10_000), Fraction(highest, 10_000)], 500)
@@ -152,4 +154,85 @@ test "and so does each panel, with the same grid as all the others" (
     check_chart_on_scale(panel, expected[at].lines, ends, not expected[at].moved.is_empty())
     expect read_grid(panel) == read_grid(panels[0]) and read_grid(panel).bottom == tallest
   }
+}
+
+// The tests from here on run the whole command.
+
+const two_schools = header_with_levels + """
+  Elm,2024,1,950,1000,,Elementary
+  Elm,2025,1,960,1000,,Elementary
+  Oak,2024,1,2700,3000,,Elementary
+  Oak,2025,1,2760,3000,,Elementary
+
+  """
+
+const two_levels = two_schools + "Harbor,2024,9,1760,2000,,High\nHarbor,2025,9,1800,2000,,High\n"
+
+fn saved_lines(options: Str, input: Str) -> List<(Int, Int)> {
+  read_heights(elements(saved_chart(options, input)), "slope")
+}
+
+test "the chart is drawn on the scale that's asked for" with scenarios {
+  with_tool(() => {
+    expect saved_lines("--scale 80-100", two_schools) == [(1200, 960), (2400, 1920), (2100, 1680)]
+  })
+}
+
+test "so is every panel, where equal changes have equal slopes" with scenarios {
+  with_tool(() => {
+    district: List<(Int, Int)> = [(2625, 2100), (3600, 3000), (2950, 2400)]
+    elementary: List<(Int, Int)> = [(1500, 1200), (3000, 2400), (2625, 2100)]
+    high: List<(Int, Int)> = [(3600, 3000)]
+    expect saved_lines("--by level --scale 84-100", two_levels) == district + elementary + high
+  })
+}
+
+test "a scale that a line would leave is widened, and the key says so" with scenarios {
+  with_tool(() => {
+    expect saved_lines("--scale 93-100", two_schools) == [(2400, 1920), (4800, 3840), (4200, 3360)]
+    expect read_file("out.svg") is some(saved)
+      and saved.contains("It runs from 90% to 100%, and not from 93% to 100% as asked.")
+    expect not run_command("--scale 90-96", input: two_schools).stdout.contains("widened")
+  })
+}
+
+test "a scale makes no difference to the table, even if a school is off it" with scenarios {
+  with_tool(() => {
+    plain = """
+      School        2024   2025  Change  Same mix  Note
+      Elm          95.0%  96.0%    +1.0     96.0%
+      Oak          90.0%  92.0%    +2.0     92.0%
+      All schools  91.3%  93.0%    +1.8     93.0%
+
+      """
+    by_level = """
+      Group       School             2024   2025  Change  Same mix  Note
+      Elementary  Elm               95.0%  96.0%    +1.0     96.0%
+      Elementary  Oak               90.0%  92.0%    +2.0     92.0%
+      Elementary  Elementary total  91.3%  93.0%    +1.8     93.0%
+      High        Harbor            88.0%  90.0%    +2.0     90.0%
+                  All schools       90.2%  92.0%    +1.8     92.0%
+
+      """
+    for span in ["0-100", "87-98", "0-1", "085-0100"] {
+      expect run_command("--scale {span} --table", input: two_schools)
+        == CommandResult { stdout: plain }
+      expect run_command("--by level --scale {span} --table", input: two_levels)
+        == CommandResult { stdout: by_level }
+    }
+  })
+}
+
+test "a scale in any other form is refused, with or without --table" with scenarios {
+  with_tool(() => {
+    for span in ["100-80", "90-90", "80-101", "87.5-100", "-5-100", "85-", ""] {
+      for rest in ["", " --table"] {
+        result = run_command("in.csv --scale={span} -o old{rest}")
+        expect result.exit_code == 2 and result.stdout == ""
+        expect result.stderr.contains("--scale") and result.stderr.contains("such as 85-100")
+      }
+    }
+
+    expect read_file("old") == "old"
+  })
 }

@@ -1,3 +1,5 @@
+import server/scenarios
+import ./main { table_of, with_tool }
 import ./model { GroupedModel, Model, ModelLine, Plan }
 import ./samples { grouped, header_with_mergers, mergers, outline_of }
 import ./wording { headline, percent, signed_points }
@@ -33,6 +35,63 @@ test "grades that aren't compared are named as the school's own rows first name 
     B,2025,1,1,2
     """
   expect as_table(outline_of(rows)).lines()[2].ends_with("  grades not compared: YEAR09, Nursery")
+}
+
+test "the table names both K and KG, since it can't know that they're one grade" with scenarios {
+  with_tool(() => {
+    rows = """
+      Elm,2024-25,K,950,1000,
+      Elm,2024-25,1,940,1000,
+      Elm,2025-26,KG,750,1000,
+      Elm,2025-26,1,950,1000,
+      """
+    expect table_of(rows) == """
+      School  2024-25  2025-26  Change  Same mix  Note
+      Elm       94.5%    85.0%    −9.5     95.5%  fell while every grade improved; grades not compared: K, KG
+
+      """
+  })
+}
+
+test "a grade isn't compared if it has days in just one year, whatever rows it has" with scenarios {
+  with_tool(() => {
+    rows = """
+      Fir,2024-25,PK,0,0,
+      Fir,2024-25,1,940,1000,
+      Fir,2024-25,2,940,1000,
+      Fir,2025-26,1,950,1000,
+      Fir,2025-26,2,0,0,
+      Yew,2024-25,2,900,1000,
+      Yew,2025-26,Second,920,1000,
+      """
+    expect table_of(rows) == """
+      School       2024-25  2025-26  Change  Same mix  Note
+      Fir            94.0%    95.0%    +1.0     95.0%  grades not compared: 2
+      Yew            90.0%    92.0%    +2.0         -  no grade in both years
+      All schools    92.7%    93.5%    +0.8     93.7%  grades not compared: 2, Second
+
+      """
+  })
+}
+
+test "a merged school's grades are matched across its predecessors, and the rest are named"
+    with scenarios {
+  with_tool(() => {
+    rows = """
+      Ash,2024-25,Year7,900,1000,Beech
+      Beech,2024-25,year 07,940,1000,
+      Beech,2024-25,Year 1,950,1000,
+      Beech,2025-26,Year 7,1860,2000,
+      Beech,2025-26,Year 10,940,1000,
+      """
+    expect table_of(rows) == """
+      School        2024-25  2025-26  Change  Same mix  Note
+      Beech           93.0%    93.3%    +0.3     94.0%  the mix hid most of the change; grades not compared: Year 1, Year 10
+        from Beech    94.5%
+        from Ash      90.0%
+
+      """
+  })
 }
 
 fn table_note(line: ModelLine) -> Text {
