@@ -3,10 +3,39 @@
 import ./attendance { Grade }
 import ./district { SecondEnding, Slope }
 import ./fraction { Fraction }
+import ./layout { Ink }
 import ./mix
+import ./panel { Panel }
 import ./wording { grade_names, percent, points }
 
-pub fn explain(slope: Slope, second: SecondEnding, earlier_year: Str) -> Text {
+// The heading is written in `ink`, which ties a flag's note to its line.
+pub data Note { heading: Text, ink: Ink = :school, text: Text }
+
+// Returns the notes that go under this panel, from the top down.
+pub fn notes_for(shown: Panel, earlier_year: Str) -> List<Note> {
+  lines = shown.chart.lines
+  var notes = lines.filter_map(line => {
+    second = try line.slope.second_ending()
+    Note {
+      heading: "{line.slope.name}: {wording.headline(second.flag)}",
+      ink: line.ink,
+      text: explain(line.slope, second, earlier_year),
+    }
+  })
+
+  unchecked = lines.filter(line => line.slope.is_mix_unchecked()).map(line => line.slope.name)
+  if not unchecked.is_empty() {
+    notes.push(Note { heading: "Mix not checked", text: explain_unchecked(unchecked) })
+  }
+
+  if not shown.moved.is_empty() {
+    notes.push(Note { heading: "Changed group", text: explain_moves(shown.moved, earlier_year) })
+  }
+
+  notes
+}
+
+fn explain(slope: Slope, second: SecondEnding, earlier_year: Str) -> Text {
   (some(after), some(change)) =
     (slope.outcome.after, slope.change()) else panic("a flagged school was open in both years")
   var sentences: List<Text> = [
@@ -37,7 +66,7 @@ pub fn explain(slope: Slope, second: SecondEnding, earlier_year: Str) -> Text {
 }
 
 // Semicolons separate the names, since a school's may have a comma in it.
-pub fn explain_unchecked(names: [Text]) -> Text {
+fn explain_unchecked(names: [Text]) -> Text {
   (these_have, their) = if names.size == 1 {
     ("This line has", "its")
   } else {
@@ -47,7 +76,7 @@ pub fn explain_unchecked(names: [Text]) -> Text {
   "{these_have} no grade in both years, so {their} mix couldn't be checked: {names.join("; ")}."
 }
 
-pub fn explain_moves(moved: Map<Text, Text>, earlier_year: Str) -> Text {
+fn explain_moves(moved: Map<Text, Text>, earlier_year: Str) -> Text {
   moves = moved.map((school, group) => "{school} {wording.was_in(group)}")
   their = if moves.size == 1 { "Its" } else { "Their" }
   "{moves.join("; ")}. {their} days from {earlier_year} are counted in this group."

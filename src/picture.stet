@@ -4,8 +4,9 @@ part proofs/picture
 import markup
 import ./font
 import ./fraction { Fraction }
+import ./key
 import ./layout { Chart, End, Ink, Label, Line, margin }
-import ./note
+import ./note { Note }
 import ./outline { Outline }
 import ./panel { Panel }
 import ./scale { Pixels, Span }
@@ -31,7 +32,7 @@ fn page(panels: [Panel], outline: Outline, title: Str, asked: Span?) -> Html {
 
   var sheet = Sheet { width: max(panels[0].chart.width, min_width) }
   sheet.add_paragraph(title, size: 22, color: Ink.district.color, is_bold: true)
-  sheet.add_key(panels, asked)
+  for paragraph in key.paragraphs(panels, asked) { sheet.add_paragraph(paragraph) }
   for done, shown in panels {
     invariant every each in panels[..done] { draws(sheet.parts, each.chart) }
 
@@ -57,61 +58,27 @@ fn page(panels: [Panel], outline: Outline, title: Str, asked: Span?) -> Html {
   svg
 }
 
-fn Sheet.add_key(edit self, panels: [Panel], asked: Span?) {
-  @add_paragraph(
-    "Days attended as a share of days enrolled. Changes are in percentage points, worked out before rounding."
-  )
-  if panels.any(each => each.chart.lines.any(line => line.slope.outcome.flag is not none)) {
-    @add_paragraph("A dashed line ends where attendance would be with the same mix of grades.")
-  }
-
-  if panels.any(each => each.chart.lines.any(line => line.slope.predecessors.size > 1)) {
-    @add_paragraph(
-      "Dotted curves join schools that merged. Their line starts from their combined days."
-    )
-  }
-
-  if panels.size > 1 {
-    @add_paragraph(
-      if asked is none {
-        "The scales differ from panel to panel, so compare panels by their numbers and not by their slopes."
-      } else {
-        "The panels share one scale, so equal changes have equal slopes."
-      }
-    )
-  }
-
-  shown = panels[0].chart.scale
-  if asked is some(span) and (shown.low, shown.high) != (span.low * 10, span.high * 10) {
-    @add_paragraph(
-      "The scale was widened to hold every rate. It runs from {shown.low / 10}% to "
-        + "{shown.high / 10}%, and not from {span.low}% to {span.high}% as asked."
-    )
-  }
-}
-
 fn Sheet.add_panel(edit self, shown: Panel, outline: Outline) {
   claim (old @parts).is_prefix_of(@parts)
   claim draws(@parts, shown.chart)
 
-  chart = shown.chart
   if shown.heading is some(heading) { @add_heading(heading) }
-  @add_chart(chart, outline)
-  for line in chart.lines {
-    invariant draws(@parts, chart)
+  @add_chart(shown.chart, outline)
+  for each in note.notes_for(shown, outline.before) {
+    invariant draws(@parts, shown.chart)
 
     spec earlier = @parts
-    @add_flag_note(line, outline.before)
-    proof still_draws(earlier, @parts, chart)
+    @add_note(each)
+    proof still_draws(earlier, @parts, shown.chart)
   }
+}
 
-  spec flagged = @parts
-  @add_unchecked_note(chart.lines)
-  if not shown.moved.is_empty() {
-    @add_note("Changed group", :school, note.explain_moves(shown.moved, outline.before))
-  }
+fn Sheet.add_note(edit self, shown: Note) {
+  claim (old @parts).is_prefix_of(@parts)
 
-  proof still_draws(flagged, @parts, chart)
+  @y += 16
+  @add_paragraph(shown.heading, size: 14, color: shown.ink.color, is_bold: true)
+  @add_paragraph(shown.text, color: "#333a42")
 }
 
 // A rule across the page separates a panel from what's above it.
@@ -249,31 +216,6 @@ fn all_labels(chart: Chart, labels: [Label], side: Side) -> List<Html> {
   }
 
   groups
-}
-
-fn Sheet.add_flag_note(edit self, line: Line, earlier_year: Str) {
-  claim (old @parts).is_prefix_of(@parts)
-
-  second = line.slope.second_ending() else return
-  heading = "{line.slope.name}: {wording.headline(second.flag)}"
-  @add_note(heading, line.ink, note.explain(line.slope, second, earlier_year))
-}
-
-fn Sheet.add_unchecked_note(edit self, lines: [Line]) {
-  claim (old @parts).is_prefix_of(@parts)
-
-  names = lines.filter(line => line.slope.is_mix_unchecked()).map(line => line.slope.name)
-  if not names.is_empty() {
-    @add_note("Mix not checked", :school, note.explain_unchecked(names))
-  }
-}
-
-fn Sheet.add_note(edit self, heading: Str, ink: Ink, text: Str) {
-  claim (old @parts).is_prefix_of(@parts)
-
-  @y += 16
-  @add_paragraph(heading, size: 14, color: ink.color, is_bold: true)
-  @add_paragraph(text, color: "#333a42")
 }
 
 fn grid(chart: Chart) -> List<Html> {

@@ -108,6 +108,13 @@ pub fn Scale.spanning(asked: Span, rates: [Fraction], height: Pixels) -> Scale {
   Scale { low: low * 10, high: high * 10, step: step_for(low * 10, high * 10), height }
 }
 
+// The ends of a scale that `spanning` made, which are whole percentages.
+pub fn Scale.span(self) -> Span {
+  require @low % 10 == 0 and @high % 10 == 0
+
+  Span { low: @low / 10, high: @high / 10 }
+}
+
 fn step_for(low: Int, high: Int) -> Int {
   claim steps.has(result)
 
