@@ -7,6 +7,11 @@ import ./scale { Pixels }
 import ./svg { has, has_text, includes, joined, listing_includes, weight, wrapping_includes }
 import ./wording
 
+const dot_to_leader: Pixels = 7
+const leader_to_words: Pixels = 4
+const change_to_name: Pixels = 14
+const baseline_drop: Pixels = 4.5  // from the middle of a label down to its baseline
+
 pub type Side = left | right
 
 pub fn all_labels(chart: Chart, labels: [Label], side: Side) -> List<Html> {
@@ -27,8 +32,8 @@ fn labeled_end(chart: Chart, label: Label, side: Side) -> Html {
   Label { end, place } = label
   (x, outward) = if side is :left { (chart.left_x, -1) } else { (chart.right_x, 1) }
   words_x = x + chart.leader_width * outward
-  leader_start = x + Pixels.units(70 * outward)
-  leader_end = words_x - Pixels.units(40 * outward)
+  leader_start = x + dot_to_leader * outward
+  leader_end = words_x - leader_to_words * outward
   leader: Html = """
     <path d="M{leader_start} {place.end_y}L{leader_end} {place.text_y}" stroke="{end.ink.color}" stroke-width="0.7" opacity="0.55"/>
 
@@ -44,7 +49,7 @@ fn labeled_end(chart: Chart, label: Label, side: Side) -> Html {
 fn baseline_of(label: Label) -> Pixels {
   claim result == label.place.text_y + 4.5
 
-  label.place.text_y + 4.5
+  label.place.text_y + baseline_drop
 }
 
 fn styled(take parts: List<Html>, end: End, side: Side) -> Html {
@@ -85,7 +90,7 @@ fn words(end: End, x: Pixels, baseline: Pixels, side: Side) -> List<Html> {
       name_x = x + layout.rate_width + layout.change_width
       [
         starting_at(x, baseline, rate),
-        ending_at(name_x - 14, baseline, end.change),
+        ending_at(name_x - change_to_name, baseline, end.change),
         starting_at(name_x, baseline, end.name),
       ]
     }

@@ -7,11 +7,10 @@ import ./font
 import ./fraction { Fraction }
 import ./outline { Section }
 import ./scale { Pixels, Scale }
+import ./style
 import ./wording
 
 pub const margin: Pixels = 32
-pub const label_size = 13
-pub const year_size = 15
 pub const rate_width: Pixels = 50
 pub const change_width: Pixels = 54
 const min_scale_height: Pixels = 480
@@ -323,5 +322,5 @@ fn labels(ends: [End], scale: Scale) -> List<Label> {
 }
 
 fn widest_name(ends: [End]) -> Pixels {
-  ends.map(end => font.width(end.name, label_size)).max() else 0
+  ends.map(end => font.width(end.name, style.text_size)).max() else 0
 }

@@ -7,8 +7,18 @@ import ./fraction { Fraction }
 import ./labels { all_labels, draws_label }
 import ./layout { Chart, Ink, Line }
 import ./scale { Pixels }
+import ./style
 import ./svg { has, has_text, includes, listing_includes }
 import ./wording
+
+const year_rise: Pixels = 22     // from the top of the chart up to the baseline of a year's name
+const grid_gap: Pixels = 22      // on each side of a grid line's middle, where its number goes
+const number_drop: Pixels = 3.5  // from a grid line down to its number's baseline
+const patch_height = 12
+const patch_padding: Pixels = 1
+const bold_thickness: Pixels = 2.6
+const plain_thickness: Pixels = 1.4
+const diamond_reach: Pixels = 4.5  // from where a merger's curves join to each corner of its mark
 
 data Point { x: Pixels, y: Pixels }
 
@@ -42,7 +52,7 @@ fn grid(chart: Chart) -> List<Html> {
 fn grid_line(chart: Chart, y: Pixels) -> Html {
   middle = part_way(chart.left_x, chart.right_x, 2)
   """
-    <path class="grid" d="M{chart.left_x} {y}H{middle - 22}M{middle + 22} {y}H{chart.right_x}" stroke="#e6e9ed"/>
+    <path class="grid" d="M{chart.left_x} {y}H{middle - grid_gap}M{middle + grid_gap} {y}H{chart.right_x}" stroke="{style.grid_color}"/>
 
     """
 }
@@ -56,18 +66,18 @@ fn scale_numbers(chart: Chart) -> List<Html> {
 }
 
 fn scale_number(x: Pixels, y: Pixels, number: Str) -> Html {
-  reach = font.width(number, 10).div(2, :up) + 1
+  reach = font.width(number, style.scale_number_size).div(2, :up) + patch_padding
   """
-    <rect class="patch" x="{x - reach}" y="{y - 6}" width="{reach * 2}" height="12" rx="3" fill="#fff"/>
-    <text x="{x}" y="{y + 3.5}" text-anchor="middle" font-size="10" fill="#858e98">{number}</text>
+    <rect class="patch" x="{x - reach}" y="{y - Pixels(patch_height / 2)}" width="{reach * 2}" height="{patch_height}" rx="3" fill="#fff"/>
+    <text x="{x}" y="{y + number_drop}" text-anchor="middle" font-size="{style.scale_number_size}" fill="{style.scale_number_color}">{number}</text>
 
     """
 }
 
 fn axis(chart: Chart, x: Pixels, year: Str) -> Html {
   """
-    <path d="M{x} 0V{chart.scale.height}" stroke="#aab2bb"/>
-    <text x="{x}" y="{chart.top - 22}" text-anchor="middle" font-size="{layout.year_size}" font-weight="700" fill="{Ink.district.color}">{year}</text>
+    <path d="M{x} 0V{chart.scale.height}" stroke="{style.rule_color}"/>
+    <text x="{x}" y="{chart.top - year_rise}" text-anchor="middle" font-size="{style.year_size}" font-weight="700" fill="{Ink.district.color}">{year}</text>
 
     """
 }
@@ -96,7 +106,7 @@ fn strokes(chart: Chart, line: Line) -> List<Html> {
 fn stroke(chart: Chart, from: Fraction, to: Fraction, ink: Ink) -> Html {
   claim has_text(result, line_tag("slope", chart, from, to))
 
-  thickness: Pixels = if ink.is_bold { 2.6 } else { 1.4 }
+  thickness = if ink.is_bold { bold_thickness } else { plain_thickness }
   tag: Html = """
     <line class="slope" x1="{chart.left_x}" y1="{chart.scale.y(from)}" x2="{chart.right_x}" y2="{chart.scale.y(to)}" stroke="{ink.color}" stroke-width="{thickness}"/>
 
@@ -141,11 +151,16 @@ fn merger_curves(chart: Chart, line: Line) -> List<Html> {
   bend = Point { x: part_way(chart.left_x, chart.right_x, 6), y: part_way(from_y, to_y, 6) }
   join = Point { x: part_way(chart.left_x, chart.right_x, 3), y: part_way(from_y, to_y, 3) }
   var curves = slope.predecessors.map(school => curve(chart, school.rate, bend, join, line.ink))
-  curves.push("""
-    <path d="M{join.x} {join.y - 4.5}l4.5 4.5l-4.5 4.5l-4.5 -4.5z" fill="{line.ink.color}"/>
-
-    """)
+  curves.push(diamond(join, line.ink))
   curves
+}
+
+fn diamond(center: Point, ink: Ink) -> Html {
+  r = diamond_reach
+  """
+    <path d="M{center.x} {center.y - r}l{r} {r}l-{r} {r}l-{r} -{r}z" fill="{ink.color}"/>
+
+    """
 }
 
 fn curve(chart: Chart, from: Fraction, bend: Point, join: Point, ink: Ink) -> Html {

@@ -4,6 +4,7 @@ import ./font
 import ./layout { Chart, margin }
 import ./outline { Outline, Section }
 import ./scale { Scale, Span }
+import ./style
 
 // `heading` and `moved` are its section's.
 pub data Panel { chart: Chart, heading: Text? = none, moved: Map<Text, Text> = Map() }
@@ -74,8 +75,8 @@ fn lined_up(take panels: List<Panel>, outline: Outline) -> List<Panel> {
   }
 
   // Each year's name is centered over its axis.
-  earlier = font.width(outline.before, layout.year_size).div(2, :up)
-  later = font.width(outline.after, layout.year_size).div(2, :up)
+  earlier = font.width(outline.before, style.year_size).div(2, :up)
+  later = font.width(outline.after, style.year_size).div(2, :up)
   var left = margin + earlier, between = earlier + margin + later, right = later + margin
   for panel in panels {
     chart = panel.chart

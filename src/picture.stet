@@ -8,10 +8,18 @@ import ./note { Note }
 import ./outline { Outline }
 import ./panel { Panel }
 import ./scale { Pixels, Span }
+import ./style
 import ./svg { includes, joined, listing_includes, shifted, weight, wrapping_includes }
 
-const quiet_color = "#66707b"
 const min_width: Pixels = 760
+const space_above_rule: Pixels = 24
+const space_below_rule: Pixels = 16
+const space_above_chart: Pixels = 64  // This has room for the years' names.
+const space_below_chart: Pixels = 16
+const space_above_note: Pixels = 16
+
+// From one row of a paragraph to the next, for each pixel of the font's size.
+const row_spacing: Pixels = 1.5
 
 // Parts of the picture, which are added from the top down. `y` is the top of the free space.
 type Sheet { width: Pixels, widest_row: Pixels = 0, y: Pixels = margin, parts: List<Html> = [] }
@@ -25,7 +33,7 @@ fn page(panels: [Panel], outline: Outline, title: Str, asked: Span?) -> Html {
   claim every each in panels { draws([result], each.chart) }
 
   var sheet = Sheet { width: max(panels[0].chart.width, min_width) }
-  sheet.add_paragraph(title, size: 22, color: Ink.district.color, is_bold: true)
+  sheet.add_paragraph(title, size: style.title_size, color: Ink.district.color, is_bold: true)
   for paragraph in key.paragraphs(panels, asked) { sheet.add_paragraph(paragraph) }
   for done, shown in panels {
     invariant every each in panels[..done] { draws(sheet.parts, each.chart) }
@@ -70,22 +78,27 @@ fn Sheet.add_panel(edit self, shown: Panel, outline: Outline) {
 fn Sheet.add_note(edit self, shown: Note) {
   claim (old @parts).is_prefix_of(@parts)
 
-  @y += 16
-  @add_paragraph(shown.heading, size: 14, color: shown.ink.color, is_bold: true)
-  @add_paragraph(shown.text, color: "#333a42")
+  @y += space_above_note
+  @add_paragraph(
+    shown.heading,
+    size: style.note_heading_size,
+    color: shown.ink.color,
+    is_bold: true,
+  )
+  @add_paragraph(shown.text, color: style.note_color)
 }
 
 // A rule across the page separates a panel from what's above it.
 fn Sheet.add_heading(edit self, heading: Str) {
   claim (old @parts).is_prefix_of(@parts)
 
-  @y += 24
+  @y += space_above_rule
   @parts.push("""
-    <path class="panel" d="M{margin} {@y}H{@width - margin}" stroke="#aab2bb"/>
+    <path class="panel" d="M{margin} {@y}H{@width - margin}" stroke="{style.rule_color}"/>
 
     """)
-  @y += 16
-  @add_paragraph(heading, size: 18, color: Ink.district.color, is_bold: true)
+  @y += space_below_rule
+  @add_paragraph(heading, size: style.panel_heading_size, color: Ink.district.color, is_bold: true)
 }
 
 fn Sheet.document(take self, title: Str) -> Html {
@@ -96,7 +109,7 @@ fn Sheet.document(take self, title: Str) -> Html {
   spec given = @parts
   body = joined(take @parts)
   svg: Html = """
-    <svg xmlns="http://www.w3.org/2000/svg" width="{width}" height="{height}" viewBox="0 0 {width} {height}" role="img" font-family="Helvetica, Arial, 'Liberation Sans', sans-serif" font-size="{layout.label_size}">
+    <svg xmlns="http://www.w3.org/2000/svg" width="{width}" height="{height}" viewBox="0 0 {width} {height}" role="img" font-family="Helvetica, Arial, 'Liberation Sans', sans-serif" font-size="{style.text_size}">
     <title>{title}</title>
     <rect width="100%" height="100%" fill="#fff"/>
     {body}</svg>
@@ -109,19 +122,19 @@ fn Sheet.document(take self, title: Str) -> Html {
 fn Sheet.add_paragraph(
   edit self,
   text: Str,
-  size: Int = layout.label_size,
-  color: Literal = quiet_color,
+  size: Int = style.text_size,
+  color: Literal = style.key_color,
   is_bold: Bool = false,
 ) {
   claim (old @parts).is_prefix_of(@parts)
 
   for row in font.wrapped(text, size, @width - margin * 2) {
-    baseline = @y + Pixels.units(size * 10)
+    baseline = @y + Pixels(size)
     @parts.push("""
       <text x="{margin}" y="{baseline}" font-size="{size}" font-weight="{weight(is_bold)}" fill="{color}">{row}</text>
 
       """)
-    @y += Pixels.units(size * 15)
+    @y += row_spacing * size
     @widest_row = max(@widest_row, font.width(row, size))
   }
 }
@@ -132,9 +145,9 @@ fn Sheet.add_chart(edit self, chart: Chart, outline: Outline) {
 
   parts = all_marks(chart, outline.before, outline.after)
   indent = (@width - chart.width).div(2, :down)
-  scale_top = @y + 64 - chart.top
+  scale_top = @y + space_above_chart - chart.top
   spec drawn = parts
   @parts.push(shifted(parts, indent, scale_top))
   proof still_draws(drawn, @parts, chart)
-  @y = scale_top + chart.bottom + 16
+  @y = scale_top + chart.bottom + space_below_chart
 }

@@ -18,6 +18,7 @@ pub fn shifted(take parts: List<Html>, x: Pixels, y: Pixels) -> Html {
   "<g transform=\"translate({x} {y})\">\n{body}</g>\n"
 }
 
+// SVG's numbers for bold and for normal text.
 pub fn weight(is_bold: Bool) -> Int {
   if is_bold { 700 } else { 400 }
 }
