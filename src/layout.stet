@@ -1,11 +1,11 @@
 // Decides what's on the chart, and where. y is 0 at the top of the scale.
 part proofs/layout
 
-import ./column { Place }
 import ./district { Slope }
 import ./font
 import ./fraction { Fraction }
 import ./outline { Section }
+import ./placement { Place }
 import ./scale { Pixels, Scale }
 import ./style
 import ./wording
@@ -108,9 +108,9 @@ pub spec fn is_arranged(side: [Label], scale: Scale) -> Bool {
   })
     and (every i in 1..side.size {
       not side[i - 1].end.rate.is_below(side[i].end.rate)
-        and side[i - 1].place.text_y + column.line_height <= side[i].place.text_y
+        and side[i - 1].place.text_y + placement.line_height <= side[i].place.text_y
     })
-    and column.moves_least(side.map(label => label.place))
+    and placement.moves_least(side.map(label => label.place))
 }
 
 // All that's claimed of a new chart below, for later steps to pass on.
@@ -317,7 +317,7 @@ fn labels(ends: [End], scale: Scale) -> List<Label> {
     every label in result { 0 <= label.place.end_y <= scale.height }
   }
 
-  places = column.arrange(ends.map(end => end.rate), scale)
+  places = placement.arrange(ends.map(end => end.rate), scale)
   places.map(place => Label { end: ends[place.source], place })
 }
 

@@ -1,4 +1,4 @@
-// Arranges the labels beside one of the two scales.
+// Decides where the labels go beside one of the two scales.
 import ./fraction { Fraction }
 import ./scale { Pixels, Scale }
 import ./spread
