@@ -1,7 +1,7 @@
 // These tests run the real main on a simulated machine. One that's about a single topic, such as
 // totals or --scale, goes with that topic's other tests, and uses the helpers here.
-import server/scenarios { CommandResult, check_all_or_nothing, read_file, run_command, write_file }
-import ./samples { header, header_with_levels, header_with_mergers, oak_and_elm }
+import server/scenarios { CommandResult, check_all_or_nothing, read_file, run_command }
+import ./samples { header, header_with_mergers, oak_and_elm }
 
 pub const sample = header + oak_and_elm
 

@@ -5,7 +5,7 @@ import ./chart_checks {
 }
 import ./main { saved_chart, with_tool }
 import ./model { GroupedModel, Plan }
-import ./samples { grouped, header_with_levels, header_with_mergers, oak, oak_and_elm, outline_of }
+import ./samples { grouped, header_with_levels, header_with_mergers, oak, outline_of }
 import ./svg_reader { elements, positions, read_grid, read_headings, read_panels }
 
 fn panels_for(rows: Str, asked: Span? = none) -> List<Panel> {

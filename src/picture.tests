@@ -1,9 +1,8 @@
 import ./chart_checks {
-  chart_for, check_curves, check_nothing_is_cut_off, check_numbers_are_readable,
-  check_panels_are_stacked, check_shows_just, ends_for, grouped_chart, in_lower_case,
+  chart_for, check_nothing_is_cut_off, check_panels_are_stacked, grouped_chart, in_lower_case,
 }
 import ./model { GroupedModel, Model, Plan }
-import ./samples { header_with_levels, header_with_mergers, mergers, oak, oak_and_elm, outline_of }
+import ./samples { header_with_levels, oak, oak_and_elm, outline_of }
 
 test "names and titles can't break the picture" {
   svg = as_svg(outline_of(oak_and_elm.replace("Elm", "<b>&\u{1}")), "</title>")
