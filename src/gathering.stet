@@ -29,8 +29,8 @@ pub fn gather_schools(rows: [Row], earlier_year: Str, later_year: Str) -> List<S
   claim if succeeds { are_mergers_sound(result) and mergers_follow(result, rows) }
 
   var schools = List<School>(), positions = Map<Text, Int>()
-  rows_by_school = rows.group_by(row => names.key(row.school))
-  for key, school_rows in rows_by_school {
+  rows_by_school = row_indexes_by_school(rows)
+  for key, indexes in rows_by_school {
     invariant lists_each(positions, schools)
     invariant every each: Text {
       positions.has(each) == (rows_by_school.has(each) and not _rest.has(each))
@@ -42,6 +42,7 @@ pub fn gather_schools(rows: [Row], earlier_year: Str, later_year: Str) -> List<S
         and (school.is_open(:before) or school.is_open(:after))
     }
 
+    school_rows = indexes.map(at => rows[at])
     positions[key] = schools.size
     gathered = gather_school(school_rows, earlier_year)
     prove gathered.key() == key
@@ -55,6 +56,22 @@ pub fn gather_schools(rows: [Row], earlier_year: Str, later_year: Str) -> List<S
 
   record_mergers(edit schools, positions, rows, later_year)
   schools
+}
+
+// This returns indexes and not rows, since a second copy of all the rows would be slow to make.
+fn row_indexes_by_school(rows: [Row]) -> Map<Text, List<Int>> {
+  claim every row in rows { result.has(names.key(row.school)) }
+  claim every key, indexes in result { are_own_rows(indexes, key, rows) }
+
+  var by_school = Map<Text, List<Int>>()
+  for done, row in rows {
+    invariant every each in rows[..done] { by_school.has(names.key(each.school)) }
+    invariant every key, indexes in by_school { are_own_rows(indexes, key, rows[..done]) }
+
+    by_school.get_or_insert(names.key(row.school), []).push(done)
+  }
+
+  by_school
 }
 
 // `rows` are all the rows of one school.

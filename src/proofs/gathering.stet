@@ -28,6 +28,14 @@ spec fn is_gathered(name: Text, grades: [Grade], rows: [Row], earlier_year: Str)
     and grades.all_distinct(grade => grade_key(grade.name))
 }
 
+// Whether `indexes` lead to just the rows that name this school, in their order.
+spec fn are_own_rows(indexes: [Int], key: Text, rows: [Row]) -> Bool {
+  own = rows.filter(row => names.key(row.school) == key)
+  indexes.size > 0
+    and indexes.size == own.size
+    and every i, at in indexes { 0 <= at < rows.size and identical(rows[at], own[i]) }
+}
+
 proof fn own_rows_gather(school: School, own: [Row], rows: [Row], key: Text, earlier_year: Str) {
   require school.key() == key
   require identical(own, rows.filter(row => names.key(row.school) == key))
