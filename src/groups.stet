@@ -85,22 +85,23 @@ fn in_order_of_lines(
   }
 
   members = members_by_group(schools, other)
-  entries = lines.group_by(line => line.group else other).entry_list()
+  lines_by_group = lines.group_by(line => line.group else other).entry_list()
+  spec entries = lines_by_group
   var groups = List<Group>()
-  for done, entry in entries {
+  for done, entry in take lines_by_group {
     invariant groups.size == done and every i, group in groups {
       group.name == entries[i].key and group.is_for(lines, schools, other, min_gap)
     }
 
     own = members.get(entry.key) else panic("a line's school is in its group")
-    groups.push(group_of(entry.key, entry.value, own, min_gap))
+    groups.push(group_of(entry.key, take entry.value, own, min_gap))
   }
 
   groups
 }
 
-fn group_of(name: Text, lines: [Slope], schools: [School], min_gap: Fraction) -> Group {
-  claim result.name == name and identical(result.lines, lines)
+fn group_of(name: Text, take lines: List<Slope>, schools: [School], min_gap: Fraction) -> Group {
+  claim result.name == name and identical(result.lines, old lines)
   claim result.total.is_total_of(schools, min_gap)
 
   total = district.pooled_slope("{name} total", schools, min_gap)

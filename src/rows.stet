@@ -30,7 +30,8 @@ pub fn read_rows(text: Str, group_column: Str?) -> List<Row> {
     if reader.row.all(cell => cell.is_blank()) { continue }
     var row = row_in(reader)
     if not row.group.is_empty() {
-      row.group = spellings.get_or_insert(names.key(row.group), row.group)
+      first_spelling = spellings.get_or_insert(names.key(row.group), row.group)
+      if row.group != first_spelling { row.group = first_spelling }
       check_has_one_group(row, edit school_groups)
     }
 
