@@ -12,8 +12,8 @@
 5. Every grade with days on a line that has a same-mix ending is either compared or named in the table
    as not compared, and never both.
 6. Every day in a report that's accepted is counted once, so no row is lost inside another row's cell.
-   With `--by`, every line is in exactly one group, and in each year the groups' days add up to the
-   report's.
+   README.md's limits say where that still falls short. With `--by`, every line is in exactly one group,
+   and in each year the groups' days add up to the report's.
 7. Every school is shown, and a merged school is joined to each of its predecessors.
 8. In every chart and panel, labels keep the order of their values, never overlap, and move as little
    as they can.
