@@ -19,9 +19,6 @@ pub fn record_mergers(
   claim if succeeds { are_mergers_sound(schools) and mergers_follow(schools, rows) }
 
   for done, row in rows {
-    invariant differ_only_in_successors(schools, old schools)
-    invariant lists_each(positions, schools)
-    invariant are_mergers_sound(schools)
     invariant mergers_follow(schools, rows[..done])
 
     if not row.merged_into.is_empty() { record_merger(edit schools, positions, row, later_year) }

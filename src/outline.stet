@@ -56,6 +56,7 @@ pub fn Outline.grouped(whole: District, take groups: List<Group>) -> Outline {
 
   var sections = List<Section>()
   for done, group in take groups {
+    // Each group that has been taken so far has its section, in the same place.
     invariant sections.size == done
     invariant every i, section in sections { section.is_for((old groups)[i]) }
 
