@@ -29,11 +29,11 @@ pub fn gather_schools(rows: [Row], earlier_year: Str, later_year: Str) -> List<S
   claim if succeeds { are_mergers_sound(result) and mergers_follow(result, rows) }
 
   var schools = List<School>(), positions = Map<Text, Int>()
-  rows_by_school = row_indexes_by_school(rows)
-  for key, indexes in rows_by_school {
+  indexes_by_school = row_indexes_by_school(rows)
+  for key, indexes in indexes_by_school {
     invariant lists_each(positions, schools)
     invariant every each: Text {
-      positions.has(each) == (rows_by_school.has(each) and not _rest.has(each))
+      positions.has(each) == (indexes_by_school.has(each) and not _rest.has(each))
     }
 
     invariant every school in schools {

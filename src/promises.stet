@@ -33,26 +33,26 @@ pub fn ungrouped_chart(source: Report, min_gap: Fraction, asked: Span?) -> Chart
   }
 
   whole = District(source, min_gap)
-  spec schools = whole
+  spec shown = whole
   chart = panel.panels_of(Outline.ungrouped(whole), asked)[0].chart
-  proof every_slope_has_a_line(schools, chart.lines)
+  proof every_slope_has_a_line(shown, chart.lines)
   prove every school in source.schools {
     every line in chart.lines {
       if line.slope.shows(school) { has_label(chart, school) }
     }
   }
 
-  prove every slope in schools.slopes() { slope.is_worked_out(min_gap) }
+  prove every slope in shown.slopes() { slope.is_worked_out(min_gap) }
   chart
 }
 
-proof fn every_slope_has_a_line(schools: District, lines: [Line]) {
-  require is_permutation(lines.map(line => line.slope), schools.slopes())
-  claim every slope in schools.schools {
+proof fn every_slope_has_a_line(whole: District, lines: [Line]) {
+  require is_permutation(lines.map(line => line.slope), whole.slopes())
+  claim every slope in whole.schools {
     any line in lines { line.slope == slope }
   }
 
-  claim every line in lines { schools.slopes().has(line.slope) }
+  claim every line in lines { whole.slopes().has(line.slope) }
 }
 
 spec fn group_slopes(group: Group) -> [Slope] {
@@ -64,8 +64,8 @@ spec fn district_slopes(whole: District, groups: [Group]) -> [Slope] {
   if whole.overall is some(all) { totals + [all] } else { totals }
 }
 
-// Takes the steps that they take with --by, once there are groups. It too is only here for its
-// claims.
+// Takes the steps that main and the picture take with --by, once the lines are in groups. It's only
+// here for its claims.
 pub fn grouped_panels(whole: District, groups: [Group], asked: Span?) -> List<Panel> {
   proved require groups.all_distinct(group => group.name)
   claim result.all_distinct(each => each.heading)
